@@ -1,0 +1,94 @@
+// Finds the finest numeric bands that keep every code's band whole.
+
+// The numbers from `low` up to but not including `high`, so bands that only touch share nothing.
+pub data Span { low: Int, high: Int } where low < high
+
+spec fn holds(outer: Span, inner: Span) -> Bool {
+  outer.low <= inner.low and inner.high <= outer.high
+}
+
+// A boundary at `edge` would divide the span.
+spec fn straddles(span: Span, edge: Int) -> Bool { span.low < edge < span.high }
+
+spec fn are_apart_and_in_order(spans: [Span]) -> Bool {
+  every i in 0..spans.size {
+    every j in 0..i { spans[j].high <= spans[i].low }
+  }
+}
+
+// Each of `fine` lies wholly in one of `coarse`.
+spec fn fit_in(fine: [Span], coarse: [Span]) -> Bool {
+  every inner in fine {
+    any outer in coarse { holds(outer, inner) }
+  }
+}
+
+// The span begins and ends where codes do, and can't be cut anywhere without dividing one.
+spec fn is_forced(span: Span, codes: [Span]) -> Bool {
+  (any code in codes { code.low == span.low })
+    and (any code in codes { code.high == span.high })
+    and every edge: Int {
+      if straddles(span, edge) {
+        any code in codes { straddles(code, edge) }
+      }
+    }
+}
+
+// Merges the codes' bands wherever they overlap. Numbers that no code covers are in no band.
+pub fn merge(codes: [Span]) -> List<Span> {
+  claim are_apart_and_in_order(result)
+  claim fit_in(codes, result)
+  claim every span in result { is_forced(span, codes) }
+
+  sorted = codes.sorted_by(code => code.low)
+  var merged = List<Span>()
+  for done, code in sorted {
+    invariant are_apart_and_in_order(merged)
+    invariant fit_in(sorted[..done], merged)
+    invariant every span in merged { is_forced(span, codes) }
+    invariant every span in merged {
+      every later in sorted[done..] { span.low <= later.low }
+    }
+
+    if merged.last() is some(last) and code.low < last.high {
+      merged[merged.size - 1] = Span { low: last.low, high: max(last.high, code.high) }
+    } else {
+      merged.push(code)
+    }
+  }
+
+  merged
+}
+
+// Returns the position of the merged band that a code's band lies in.
+pub fn position(merged: [Span], code: Span) -> Size {
+  proved require are_apart_and_in_order(merged), any span in merged { holds(span, code) }
+
+  claim result < merged.size and holds(merged[result], code)
+
+  merged.partition_point(span => span.high <= code.low)
+}
+
+// Dropping a site drops its codes, and then each band lies within one of those from before.
+pub proof fn dropping_codes_never_coarsens(all: [Span], kept: [Span]) {
+  require every code in kept { all.has(code) }
+
+  claim fit_in(merge(kept), merge(all)) by {
+    prove every span in merge(kept) {
+      any outer in merge(all) { holds(outer, span) }
+    } by {
+      forced_span_fits(span, kept, merge(all))
+    }
+  }
+}
+
+// Any bands that keep every code whole also keep whole a span that those codes force.
+proof fn forced_span_fits(span: Span, codes: [Span], others: [Span]) {
+  require is_forced(span, codes), are_apart_and_in_order(others), fit_in(codes, others)
+
+  claim any outer in others { holds(outer, span) }
+
+  prove every outer in others { not straddles(span, outer.high) } by {
+    prove every code in codes { not straddles(code, outer.high) }
+  }
+}
