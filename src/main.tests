@@ -16,17 +16,105 @@ test "a member starts a survey, and a guest can't" with scenarios {
   })
 }
 
+// A survey with the sites "fr" and "pl". `path` is where its routes begin.
+data Team {
+  path: Text,
+  coordinator: TestClient,
+  french: TestClient,
+  polish: TestClient,
+  analyst: TestClient,
+}
+
+fn Team.add_person(self, name: Str, role: Str) -> TestClient {
+  person = sign_up(name)
+  expect @coordinator.put("{@path}/people/{name}", role).status() == 204
+  person
+}
+
+fn new_team(name: Str) -> Team {
+  coordinator = sign_up(name)
+  id = coordinator.post("/surveys", "\{\"title\":\"{name}'s farms\"}").text_at("id")
+  var team = Team {
+    path: "/surveys/{id}",
+    coordinator,
+    french: anonymous(),
+    polish: anonymous(),
+    analyst: anonymous(),
+  }
+
+  for site in ["fr", "pl"] {
+    expect coordinator.put("{team.path}/sites/{site}", "\{\"label\":\"{name}'s {site}\"}").status()
+      == 204
+  }
+
+  team.french = team.add_person("{name}_fr", `{"role":"partner","site":"fr"}`)
+  team.polish = team.add_person("{name}_pl", `{"role":"partner","site":"pl"}`)
+  team.analyst = team.add_person("{name}_analyst", `{"role":"analyst"}`)
+  team
+}
+
+test "a survey is shown to its people, and to nobody else" with scenarios {
+  with_server(() => {
+    (team, eve) = (new_team("ann"), sign_up("eve"))
+    shown = team.analyst.get(team.path)
+    expect shown.text_at("sites.pl") == "ann's pl"
+    expect shown.json_at("people.ann_fr") == `{"role":"partner","site":"fr"}`
+    expect team.french.get("/surveys").text_at("surveys.0.title") == "ann's farms"
+    expect eve.get(team.path).status() == 404 and eve.get("/surveys").int_at("surveys.size") == 0
+  })
+}
+
+test "anyone but the last coordinator may leave, and only a coordinator removes others"
+    with scenarios {
+  with_server(() => {
+    Team { path, coordinator, french, analyst, .. } = new_team("ann")
+    expect french.delete("{path}/people/ann_analyst").status() == 403
+    expect french.put("{path}/people/ann_fr", `{"role":"coordinator"}`).status() == 403
+    expect french.delete("{path}/people/ann_fr").status() == 204
+    expect french.get(path).status() == 404
+
+    expect coordinator.delete("{path}/people/ann").status() == 409
+    expect coordinator.put("{path}/people/ann", `{"role":"analyst"}`).status() == 409
+    expect coordinator.put("{path}/people/ann_analyst", `{"role":"coordinator"}`).status() == 204
+    expect analyst.delete("{path}/people/ann").status() == 204
+  })
+}
+
+test "a partner always belongs to a site that exists" with scenarios {
+  with_server(() => {
+    Team { path, coordinator, .. } = new_team("ann")
+    expect coordinator.put("{path}/people/ann_fr", `{"role":"partner","site":"xx"}`).status() == 409
+    expect coordinator.delete("{path}/sites/fr").status() == 409
+    expect coordinator.delete("{path}/people/ann_fr").status() == 204
+    expect coordinator.delete("{path}/sites/fr").status() == 204
+    expect coordinator.delete("{path}/sites/fr").status() == 404
+  })
+}
+
 // A customer is one survey, with a person in each role.
 fn set_up_customer(name: Str) -> Customer {
-  coordinator = sign_up(name)
-  expect coordinator.post("/surveys", "\{\"title\":\"{name}'s farms\"}").status() == 201
-  Customer { people: [coordinator] }
+  team = new_team(name)
+  Team { path, coordinator, french, analyst, .. } = team
+  spare = team.add_person("{name}_spare", `{"role":"coordinator"}`)
+  expect coordinator.put("{path}/sites/unused", `{"label":"Unused"}`).status() == 204
+  Customer {
+    people: [coordinator, french, analyst],
+    leavers: [(spare, coordinator.new_request("DELETE", "{path}/people/{name}_spare", ""))],
+    refused: [
+      (analyst, "PUT DELETE /surveys/:survey/*"),
+      (french, "PUT DELETE /surveys/:survey/sites/:site"),
+    ],
+  }
 }
 
 // This tries every route, and fails if one survey's people can see or change another's data.
 test "each route keeps surveys apart" with scenarios {
   set_time_limit(5m)
-  access_test.run(with_server, set_up_customer)
+
+  // Accounts belong to no survey, so a coordinator may add anyone to their own.
+  access_test.run(with_server, set_up_customer, [
+    :shared_input("PUT /surveys/:survey/people/:name", "name"),
+  ])
 }
 
 // This sends thousands of generated requests, and fails if one breaks a rule in state.stet, causes

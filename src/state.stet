@@ -1,13 +1,20 @@
 // The stored data, and the rules that every change to it has to follow.
+import json { Json }
 import server/saved_state { Tx }
 import server/store
+import ./names { Key, Label }
 
-pub type Label = Text where 1 <= it.char_count() <= 200
+// Everyone in a survey may read its codebook and pool its records. An analyst can do no more.
+pub type Role = coordinator | analyst | partner(Partner)
+pub data Partner { site: Key }
+pub Role is Json { tag = :member("role") }
 
-pub type Role = coordinator
-
-// `people` has each person's role, by their member id.
-pub data Survey { title: Label, founder: Text, people: Map<Text, Role> }
+pub data Survey {
+  title: Label,
+  founder: Text,
+  people: Map<Text, Role>,  // by member id
+  sites: Map<Key, Label> = Map(),
+}
 
 pub data SurveyIndexes { founder: store.Index<Text>, person: store.Index<Text> }
 
@@ -24,6 +31,11 @@ pub type State {
 
 pub State is store.Tables
 
+pub fn State.role(self, survey_id: Str, member_id: Str) -> Role? {
+  survey = try @surveys.get(survey_id)
+  survey.people.get(member_id)
+}
+
 pub const database = saved_state.Database<State>.new()
 
 pub State is saved_state.Stored {
@@ -32,18 +44,62 @@ pub State is saved_state.Stored {
   // This runs after every change, whichever route made it. If a rule is broken, nothing is saved.
   fn rules(before: State, after: State, edit tx: Tx) {
     // A new table won't compile until it's listed here.
-    State { surveys } = after
+    State { surveys: _ } = after
 
-    by_coordinator = surveys.all_old_rows(
-      before.surveys,
-      survey => survey.people.get(tx.user_id) is some(:coordinator),
-    )
-    tx.guard_rule("only a coordinator changes a survey", by_coordinator)
-
-    tx.guard_rule(
-      "a member founds at most 100 surveys",
-      surveys.count_by(it => it.founder, tx.user_id) <= 100,
-      message: "A member may start at most 100 surveys.",
-    )
+    guard_surveys(before, after, edit tx)
   }
+}
+
+// The rules that have a message are ones that a request may break, and it then gets 409.
+fn guard_surveys(before: State, after: State, edit tx: Tx) {
+  by_coordinator = after.surveys.all_changes(before.surveys, (id, old_row, new_row) => {
+    var survey = old_row else return true
+    _ = survey.people.swap_remove(tx.user_id)
+    before.role(id, tx.user_id) is some(:coordinator) or new_row == survey
+  })
+
+  tx.guard_rule("only a coordinator changes a survey, though anyone may leave", by_coordinator)
+
+  tx.guard_rule(
+    "a survey has a coordinator",
+    after.surveys.all_new_values(
+      before.surveys,
+      survey => survey.people,
+      people => people.any((_, role) => role is :coordinator),
+    ),
+    message: "A survey needs at least one coordinator.",
+  )
+
+  sites_exist = after.surveys.all_new_values(
+    before.surveys,
+    survey => survey,
+    survey => {
+      survey.people.all((_, role) => if role is :partner(partner) {
+        survey.sites.has(partner.site)
+      } else {
+        true
+      })
+    },
+  )
+  tx.guard_rule(
+    "a partner's site exists",
+    sites_exist,
+    message: "A partner has to belong to one of the survey's sites.",
+  )
+
+  tx.guard_rule(
+    "a survey has at most 500 people and 50 sites",
+    after.surveys.all_new_values(
+      before.surveys,
+      survey => (survey.people.size, survey.sites.size),
+      ((people, sites)) => people <= 500 and sites <= 50,
+    ),
+    message: "A survey may have at most 500 people and 50 sites.",
+  )
+
+  tx.guard_rule(
+    "a member founds at most 100 surveys",
+    after.surveys.count_by(it => it.founder, tx.user_id) <= 100,
+    message: "A member may start at most 100 surveys.",
+  )
 }

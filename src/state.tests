@@ -5,10 +5,13 @@ fn survey_of(founder: Str) -> Survey {
   Survey { title: "Farms", founder, people: Map.of_pairs([(copy founder, Role.coordinator)]) }
 }
 
-// Ann coordinates the survey "s".
+// Ann coordinates the survey "s", Fay is a partner at its site "fr", and Al is an analyst.
 fn sample() -> State {
-  var state = State {}
-  state.surveys.insert("s", survey_of("ann"))
+  var state = State {}, survey = survey_of("ann")
+  survey.sites = Map.of_pairs([("fr", "France"), ("pl", "Poland")])
+  survey.people["fay"] = :partner(Partner { site: "fr" })
+  survey.people["al"] = :analyst
+  state.surveys.insert("s", survey)
   state
 }
 
@@ -21,13 +24,29 @@ fn refusal(user_id: Str, make_edit: fn(edit State)) -> Text? {
   tx.broken_rule.map(rule => "{rule}")
 }
 
-test "only a coordinator changes a survey" {
-  expect refusal("ann", state => {
-    _ = state.surveys.update("s", s => { s.title = "New" })
-  }) is none
+fn survey_refusal(user_id: Str, make_edit: fn(edit Survey)) -> Text? {
+  refusal(user_id, state => {
+    _ = state.surveys.update("s", survey => make_edit(edit survey))
+  })
+}
 
-  expect refusal("eve", state => state.surveys.put("s", survey_of("eve")))
-    == "only a coordinator changes a survey"
+test "only a coordinator changes a survey, though anyone may leave" {
+  rule = "only a coordinator changes a survey, though anyone may leave"
+  expect survey_refusal("ann", survey => { survey.title = "New" }) is none
+  expect survey_refusal("al", survey => { _ = survey.people.swap_remove("al") }) is none
+  expect survey_refusal("al", survey => { _ = survey.people.swap_remove("fay") }) == rule
+  expect survey_refusal("al", survey => { survey.people["al"] = :coordinator }) == rule
+  expect refusal("eve", state => state.surveys.put("s", survey_of("eve"))) == rule
+}
+
+test "a survey has at most 500 people and 50 sites" {
+  expect survey_refusal("ann", survey => for i in 3..500 { survey.people["{i}"] = :analyst })
+    is none
+  expect survey_refusal("ann", survey => for i in 3..501 { survey.people["{i}"] = :analyst })
+    is not none
+  expect survey_refusal("ann", survey => for i in 2..50 { survey.sites["{i}"] = "A site" }) is none
+  expect survey_refusal("ann", survey => for i in 2..51 { survey.sites["{i}"] = "A site" })
+    is not none
 }
 
 test "a member founds at most 100 surveys" {
