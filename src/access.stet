@@ -1,22 +1,29 @@
-// Who may do what. Handlers don't test the caller themselves.
+// Who may do what. Handlers look inside a survey's rows only through these functions, and don't
+// test the caller themselves.
 import error
 import server/http
+import server/private_rows { Private, Reader }
 import server/saved_state { Tx }
+import ./codebook { Variable }
 import ./state { Role, State, Survey }
 
 // Someone who belongs to a survey.
-pub check Viewer { survey_id: Text, id: Text, role: Role }
+pub check Viewer { reader: Reader, id: Text, role: Role }
 
 // An outsider gets 404, as if the survey didn't exist.
 pub fn viewer_for(state: State, caller: http.SignedIn<Text>, survey_id: Str) -> Viewer {
+  claim if succeeds { state.role(result.reader.owner, caller.id) == result.role }
+
   role = error.found(state.role(survey_id, caller.id))
-  Viewer { survey_id, id: caller.id, role }
+  Viewer { reader: private_rows.read_as(survey_id), id: caller.id, role }
 }
 
 // The same for whoever a change is made for.
 pub fn writer_for(state: State, tx: Tx, survey_id: Str) -> Viewer {
+  claim if succeeds { state.role(result.reader.owner, tx.user_id) == result.role }
+
   role = error.found(state.role(survey_id, tx.user_id))
-  Viewer { survey_id, id: tx.user_id, role }
+  Viewer { reader: private_rows.read_as(survey_id), id: tx.user_id, role }
 }
 
 pub fn Viewer.must_coordinate(self) {
@@ -29,5 +36,18 @@ pub fn Viewer.must_be_able_to_remove(self, member_id: Str?) {
 }
 
 pub fn survey(state: State, viewer: Viewer) -> Survey {
-  state.surveys.get(viewer.survey_id) else panic("a viewer's survey exists")
+  state.surveys.get(viewer.reader.owner) else panic("a viewer's survey exists")
+}
+
+// Makes a row that belongs to the viewer's survey.
+pub fn Viewer.own<T>(self, take row: T) -> Private<T> { Private(@reader.owner, row) }
+
+fn Viewer.open<T>(self, stored: Private<T>) -> read T {
+  stored.read(@reader) else panic("a row belongs to the survey in its key")
+}
+
+pub fn variable(state: State, viewer: Viewer, key: Str) -> Variable {
+  stored = state.variables.get((viewer.reader.owner, key))
+    else fail error.not_found("there's no such variable")
+  viewer.open(stored)
 }

@@ -91,18 +91,49 @@ test "a partner always belongs to a site that exists" with scenarios {
   })
 }
 
+const crop = `{"kind":"categorical","label":"Main crop","categories":{"wheat":"Wheat","barley":"Barley","oats":"Oats","vines":"Vines"}}`
+const size = `{"kind":"numeric","label":"Farm size","unit":"ha"}`
+
+fn Team.define_variables(self) {
+  expect @coordinator.put("{@path}/variables/crop", crop).status() == 204
+  expect @coordinator.put("{@path}/variables/size", size).status() == 204
+}
+
+test "a coordinator defines variables, and the others can read them" with scenarios {
+  with_server(() => {
+    team = new_team("ann")
+    Team { path, coordinator, french, .. } = team
+    team.define_variables()
+    expect french.get("{path}/variables").json_at("variables")
+      == `{"crop":"Main crop","size":"Farm size"}`
+    expect french.get("{path}/variables/crop").body == crop
+    expect french.put("{path}/variables/land", crop).status() == 403
+
+    for categories in ["\{}", `{"a":"A","a":"B"}`, `{"a b":"A"}`] {
+      body = "\{\"kind\":\"categorical\",\"label\":\"Land\",\"categories\":{categories}}"
+      expect coordinator.put("{path}/variables/land", body).status() == 400
+    }
+
+    expect coordinator.delete("{path}/variables/size").status() == 204
+    expect french.get("{path}/variables/size").status() == 404
+  })
+}
+
 // A customer is one survey, with a person in each role.
 fn set_up_customer(name: Str) -> Customer {
   team = new_team(name)
   Team { path, coordinator, french, analyst, .. } = team
   spare = team.add_person("{name}_spare", `{"role":"coordinator"}`)
   expect coordinator.put("{path}/sites/unused", `{"label":"Unused"}`).status() == 204
+  team.define_variables()
+  expect coordinator.put("{path}/variables/unused", size).status() == 204
   Customer {
     people: [coordinator, french, analyst],
     leavers: [(spare, coordinator.new_request("DELETE", "{path}/people/{name}_spare", ""))],
     refused: [
       (analyst, "PUT DELETE /surveys/:survey/*"),
       (french, "PUT DELETE /surveys/:survey/sites/:site"),
+      (french, "PUT DELETE /surveys/:survey/variables/:variable"),
     ],
   }
 }

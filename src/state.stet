@@ -1,7 +1,9 @@
 // The stored data, and the rules that every change to it has to follow.
 import json { Json }
+import server/private_rows { Private }
 import server/saved_state { Tx }
 import server/store
+import ./codebook { Variable }
 import ./names { Key, Label }
 
 // Everyone in a survey may read its codebook and pool its records. An analyst can do no more.
@@ -25,8 +27,12 @@ pub SurveyIndexes is store.Indexes<Text, Survey> {
   }
 }
 
+// A `Private` row's owner is its survey, whose id is also the first part of its key.
 pub type State {
   pub surveys: store.Table<Text, Survey, store.InMemory, SurveyIndexes> = store.Table(),
+
+  // by survey and variable
+  pub variables: store.Table<(Text, Text), Private<Variable>> = store.Table(),
 }
 
 pub State is store.Tables
@@ -44,9 +50,10 @@ pub State is saved_state.Stored {
   // This runs after every change, whichever route made it. If a rule is broken, nothing is saved.
   fn rules(before: State, after: State, edit tx: Tx) {
     // A new table won't compile until it's listed here.
-    State { surveys: _ } = after
+    State { surveys: _, variables: _ } = after
 
     guard_surveys(before, after, edit tx)
+    guard_variables(before, after, edit tx)
   }
 }
 
@@ -101,5 +108,24 @@ fn guard_surveys(before: State, after: State, edit tx: Tx) {
     "a member founds at most 100 surveys",
     after.surveys.count_by(it => it.founder, tx.user_id) <= 100,
     message: "A member may start at most 100 surveys.",
+  )
+}
+
+fn guard_variables(before: State, after: State, edit tx: Tx) {
+  tx.guard_rule(
+    "only a coordinator changes a variable",
+    after.variables.all_changes(
+      before.variables,
+      ((survey, _), _, _) => before.role(survey, tx.user_id) is some(:coordinator),
+    ),
+  )
+
+  tx.guard_rule(
+    "a survey has at most 100 variables",
+    after.variables.all_changes(
+      before.variables,
+      ((survey, _), _, _) => after.variables.count_under(survey) <= 100,
+    ),
+    message: "A survey may have at most 100 variables.",
   )
 }

@@ -1,5 +1,6 @@
 // These tests break each rule in `State.rules` on purpose. The routes never do, so nothing else
 // would notice if a rule were weakened or removed.
+import ./codebook { Numeric }
 
 fn survey_of(founder: Str) -> Survey {
   Survey { title: "Farms", founder, people: Map.of_pairs([(copy founder, Role.coordinator)]) }
@@ -12,6 +13,7 @@ fn sample() -> State {
   survey.people["fay"] = :partner(Partner { site: "fr" })
   survey.people["al"] = :analyst
   state.surveys.insert("s", survey)
+  add_variable(edit state, "size")
   state
 }
 
@@ -54,4 +56,22 @@ test "a member founds at most 100 surveys" {
     is none
   expect refusal("ann", state => for i in 0..100 { state.surveys.insert("{i}", survey_of("ann")) })
     is not none
+}
+
+fn add_variable(edit state: State, key: Str) {
+  state.variables.put(("s", key), Private("s", Variable.numeric(Numeric {
+    label: "Size",
+    unit: "ha",
+  })))
+}
+
+test "only a coordinator changes a variable" {
+  expect refusal("ann", state => add_variable(edit state, "new")) is none
+  expect refusal("fay", state => add_variable(edit state, "new"))
+    == "only a coordinator changes a variable"
+}
+
+test "a survey has at most 100 variables" {
+  expect refusal("ann", state => for i in 1..100 { add_variable(edit state, "{i}") }) is none
+  expect refusal("ann", state => for i in 1..101 { add_variable(edit state, "{i}") }) is not none
 }

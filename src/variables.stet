@@ -1,0 +1,64 @@
+// The routes for the variables that a coordinator defines.
+import json { Json }
+import server/http { Request, Response, SignedIn }
+import server/verbs { Verbs }
+import ./access
+import ./codebook { Variable }
+import ./names { Key }
+import ./state { database }
+
+pub fn add_routes(edit router: http.Router<Text>) {
+  router.read("GET /surveys/:survey/variables", list)
+  router.read("GET /surveys/:survey/variables/:variable", show)
+  router.write("DELETE /surveys/:survey/variables/:variable", delete)
+  router.with(http.Options { max_body: 2 << 20 }, group => {
+    // allow(mass-assignment): a coordinator sets the whole of a variable.
+    group.write("PUT /surveys/:survey/variables/:variable", put)
+  })
+}
+
+data VariableList is Json { variables: Map<Text, Text> }
+
+fn list(caller: SignedIn<Text>, request: Request, survey: Str) -> VariableList {
+  database.read(request, state => {
+    viewer = access.viewer_for(state, caller, survey)
+    var variables = Map<Text, Text>()
+    for (_, key) in state.variables.all().under(survey).keys() {
+      variables[key] = access.variable(state, viewer, key).label()
+    }
+
+    VariableList { variables }
+  })
+}
+
+fn show(caller: SignedIn<Text>, request: Request, survey: Str, variable: Key) -> Variable {
+  database.read(
+    request,
+    state => access.variable(state, access.viewer_for(state, caller, survey), variable),
+  )
+}
+
+fn put(
+  caller: SignedIn<Text>,
+  request: Request,
+  survey: Str,
+  variable: Key,
+  new: Variable,
+) -> Response {
+  database.write(request, caller, (state, tx) => {
+    viewer = access.writer_for(state, tx, survey)
+    viewer.must_coordinate()
+    state.variables.put((survey, variable), viewer.own(new))
+    http.empty(204)
+  })
+}
+
+fn delete(caller: SignedIn<Text>, request: Request, survey: Str, variable: Key) -> Response {
+  database.write(request, caller, (state, tx) => {
+    viewer = access.writer_for(state, tx, survey)
+    viewer.must_coordinate()
+    _ = access.variable(state, viewer, variable)
+    state.variables.remove((survey, variable))
+    http.empty(204)
+  })
+}
