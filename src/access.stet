@@ -4,7 +4,7 @@ import error
 import server/http
 import server/private_rows { Private, Reader }
 import server/saved_state { Tx }
-import ./codebook { Variable }
+import ./codebook { Codes, Variable }
 import ./state { Role, State, Survey }
 
 // Someone who belongs to a survey.
@@ -35,6 +35,14 @@ pub fn Viewer.must_be_able_to_remove(self, member_id: Str?) {
   if member_id != @id { @must_coordinate() }
 }
 
+pub fn must_work_at(state: State, viewer: Viewer, site: Str) {
+  if not viewer.role.works_at(site) {
+    fail error.forbidden("only the site's partners and a coordinator may do that")
+  }
+
+  if not survey(state, viewer).sites.has(site) { fail error.not_found("there's no such site") }
+}
+
 pub fn survey(state: State, viewer: Viewer) -> Survey {
   state.surveys.get(viewer.reader.owner) else panic("a viewer's survey exists")
 }
@@ -50,4 +58,9 @@ pub fn variable(state: State, viewer: Viewer, key: Str) -> Variable {
   stored = state.variables.get((viewer.reader.owner, key))
     else fail error.not_found("there's no such variable")
   viewer.open(stored)
+}
+
+// Returns none if the site doesn't collect this variable.
+pub fn codes(state: State, viewer: Viewer, site: Str, variable: Str) -> Codes? {
+  viewer.open(try state.codes.get((viewer.reader.owner, site, variable)))
 }

@@ -11,18 +11,24 @@ import server/private_rows
 import server/saved_state
 import ./access
 import ./accounts
+import ./codes
 import ./state { database }
 import ./surveys
 import ./variables
 
 // A survey's rows can only be read for one of its people. That takes this claim and those in
 // access.stet.
-claim never uses private_rows.read_as except [access.viewer_for, access.writer_for]
+claim never uses private_rows.read_as except [
+  access.viewer_for,
+  access.writer_for,
+  state.State.rules,
+]
 
 fn add_routes(edit router: http.Router<Text>) {
   accounts.add_routes(edit router)
   surveys.add_routes(edit router)
   variables.add_routes(edit router)
+  codes.add_routes(edit router)
   router.health("/healthz", () => true)
 }
 

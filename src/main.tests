@@ -119,14 +119,84 @@ test "a coordinator defines variables, and the others can read them" with scenar
   })
 }
 
+const french_crops = `{"codes":{"blé":{"label":"Blé","means":{"categories":["wheat"]}},"orge":{"means":{"categories":["barley"]}},"avoine":{"means":{"categories":["oats"]}},"-9":{"means":{"missing":"refused"}}}}`
+const polish_crops = `{"codes":{"1":{"means":{"categories":["wheat"]}},"2":{"means":{"categories":["barley","oats"]}}}}`
+const french_sizes = `{"codes":{"S":{"means":{"band":{"below":2.5}}},"M":{"means":{"band":{"from":2.5,"below":20}}},"L":{"means":{"band":{"from":20}}}}}`
+
+// Poland doesn't collect farm size.
+fn Team.define_codes(self) {
+  @define_variables()
+  expect @french.put("{@path}/sites/fr/codes/crop", french_crops).status() == 204
+  expect @french.put("{@path}/sites/fr/codes/size", french_sizes).status() == 204
+  expect @polish.put("{@path}/sites/pl/codes/crop", polish_crops).status() == 204
+}
+
+fn one_code(means: Str) -> Text { "\{\"codes\":\{\"x\":\{\"means\":{means}}}}" }
+
+test "a site describes its own codes, and the others can only read them" with scenarios {
+  with_server(() => {
+    team = new_team("ann")
+    team.define_codes()
+    codes = "{team.path}/sites/fr/codes/crop"
+    expect team.analyst.get(codes).body == french_crops
+    for other in [team.polish, team.analyst] {
+      expect other.put(codes, polish_crops).status() == 403 and other.delete(codes).status() == 403
+    }
+
+    expect team.french.delete(codes).status() == 204 and team.analyst.get(codes).status() == 404
+  })
+}
+
+test "a code that doesn't fit its variable is refused" with scenarios {
+  with_server(() => {
+    team = new_team("ann")
+    team.define_variables()
+    for (variable, means) in [
+      ("crop", `{"categories":["wheat","rice"]}`),
+      ("crop", `{"categories":[]}`),
+      ("crop", `{"band":{"from":1}}`),
+      ("crop", `{"missing":"not_collected"}`),
+      ("size", `{"categories":["wheat"]}`),
+      ("size", `{"band":{"from":5,"below":5}}`),
+      ("size", `{"band":{"from":0.0000001}}`),
+      ("size", `{"band":{"below":1000000000001}}`),
+    ] {
+      reply = team.french.put("{team.path}/sites/fr/codes/{variable}", one_code(means))
+      expect reply.status() == 400 and reply.text_at("field").starts_with("codes.x.means")
+    }
+  })
+}
+
+test "a coordinator can't take away what a site's codes rest on" with scenarios {
+  with_server(() => {
+    team = new_team("ann")
+    Team { path, coordinator, .. } = team
+    team.define_codes()
+    refused = coordinator.put("{path}/variables/crop", crop.replace(`"oats"`, `"rye"`))
+    expect refused.status() == 409 and refused.text_at("field") == "sites.fr.codes.avoine"
+    expect coordinator.put("{path}/variables/size", size.replace(`"ha"`, `"acres"`)).status() == 409
+    expect coordinator.put("{path}/variables/size", crop).status() == 409
+    expect coordinator.delete("{path}/variables/size").status() == 409
+    expect coordinator.delete("{path}/people/ann_pl").status() == 204
+    expect coordinator.delete("{path}/sites/pl").status() == 409
+
+    // No code covers vines, and labels carry no meaning.
+    edited = crop.replace(`"vines"`, `"olives"`).replace("Wheat", "Common wheat")
+    expect coordinator.put("{path}/variables/crop", edited).status() == 204
+  })
+}
+
 // A customer is one survey, with a person in each role.
 fn set_up_customer(name: Str) -> Customer {
   team = new_team(name)
   Team { path, coordinator, french, analyst, .. } = team
   spare = team.add_person("{name}_spare", `{"role":"coordinator"}`)
-  expect coordinator.put("{path}/sites/unused", `{"label":"Unused"}`).status() == 204
-  team.define_variables()
-  expect coordinator.put("{path}/variables/unused", size).status() == 204
+  team.define_codes()
+  for (part, body) in [("sites", `{"label":"Unused"}`), ("variables", size)] {
+    expect coordinator.put("{path}/{part}/unused", body).status() == 204
+    expect coordinator.delete("{path}/{part}/unused").status() == 204
+  }
+
   Customer {
     people: [coordinator, french, analyst],
     leavers: [(spare, coordinator.new_request("DELETE", "{path}/people/{name}_spare", ""))],
@@ -151,5 +221,6 @@ test "each route keeps surveys apart" with scenarios {
 // This sends thousands of generated requests, and fails if one breaks a rule in state.stet, causes
 // a panic or gets a 500.
 test "no sequence of requests breaks a rule" (seed: request_search.Seed) with scenarios {
+  set_time_limit(5m)
   request_search.run(with_server, seed, set_up_customer)
 }

@@ -3,13 +3,22 @@ import json { Json }
 import server/private_rows { Private }
 import server/saved_state { Tx }
 import server/store
-import ./codebook { Variable }
+import ./codebook { Codes, Variable }
 import ./names { Key, Label }
 
 // Everyone in a survey may read its codebook and pool its records. An analyst can do no more.
 pub type Role = coordinator | analyst | partner(Partner)
 pub data Partner { site: Key }
 pub Role is Json { tag = :member("role") }
+
+// Whether they may change the site's codes, and read and change its records.
+pub fn Role.works_at(self, site: Str) -> Bool {
+  match self {
+    :coordinator => true
+    :analyst => false
+    :partner(partner) => partner.site == site
+  }
+}
 
 pub data Survey {
   title: Label,
@@ -33,6 +42,9 @@ pub type State {
 
   // by survey and variable
   pub variables: store.Table<(Text, Text), Private<Variable>> = store.Table(),
+
+  // by survey, site and variable
+  pub codes: store.Table<(Text, Text, Text), Private<Codes>> = store.Table(),
 }
 
 pub State is store.Tables
@@ -50,11 +62,23 @@ pub State is saved_state.Stored {
   // This runs after every change, whichever route made it. If a rule is broken, nothing is saved.
   fn rules(before: State, after: State, edit tx: Tx) {
     // A new table won't compile until it's listed here.
-    State { surveys: _, variables: _ } = after
+    State { surveys: _, variables: _, codes: _ } = after
 
     guard_surveys(before, after, edit tx)
     guard_variables(before, after, edit tx)
+    guard_codes(before, after, edit tx)
   }
+}
+
+// The rules read every survey's rows. The claim in main.stet keeps routes from doing so.
+fn contents<T>(stored: Private<T>) -> read T {
+  stored.read(private_rows.read_as(stored.owner)) else panic("a row's owner may read it")
+}
+
+fn State.sites(self, survey_id: Str) -> List<Key> { @surveys.get(survey_id)?.sites.keys() else [] }
+
+fn State.is_worker(self, survey_id: Str, site: Str, member_id: Str) -> Bool {
+  @sites(survey_id).has(site) and @role(survey_id, member_id) is some(role) and role.works_at(site)
 }
 
 // The rules that have a message are ones that a request may break, and it then gets 409.
@@ -94,6 +118,17 @@ fn guard_surveys(before: State, after: State, edit tx: Tx) {
     message: "A partner has to belong to one of the survey's sites.",
   )
 
+  nothing_stranded = after.surveys.all_changes(before.surveys, (id, _, _) => {
+    kept = after.sites(id)
+    before.sites(id).all(site => kept.has(site) or after.codes.count_under((id, site)) == 0)
+  })
+
+  tx.guard_rule(
+    "a site that's removed is empty",
+    nothing_stranded,
+    message: "The site still has codes.",
+  )
+
   tx.guard_rule(
     "a survey has at most 500 people and 50 sites",
     after.surveys.all_new_values(
@@ -120,6 +155,28 @@ fn guard_variables(before: State, after: State, edit tx: Tx) {
     ),
   )
 
+  unused = after.variables.all_changes(before.variables, ((survey, key), _, new_row) => {
+    new_row is not none or after.sites(survey).all(site => not after.codes.has((survey, site, key)))
+  })
+
+  tx.guard_rule(
+    "a variable that's removed has no codes",
+    unused,
+    message: "A site still has codes for the variable.",
+  )
+
+  same_meaning = after.variables.all_changes(
+    before.variables,
+    ((survey, key), old_row, new_row) => {
+      (some(was), some(now)) = (old_row, new_row) else return true
+      after.sites(survey).all(site => {
+        codes = after.codes.get((survey, site, key)) else return true
+        contents(codes).all((_, code) => contents(was).keeps_meaning(contents(now), code.means))
+      })
+    },
+  )
+  tx.guard_rule("editing a variable changes no code's meaning", same_meaning)
+
   tx.guard_rule(
     "a survey has at most 100 variables",
     after.variables.all_changes(
@@ -128,4 +185,22 @@ fn guard_variables(before: State, after: State, edit tx: Tx) {
     ),
     message: "A survey may have at most 100 variables.",
   )
+}
+
+fn guard_codes(before: State, after: State, edit tx: Tx) {
+  tx.guard_rule(
+    "only those who work at a site change its codes",
+    after.codes.all_changes(
+      before.codes,
+      ((survey, site, _), _, _) => before.is_worker(survey, site, tx.user_id),
+    ),
+  )
+
+  all_fit = after.codes.all_changes(before.codes, ((survey, _, key), _, new_row) => {
+    codes = new_row else return true
+    variable = after.variables.get((survey, key)) else return false
+    contents(codes).all((_, code) => contents(variable).allows(code.means))
+  })
+
+  tx.guard_rule("every code fits its variable", all_fit)
 }

@@ -1,6 +1,6 @@
 // These tests break each rule in `State.rules` on purpose. The routes never do, so nothing else
 // would notice if a rule were weakened or removed.
-import ./codebook { Numeric }
+import ./codebook { Band, Code, CodeName, Meaning, Numeric }
 
 fn survey_of(founder: Str) -> Survey {
   Survey { title: "Farms", founder, people: Map.of_pairs([(copy founder, Role.coordinator)]) }
@@ -14,6 +14,7 @@ fn sample() -> State {
   survey.people["al"] = :analyst
   state.surveys.insert("s", survey)
   add_variable(edit state, "size")
+  set_code(edit state, "fr", "size", "1", :band(Band { from: 0, below: 5 }))
   state
 }
 
@@ -74,4 +75,39 @@ test "only a coordinator changes a variable" {
 test "a survey has at most 100 variables" {
   expect refusal("ann", state => for i in 1..100 { add_variable(edit state, "{i}") }) is none
   expect refusal("ann", state => for i in 1..101 { add_variable(edit state, "{i}") }) is not none
+}
+
+// Makes this the site's only code for the variable.
+fn set_code(edit state: State, site: Str, variable: Str, name: CodeName, means: Meaning) {
+  codes: Codes = Map.of_pairs([(name, Code { label: none, means })])
+  state.codes.put(("s", site, variable), Private("s", codes))
+}
+
+test "only those who work at a site change its codes" {
+  for (user, site, is_allowed) in [
+    ("fay", "fr", true),
+    ("ann", "pl", true),
+    ("fay", "pl", false),
+    ("al", "fr", false),
+    ("eve", "fr", false),
+    ("ann", "xx", false),
+  ] {
+    broken = refusal(user, state => set_code(edit state, site, "size", "1", :missing(:refused)))
+    expect broken
+      == if is_allowed { none } else { some("only those who work at a site change its codes") }
+  }
+}
+
+test "every code fits its variable" {
+  rule = "every code fits its variable"
+  expect refusal("fay", state => set_code(edit state, "fr", "size", "1", :categories(["a"])))
+    == rule
+  expect refusal("fay", state => set_code(edit state, "fr", "none", "1", :missing(:refused)))
+    == rule
+}
+
+test "editing a variable changes no code's meaning" {
+  in_acres = Private("s", Variable.numeric(Numeric { label: "Size", unit: "acres" }))
+  expect refusal("ann", state => state.variables.put(("s", "size"), in_acres))
+    == "editing a variable changes no code's meaning"
 }

@@ -1,11 +1,12 @@
 // The routes for the variables that a coordinator defines.
+import error
 import json { Json }
 import server/http { Request, Response, SignedIn }
 import server/verbs { Verbs }
-import ./access
+import ./access { Viewer }
 import ./codebook { Variable }
 import ./names { Key }
-import ./state { database }
+import ./state { database, State }
 
 pub fn add_routes(edit router: http.Router<Text>) {
   router.read("GET /surveys/:survey/variables", list)
@@ -48,11 +49,29 @@ fn put(
   database.write(request, caller, (state, tx) => {
     viewer = access.writer_for(state, tx, survey)
     viewer.must_coordinate()
+    if state.variables.has((survey, variable)) {
+      refuse_if_codes_would_change(state, viewer, variable, new)
+    }
+
     state.variables.put((survey, variable), viewer.own(new))
     http.empty(204)
   })
 }
 
+fn refuse_if_codes_would_change(state: State, viewer: Viewer, key: Str, new: Variable) {
+  current = access.variable(state, viewer, key)
+  for site, _ in access.survey(state, viewer).sites {
+    codes = access.codes(state, viewer, site, key) else continue
+    if codebook.first_misfit(codes, meaning => current.keeps_meaning(new, meaning)) is some(code) {
+      fail error.with_field(
+        error.conflict("this code would lose its meaning"),
+        "sites.{site}.codes.{code}",
+      )
+    }
+  }
+}
+
+// `State.rules` refuses this while any site has codes for the variable.
 fn delete(caller: SignedIn<Text>, request: Request, survey: Str, variable: Key) -> Response {
   database.write(request, caller, (state, tx) => {
     viewer = access.writer_for(state, tx, survey)
