@@ -4,7 +4,7 @@ import error
 import server/http
 import server/private_rows { Private, Reader }
 import server/saved_state { Tx }
-import ./codebook { Codes, Variable }
+import ./codebook { Answers, Codes, Variable }
 import ./state { Role, State, Survey }
 
 // Someone who belongs to a survey.
@@ -63,4 +63,11 @@ pub fn variable(state: State, viewer: Viewer, key: Str) -> Variable {
 // Returns none if the site doesn't collect this variable.
 pub fn codes(state: State, viewer: Viewer, site: Str, variable: Str) -> Codes? {
   viewer.open(try state.codes.get((viewer.reader.owner, site, variable)))
+}
+
+// Returns a record of this site, which is only for those who work there.
+pub fn read_record(viewer: Viewer, site: Str, stored: Private<Answers>) -> Answers {
+  require viewer.role.works_at(site)
+
+  viewer.open(stored)
 }

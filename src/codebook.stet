@@ -89,3 +89,6 @@ pub fn first_misfit(codes: Codes, fits: fn(Meaning) -> Bool) -> Text? {
 
   none
 }
+
+// One record: the site's code for each variable that it answers.
+pub type Answers = Map<Key, CodeName>

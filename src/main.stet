@@ -12,6 +12,7 @@ import server/saved_state
 import ./access
 import ./accounts
 import ./codes
+import ./records
 import ./state { database }
 import ./surveys
 import ./variables
@@ -29,6 +30,7 @@ fn add_routes(edit router: http.Router<Text>) {
   surveys.add_routes(edit router)
   variables.add_routes(edit router)
   codes.add_routes(edit router)
+  records.add_routes(edit router)
   router.health("/healthz", () => true)
 }
 

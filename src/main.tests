@@ -1,7 +1,8 @@
 // These tests run the real server on a simulated network, disk and clock.
+import tasks
 import server/access_test { Customer }
 import server/request_search
-import server/scenarios { TestClient, anonymous, as_user }
+import server/scenarios { Reply, TestClient, anonymous, as_user, kill, start }
 
 fn with_server(scenario: fn()) { scenarios.run(main, scenario) }
 
@@ -186,12 +187,111 @@ test "a coordinator can't take away what a site's codes rest on" with scenarios 
   })
 }
 
+const french_records = `{"records":{"f1":{"crop":"blé","size":"S"},"f2":{"crop":"orge","size":"L"},"f3":{"crop":"avoine","size":"L"},"f4":{"crop":"-9"}}}`
+const polish_records = `{"records":{"f1":{"crop":"1"},"f2":{"crop":"2"}}}`
+
+fn full_team(name: Str) -> Team {
+  team = new_team(name)
+  team.define_codes()
+  expect team.french.post("{team.path}/sites/fr/records", french_records).int_at("added") == 4
+  expect team.polish.post("{team.path}/sites/pl/records", polish_records).int_at("added") == 2
+  team
+}
+
+test "a site submits, corrects and deletes its records, and others can't even read them"
+    with scenarios {
+  with_server(() => {
+    Team { path, french, polish, analyst, .. } = full_team("ann")
+    records = "{path}/sites/fr/records"
+    expect french.post(records, `{"records":{"f1":{"crop":"orge"},"f5":{}}}`).body
+      == `{"added":1,"replaced":1}`
+    expect french.delete("{records}/f2").status() == 204
+      and french.delete("{records}/f2").status() == 404
+    for other in [polish, analyst] {
+      expect other.get(records).status() == 403 and other.delete("{records}/f1").status() == 403
+      expect other.post(records, french_records).status() == 403
+    }
+
+    kill()
+    start([])
+    expect french.get(records).body
+      == `{"total":4,"records":{"f1":{"crop":"orge"},"f3":{"crop":"avoine","size":"L"},"f4":{"crop":"-9"},"f5":{}}}`
+  })
+}
+
+test "a batch with an unknown code or a repeated id saves nothing" with scenarios {
+  with_server(() => {
+    Team { path, polish, .. } = full_team("ann")
+    records = "{path}/sites/pl/records"
+    expect polish.post(records, `{"records":{"a":{"crop":"1"},"b":{"crop":"blé"}}}`)
+        .text_at("field")
+      == "records.b.crop"
+    expect polish.post(records, `{"records":{"a":{"size":"S"}}}`).text_at("field")
+      == "records.a.size"
+    expect polish.post(records, `{"records":{"a":{"crop":"1"},"a":{"crop":"2"}}}`).status() == 400
+    expect polish.get(records).int_at("total") == 2
+  })
+}
+
+test "a code can't be removed while a record uses it" with scenarios {
+  with_server(() => {
+    Team { path, polish, .. } = full_team("ann")
+    (codes, renamed) = ("{path}/sites/pl/codes/crop", polish_crops.replace(`"2"`, `"3"`))
+    expect polish.put(codes, renamed).status() == 409 and polish.delete(codes).status() == 409
+    expect polish.delete("{path}/sites/pl/records/f2").status() == 204
+    expect polish.put(codes, renamed).status() == 204
+  })
+}
+
+// `simulate` runs this many times, with the server's tasks in different orders.
+test "when a code is removed just as a record uses it, only one of them succeeds" with scenarios {
+  with_server(() => {
+    team = new_team("ann")
+    team.define_codes()
+    statuses = simulate(only: [], () => tasks.map_index(2, i => {
+      if i == 0 {
+        return team.coordinator.delete("{team.path}/sites/pl/codes/crop").status()
+      }
+
+      team.polish.post("{team.path}/sites/pl/records", polish_records).status()
+    }))
+
+    expect statuses == [204, 400] or statuses == [409, 200]
+  })
+}
+
+fn Team.submit_pair(self, i: Int) -> Reply {
+  @polish.post("{@path}/sites/pl/records", polish_records.replace(`"f`, "\"batch{i}-"))
+}
+
+// This runs many times, each with a different crash, power loss or disk fault.
+test "whatever fails, a batch is saved whole or not at all, and a retry counts nothing twice"
+    with scenarios {
+  set_time_limit(5m)
+  with_server(() => {
+    team = new_team("ann")
+    team.define_codes()
+    replies = simulate(() => tasks.map_index(3, i => team.submit_pair(i)))
+
+    saved = team.polish.get("{team.path}/sites/pl/records")
+    for i, reply in replies {
+      expect saved.contains("batch{i}-1") == saved.contains("batch{i}-2")
+      if reply.end is :status(200) { expect saved.contains("batch{i}-1") }
+    }
+
+    expect tasks.map_index(3, i => team.submit_pair(i).status()) == [200, 200, 200]
+    expect team.polish.get("{team.path}/sites/pl/records").int_at("total") == 6
+  })
+}
+
 // A customer is one survey, with a person in each role.
 fn set_up_customer(name: Str) -> Customer {
-  team = new_team(name)
+  team = full_team(name)
   Team { path, coordinator, french, analyst, .. } = team
   spare = team.add_person("{name}_spare", `{"role":"coordinator"}`)
-  team.define_codes()
+  expect coordinator.put("{path}/sites/pl/codes/size", french_sizes).status() == 204
+  expect coordinator.delete("{path}/sites/pl/codes/size").status() == 204
+  expect french.delete("{path}/sites/fr/records/f4").status() == 204
   for (part, body) in [("sites", `{"label":"Unused"}`), ("variables", size)] {
     expect coordinator.put("{path}/{part}/unused", body).status() == 204
     expect coordinator.delete("{path}/{part}/unused").status() == 204
@@ -201,7 +301,8 @@ fn set_up_customer(name: Str) -> Customer {
     people: [coordinator, french, analyst],
     leavers: [(spare, coordinator.new_request("DELETE", "{path}/people/{name}_spare", ""))],
     refused: [
-      (analyst, "PUT DELETE /surveys/:survey/*"),
+      (analyst, "POST PUT DELETE /surveys/:survey/*"),
+      (analyst, "GET /surveys/:survey/sites/:site/records"),
       (french, "PUT DELETE /surveys/:survey/sites/:site"),
       (french, "PUT DELETE /surveys/:survey/variables/:variable"),
     ],

@@ -3,7 +3,7 @@ import json { Json }
 import server/private_rows { Private }
 import server/saved_state { Tx }
 import server/store
-import ./codebook { Codes, Variable }
+import ./codebook { Answers, Codes, Variable }
 import ./names { Key, Label }
 
 // Everyone in a survey may read its codebook and pool its records. An analyst can do no more.
@@ -45,6 +45,9 @@ pub type State {
 
   // by survey, site and variable
   pub codes: store.Table<(Text, Text, Text), Private<Codes>> = store.Table(),
+
+  // by survey, site and the site's id for the record
+  pub records: store.Table<(Text, Text, Text), Private<Answers>> = store.Table(),
 }
 
 pub State is store.Tables
@@ -62,11 +65,12 @@ pub State is saved_state.Stored {
   // This runs after every change, whichever route made it. If a rule is broken, nothing is saved.
   fn rules(before: State, after: State, edit tx: Tx) {
     // A new table won't compile until it's listed here.
-    State { surveys: _, variables: _, codes: _ } = after
+    State { surveys: _, variables: _, codes: _, records: _ } = after
 
     guard_surveys(before, after, edit tx)
     guard_variables(before, after, edit tx)
     guard_codes(before, after, edit tx)
+    guard_records(before, after, edit tx)
   }
 }
 
@@ -79,6 +83,22 @@ fn State.sites(self, survey_id: Str) -> List<Key> { @surveys.get(survey_id)?.sit
 
 fn State.is_worker(self, survey_id: Str, site: Str, member_id: Str) -> Bool {
   @sites(survey_id).has(site) and @role(survey_id, member_id) is some(role) and role.works_at(site)
+}
+
+fn State.is_empty_site(self, survey_id: Str, site: Str) -> Bool {
+  @codes.count_under((survey_id, site)) == 0 and @records.count_under((survey_id, site)) == 0
+}
+
+fn State.has_code(self, survey_id: Str, site: Str, variable: Str, code: Str) -> Bool {
+  @codes.read((survey_id, site, variable), codes => contents(codes).has(code)) else false
+}
+
+fn State.uses_any(self, survey_id: Str, site: Str, variable: Str, codes: Set<Text>) -> Bool {
+  for row in @records.all().under((survey_id, site)) {
+    if contents(row.value()).get(variable) is some(code) and codes.has(code) { return true }
+  }
+
+  false
 }
 
 // The rules that have a message are ones that a request may break, and it then gets 409.
@@ -120,13 +140,13 @@ fn guard_surveys(before: State, after: State, edit tx: Tx) {
 
   nothing_stranded = after.surveys.all_changes(before.surveys, (id, _, _) => {
     kept = after.sites(id)
-    before.sites(id).all(site => kept.has(site) or after.codes.count_under((id, site)) == 0)
+    before.sites(id).all(site => kept.has(site) or after.is_empty_site(id, site))
   })
 
   tx.guard_rule(
     "a site that's removed is empty",
     nothing_stranded,
-    message: "The site still has codes.",
+    message: "The site still has codes or records.",
   )
 
   tx.guard_rule(
@@ -203,4 +223,45 @@ fn guard_codes(before: State, after: State, edit tx: Tx) {
   })
 
   tx.guard_rule("every code fits its variable", all_fit)
+
+  none_in_use = after.codes.all_changes(before.codes, ((survey, site, key), old_row, new_row) => {
+    var removed = Set<Text>()
+    for code, _ in contents(old_row else return true) {
+      if not (new_row is some(kept) and contents(kept).has(code)) { removed.add(code) }
+    }
+
+    removed.is_empty() or not after.uses_any(survey, site, key, removed)
+  })
+
+  tx.guard_rule(
+    "a code that's removed is unused",
+    none_in_use,
+    message: "A record still uses a code that this would remove.",
+  )
+}
+
+fn guard_records(before: State, after: State, edit tx: Tx) {
+  tx.guard_rule(
+    "only those who work at a site change its records",
+    after.records.all_changes(
+      before.records,
+      ((survey, site, _), _, _) => before.is_worker(survey, site, tx.user_id),
+    ),
+  )
+
+  all_known = after.records.all_changes(before.records, ((survey, site, _), _, new_row) => {
+    record = new_row else return true
+    contents(record).all((variable, code) => after.has_code(survey, site, variable, code))
+  })
+
+  tx.guard_rule("every answer is one of its site's codes", all_known)
+
+  tx.guard_rule(
+    "a survey has at most 200,000 records",
+    after.records.all_changes(
+      before.records,
+      ((survey, _, _), _, _) => after.records.count_under(survey) <= 200_000,
+    ),
+    message: "A survey may have at most 200,000 records.",
+  )
 }

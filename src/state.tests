@@ -1,6 +1,6 @@
 // These tests break each rule in `State.rules` on purpose. The routes never do, so nothing else
 // would notice if a rule were weakened or removed.
-import ./codebook { Band, Code, CodeName, Meaning, Numeric }
+import ./codebook { Answers, Band, Code, CodeName, Meaning, Numeric }
 
 fn survey_of(founder: Str) -> Survey {
   Survey { title: "Farms", founder, people: Map.of_pairs([(copy founder, Role.coordinator)]) }
@@ -110,4 +110,23 @@ test "editing a variable changes no code's meaning" {
   in_acres = Private("s", Variable.numeric(Numeric { label: "Size", unit: "acres" }))
   expect refusal("ann", state => state.variables.put(("s", "size"), in_acres))
     == "editing a variable changes no code's meaning"
+}
+
+fn add_record(edit state: State, site: Str, id: Str, size: CodeName) {
+  answers: Answers = Map.of_pairs([("size", size)])
+  state.records.put(("s", site, id), Private("s", answers))
+}
+
+test "only those who work at a site change its records" {
+  expect refusal("fay", state => add_record(edit state, "fr", "a", "1")) is none
+  for (user, site) in [("fay", "pl"), ("al", "fr"), ("eve", "fr"), ("ann", "xx")] {
+    expect refusal(user, state => add_record(edit state, site, "a", "1"))
+      == "only those who work at a site change its records"
+  }
+}
+
+test "every answer is one of its site's codes" {
+  rule = "every answer is one of its site's codes"
+  expect refusal("ann", state => add_record(edit state, "fr", "a", "2")) == rule
+  expect refusal("ann", state => add_record(edit state, "pl", "a", "1")) == rule
 }
