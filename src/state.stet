@@ -82,7 +82,9 @@ fn contents<T>(stored: Private<T>) -> read T {
 fn State.sites(self, survey_id: Str) -> List<Key> { @surveys.get(survey_id)?.sites.keys() else [] }
 
 fn State.is_worker(self, survey_id: Str, site: Str, member_id: Str) -> Bool {
-  @sites(survey_id).has(site) and @role(survey_id, member_id) is some(role) and role.works_at(site)
+  @sites(survey_id).any(key => key[..] == site)
+    and @role(survey_id, member_id) is some(role)
+    and role.works_at(site)
 }
 
 fn State.is_empty_site(self, survey_id: Str, site: Str) -> Bool {
