@@ -4,7 +4,8 @@ import error
 import server/http
 import server/private_rows { Private, Reader }
 import server/saved_state { Tx }
-import ./codebook { Answers, Codes, Variable }
+import ./codebook { Answers, CodeName, Codes, Variable }
+import ./names { Key }
 import ./state { Role, State, Survey }
 
 // Someone who belongs to a survey.
@@ -70,4 +71,18 @@ pub fn read_record(viewer: Viewer, site: Str, stored: Private<Answers>) -> Answe
   require viewer.role.works_at(site)
 
   viewer.open(stored)
+}
+
+// Returns each of a site's records as its codes for these variables. Anyone in the survey may pool
+// them, so the records' ids are left out.
+pub fn rows_to_pool(
+  state: State,
+  viewer: Viewer,
+  site: Str,
+  variables: [Key],
+) -> List<List<CodeName?>> {
+  state.records.all().under((viewer.reader.owner, site)).map(row => {
+    answers = viewer.open(row.value())
+    variables.map(variable => copy answers.get(variable))
+  })
 }

@@ -17,6 +17,14 @@ pub type Missing =
 pub type Place = category(Size) | missing(Missing)
 pub Place is Json { tag = :untagged }
 
+// Categories come first, and then the kinds of missing answer.
+pub fn Place.rank(self) -> (Int, Int) {
+  match self {
+    :category(position) => (0, position)
+    :missing(kind) => (1, Int(kind))
+  }
+}
+
 // `codes` has each site's codes that are pooled here. A site that isn't listed has no way to report
 // this category, so its count of 0 isn't an observation.
 pub data Category is Json {
@@ -90,8 +98,15 @@ table stated(reason: Reason) -> Missing {
 data Sets { size: u16, codes: List<List<Size>> }
 
 fn as_sets(reference: Reference, sites: SiteCodes) -> Sets {
+  claim sets.is_in_range(result.codes, result.size)
+
   var numbers = Map<Key, Size>(), numbered = List<List<Size>>()
-  for key, _ in reference { numbers[key] = numbers.size }
+  for at, key in reference.keys() {
+    invariant every _, number in numbers { number < reference.size }
+
+    numbers[key] = at
+  }
+
   for _, codes in sites {
     for _, code in codes {
       :categories(covered) = code.means else continue

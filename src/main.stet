@@ -11,6 +11,7 @@ import server/private_rows
 import server/saved_state
 import ./access
 import ./accounts
+import ./analysis
 import ./codes
 import ./records
 import ./state { database }
@@ -31,6 +32,7 @@ fn add_routes(edit router: http.Router<Text>) {
   variables.add_routes(edit router)
   codes.add_routes(edit router)
   records.add_routes(edit router)
+  analysis.add_routes(edit router)
   router.health("/healthz", () => true)
 }
 

@@ -284,11 +284,70 @@ test "whatever fails, a batch is saved whole or not at all, and a retry counts n
   })
 }
 
+test "an analyst gets the pooled table, which is finer without the coarse site" with scenarios {
+  with_server(() => {
+    Team { path, analyst, .. } = full_team("ann")
+    both = analyst.get("{path}/pool?site=fr&site=pl&variable=crop&variable=size")
+    expect both.int_at("records") == 6 and both.json_at("by_site") == `{"fr":4,"pl":2}`
+    expect both.json_at("variables.0.categories.1")
+      == `{"label":"Barley + Oats","reference":["barley","oats"],"codes":{"fr":["orge","avoine"],"pl":["2"]}}`
+    expect both.json_at("variables.0.counts") == "[2,3,0]"
+    expect both.text_at("variables.1.categories.1.label") == "2.5 to under 20 ha"
+    expect both.json_at("variables.1.missing")
+      == `{"refused":0,"dont_know":0,"not_applicable":0,"not_answered":1,"not_collected":2}`
+    lines = [
+      `{"answers":[0,0],"records":1,"by_site":{"fr":1}}`,
+      `{"answers":[0,"not_collected"],"records":1,"by_site":{"pl":1}}`,
+      `{"answers":[1,2],"records":2,"by_site":{"fr":2}}`,
+      `{"answers":[1,"not_collected"],"records":1,"by_site":{"pl":1}}`,
+      `{"answers":["refused","not_answered"],"records":1,"by_site":{"fr":1}}`,
+    ]
+    expect both.json_at("table") == "[{lines.join(",")}]"
+
+    expect analyst.get("{path}/pool?site=fr&variable=crop").json_at("variables.0.counts")
+      == "[1,1,1,0]"
+  })
+}
+
+test "a selection that's empty, repeated or unknown is refused" with scenarios {
+  with_server(() => {
+    Team { path, analyst, .. } = full_team("ann")
+    eleven = List.filled_by(11, at => "&variable=v{at}").join("")
+    for query in [
+      "site=fr",
+      "variable=crop",
+      "site=fr&site=fr&variable=crop",
+      "site=fr&variable=crop&variable=crop",
+      "site=fr{eleven}",
+    ] {
+      expect analyst.get("{path}/pool?{query}").status() == 400
+    }
+
+    for query in ["site=xx&variable=crop", "site=fr&variable=xx"] {
+      expect analyst.get("{path}/pool?{query}").status() == 404
+    }
+  })
+}
+
+test "a site whose key begins with another's isn't pooled with it" with scenarios {
+  with_server(() => {
+    Team { path, coordinator, .. } = full_team("ann")
+    expect coordinator.put("{path}/sites/f", `{"label":"Faroes"}`).status() == 204
+    expect coordinator.get("{path}/pool?site=f&variable=crop").int_at("records") == 0
+  })
+}
+
 // A customer is one survey, with a person in each role.
 fn set_up_customer(name: Str) -> Customer {
   team = full_team(name)
   Team { path, coordinator, french, analyst, .. } = team
   spare = team.add_person("{name}_spare", `{"role":"coordinator"}`)
+  for (key, body) in [("crop", crop), ("size", size)] {
+    named = body.replace(`"label":"`, "\"label\":\"{name}'s ")
+    expect coordinator.put("{path}/variables/{key}", named).status() == 204
+  }
+
+  expect analyst.get("{path}/pool?site=fr&site=pl&variable=crop&variable=size").status() == 200
   expect coordinator.put("{path}/sites/pl/codes/size", french_sizes).status() == 204
   expect coordinator.delete("{path}/sites/pl/codes/size").status() == 204
   expect french.delete("{path}/sites/fr/records/f4").status() == 204

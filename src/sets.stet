@@ -4,7 +4,7 @@
 // gives each category a label, and those with the same label are one pooled category.
 import graph
 
-spec fn is_in_range(codes: [List<Size>], size: Int) -> Bool {
+pub spec fn is_in_range(codes: [List<Size>], size: Int) -> Bool {
   every code in codes {
     every category in code { category < size }
   }
