@@ -37,27 +37,34 @@ pub data Category is Json {
 // The codes of each selected site that collects the variable.
 pub type SiteCodes = Map<Key, Codes>
 
+// A code that gives an answer, and the position of its category.
+pub data Placed { site: Key, name: CodeName, category: Size }
+
+// What each such code covers.
+pub type Shapes = sets(Sets) | spans(List<Span>)
+
+// `placed` and `shapes` have the same codes, in the same order.
 pub type Grouping {
   pub readonly categories: List<Category>,
+  pub readonly placed: List<Placed>,
+  pub readonly shapes: Shapes,
   places: Map<Key, Map<CodeName, Place>>,
 }
 
 pub fn Grouping.new(variable: Variable, sites: SiteCodes) -> Grouping {
   match variable {
     :categorical(defined) => {
-      shapes = as_sets(defined.categories, sites)
-      pooled = number_groups(sets.group(shapes.size, shapes.codes))
-      assemble(
-        name_groups(defined.categories, pooled),
-        sites,
-        shapes.codes.map(code => pooled[code[0]]),
-      )
+      numbered = as_sets(defined.categories, sites)
+      pooled = number_groups(sets.group(numbered.size, numbered.codes))
+      positions = numbered.codes.map(code => pooled[code[0]])
+      assemble(name_groups(defined.categories, pooled), sites, positions, :sets(numbered))
     }
     :numeric(defined) => {
       spans = as_spans(sites)
       merged = bands.merge(spans)
+      positions = spans.map(span => bands.position(merged, span))
       categories = merged.map(span => name_band(to_band(span), defined.unit))
-      assemble(categories, sites, spans.map(span => bands.position(merged, span)))
+      assemble(categories, sites, positions, :spans(spans))
     }
   }
 }
@@ -69,22 +76,28 @@ pub fn Grouping.place(self, site: Str, answer: CodeName?) -> Place {
 }
 
 // `positions` has the category of each code that isn't a missing answer, in the order of `sites`.
-fn assemble(take categories: List<Category>, sites: SiteCodes, positions: [Size]) -> Grouping {
-  var places = Map<Key, Map<CodeName, Place>>(), next = 0
+fn assemble(
+  take categories: List<Category>,
+  sites: SiteCodes,
+  positions: [Size],
+  take shapes: Shapes,
+) -> Grouping {
+  var places = Map<Key, Map<CodeName, Place>>(), placed = List<Placed>()
   for site, codes in sites {
     edit own = places.get_or_insert(site, Map())
     for name, code in codes {
       if code.means is :missing(reason) {
         own[name] = :missing(stated(reason))
       } else {
-        own[name] = :category(positions[next])
-        categories[positions[next]].codes.get_or_insert(site, []).push(name)
-        next += 1
+        category = positions[placed.size]
+        own[name] = :category(category)
+        categories[category].codes.get_or_insert(site, []).push(name)
+        placed.push(Placed { site, name, category })
       }
     }
   }
 
-  Grouping { categories, places }
+  Grouping { categories, placed, shapes, places }
 }
 
 table stated(reason: Reason) -> Missing {
@@ -95,11 +108,10 @@ table stated(reason: Reason) -> Missing {
 
 // ### Sets of reference categories
 
-data Sets { size: u16, codes: List<List<Size>> }
+pub type Sets { pub readonly size: u16, pub readonly codes: List<List<Size>> }
+  claim sets.is_in_range(@codes, @size)
 
 fn as_sets(reference: Reference, sites: SiteCodes) -> Sets {
-  claim sets.is_in_range(result.codes, result.size)
-
   var numbers = Map<Key, Size>(), numbered = List<List<Size>>()
   for at, key in reference.keys() {
     invariant every _, number in numbers { number < reference.size }

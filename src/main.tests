@@ -309,6 +309,17 @@ test "an analyst gets the pooled table, which is finer without the coarse site" 
   })
 }
 
+test "an analyst is shown which site's codes cost the most detail" with scenarios {
+  with_server(() => {
+    Team { path, analyst, .. } = full_team("ann")
+    both = analyst.get("{path}/pool?site=fr&site=pl&variable=crop&variable=size")
+    expect both.json_at("costliest") == `["pl"]`
+    expect both.json_at("costs.0") == `{"site":"pl","gained_without":1,"merged_alone":1}`
+    expect both.json_at("variables.0.costs.0.splits") == `[{"category":1,"into":2,"codes":["2"]}]`
+    expect analyst.get("{path}/pool?site=fr&site=pl&variable=size").json_at("costliest") == "[]"
+  })
+}
+
 test "a selection that's empty, repeated or unknown is refused" with scenarios {
   with_server(() => {
     Team { path, analyst, .. } = full_team("ann")

@@ -1,6 +1,7 @@
 // Pools the selected sites' records into one table.
 import json { Json }
 import ./codebook { CodeName, Variable }
+import ./costs { Cost, Total }
 import ./grouping { Category, Grouping, Missing, Place, SiteCodes }
 import ./names { Key }
 
@@ -17,6 +18,8 @@ pub data Report is Json {
   by_site: Map<Key, Int>,
   variables: List<Summary>,
   table: List<Line>,
+  costs: List<Total>,
+  costliest: List<Key>,
 }
 
 // `counts` has the number of records in each of `categories`.
@@ -26,6 +29,7 @@ pub data Summary is Json {
   categories: List<Category>,
   counts: List<Int>,
   missing: Map<Text, Int>,
+  costs: List<Cost>,
 }
 
 // The table has a line for each combination of answers that some record gives.
@@ -48,11 +52,14 @@ pub fn report(selected: [Selected], sites: Map<Key, List<Row>>) -> Report {
     variables.push(summarize(each, groupings[at], cells.map(cell => cell[at])))
   }
 
+  totals = costs.totals(sites.keys(), variables.flat_map(summary => summary.costs))
   Report {
     records: cells.size,
     by_site: Map.of_pairs(sites.map((site, rows) => (site, Int(rows.size)))),
     variables,
     table: tabulate(cells, shares),
+    costs: totals,
+    costliest: costs.costliest(totals),
   }
 }
 
@@ -92,6 +99,7 @@ fn summarize(selected: Selected, grouping: Grouping, places: [Place]) -> Summary
     categories: grouping.categories,
     counts: List.filled_by(grouping.categories.size, at => counts.get(:category(at)) else 0),
     missing: Map.of(Missing.all, kind => (copy kind.name, counts.get(:missing(kind)) else 0)),
+    costs: costs.of_sites(grouping, selected.codes.keys()),
   }
 }
 

@@ -1,0 +1,116 @@
+// Measures how much detail each site's codes cost a selection.
+import json { Json }
+import ./bands { Span }
+import ./codebook { CodeName }
+import ./grouping { Grouping, Shapes }
+import ./names { Key }
+import ./sets
+
+// A site's cost for one variable.
+// - `gained_without` is how many more categories the other sites' codes would fall into if it were
+//   dropped. That's 0 for each of two sites that have the same coarse code.
+// - `merged_alone` is how many distinctions its codes erase, whatever the others do. Those are the
+//   ones between reference categories, or the edges of the selected sites' bands.
+pub data Cost is Json { site: Key, gained_without: Int, merged_alone: Int, splits: List<Split> }
+
+// A pooled category that would come apart without the site, and the site's codes in it.
+pub data Split is Json { category: Size, into: Int, codes: List<CodeName> }
+
+// A site's cost over all the selected variables.
+pub data Total is Json { site: Key, gained_without: Int, merged_alone: Int }
+
+// Returns the costliest first.
+pub fn of_sites(grouping: Grouping, sites: [Key]) -> List<Cost> {
+  edges = if grouping.shapes is :spans(spans) { edges_of(spans) } else { [] }
+  sites
+    .map(site => cost_of(grouping, edges, site))
+    .sorted_by(cost => (-cost.gained_without, -cost.merged_alone))
+}
+
+// Returns the costliest first.
+pub fn totals(sites: [Key], costs: [Cost]) -> List<Total> {
+  all = sites.map(site => {
+    own = costs.filter(cost => cost.site == site)
+    Total {
+      site,
+      gained_without: own.sum(cost => cost.gained_without),
+      merged_alone: own.sum(cost => cost.merged_alone),
+    }
+  })
+
+  all.sorted_by(total => (-total.gained_without, -total.merged_alone))
+}
+
+fn Total.weight(self) -> (Int, Int) { (@gained_without, @merged_alone) }
+
+// Returns every site that ties for the highest cost, or none if no site costs anything.
+pub fn costliest(totals: [Total]) -> List<Key> {
+  worst = totals.map(total => total.weight()).max() else return []
+  if worst == (0, 0) { return [] }
+  totals.filter(total => total.weight() == worst).map(total => total.site)
+}
+
+fn cost_of(grouping: Grouping, edges: [Int], site: Key) -> Cost {
+  var own = List<Size>(), others = List<Size>()
+  for at, code in grouping.placed {
+    if code.site == site { own.push(at) } else { others.push(at) }
+  }
+
+  // Dropping a site never merges anything, so each new category is a piece of one old one.
+  var pieces = List.filled(grouping.categories.size, 0), seen = Set<Size>()
+  for at, label in regroup(grouping.shapes, others) {
+    if seen.has(label) { continue }
+    seen.add(label)
+    pieces[grouping.placed[others[at]].category] += 1
+  }
+
+  var splits = List<Split>()
+  for category, into in pieces {
+    if into < 2 { continue }
+    codes = grouping.categories[category].codes.get(site)
+      else panic("only the site's own codes can have joined the pieces")
+    splits.push(Split { category, into, codes })
+  }
+
+  Cost {
+    site,
+    gained_without: splits.sum(split => split.into - 1),
+    merged_alone: merged_by(grouping.shapes, edges, own),
+    splits,
+  }
+}
+
+// Pools only the codes at these positions, and returns a label for each one's category.
+fn regroup(shapes: Shapes, kept: [Size]) -> List<Size> {
+  match shapes {
+    :sets(all) => {
+      codes = kept.map(at => all.codes[at])
+      labels = sets.group(all.size, codes)
+      codes.map(code => labels[code[0]])
+    }
+    :spans(all) => {
+      codes = kept.map(at => all[at])
+      merged = bands.merge(codes)
+      codes.map(code => bands.position(merged, code))
+    }
+  }
+}
+
+// Counts the distinctions that the codes at these positions erase by themselves.
+fn merged_by(shapes: Shapes, edges: [Int], own: [Size]) -> Int {
+  match shapes {
+    :sets(all) => all.size - Set.of(sets.group(all.size, own.map(at => all.codes[at]))).size
+    :spans(all) => bands.merge(own.map(at => all[at])).sum(span => {
+      edges.partition_point(edge => edge < span.high)
+        - edges.partition_point(edge => edge <= span.low)
+    })
+  }
+}
+
+// Returns each edge once, in order.
+fn edges_of(spans: [Span]) -> List<Int> {
+  var edges = spans.map(span => span.low) + spans.map(span => span.high)
+  edges.sort()
+  edges.dedup()
+  edges
+}
