@@ -1,11 +1,11 @@
 // The route that pools an analyst's selection.
 import error
-import server/http { Request, SignedIn }
+import server/http { Request, Response, SignedIn }
 import server/verbs { Verbs }
 import ./access { Viewer }
 import ./codebook { Codes }
 import ./names { Key }
-import ./pool { Report, Row, Selected }
+import ./pool { Row, Selected }
 import ./state { database, State }
 
 pub fn add_routes(edit router: http.Router<Text>) {
@@ -19,7 +19,7 @@ const max_variables = 10
 data Selection is http.Query { site: List<Key>, variable: List<Key> }
 
 // Everything is read from the data as it was at one moment, so the codes and the records agree.
-fn show(caller: SignedIn<Text>, request: Request, survey: Str, selection: Selection) -> Report {
+fn show(caller: SignedIn<Text>, request: Request, survey: Str, selection: Selection) -> Response {
   database.read(request, state => {
     viewer = access.viewer_for(state, caller, survey)
     check_selection(state, viewer, selection)
@@ -30,7 +30,8 @@ fn show(caller: SignedIn<Text>, request: Request, survey: Str, selection: Select
       sites[site] = access.rows_to_pool(state, viewer, site, selection.variable)
     }
 
-    pool.report(selected, sites)
+    // A large table is encoded here too, where it doesn't hold up other requests.
+    http.json_of(200, pool.report(selected, sites))
   })
 }
 

@@ -28,7 +28,7 @@ pub type Codes = Map<CodeName, Code>
   where is_small_enough(it),
     "must have 1 to 1,000 codes, which name at most 10,000 categories between them"
 
-pub type CodeName = Text where 1 <= it.char_count() <= 64
+pub type CodeName = Text where 1 <= it.size <= 64
 
 pub data Code { label: Label?, means: Meaning }
 pub Code is Json

@@ -10,10 +10,12 @@ import ./state { database }
 
 pub fn add_routes(edit router: http.Router<Text>) {
   router.read("GET /surveys/:survey/sites/:site/codes/:variable", show)
-  router.write("DELETE /surveys/:survey/sites/:site/codes/:variable", delete)
-  router.with(http.Options { max_body: 4 << 20 }, group => {
+
+  // Removing a code reads all of the site's records, to see if any uses it.
+  router.with(http.Options { max_body: 4 << 20, cpu: 2s }, group => {
     // allow(mass-assignment): a site sets the whole of each code.
     group.write("PUT /surveys/:survey/sites/:site/codes/:variable", put)
+    group.write("DELETE /surveys/:survey/sites/:site/codes/:variable", delete)
   })
 }
 

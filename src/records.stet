@@ -11,7 +11,7 @@ import ./state { database, State }
 pub fn add_routes(edit router: http.Router<Text>) {
   router.read("GET /surveys/:survey/sites/:site/records", list)
   router.write("DELETE /surveys/:survey/sites/:site/records/:record", delete)
-  router.with(http.Options { max_body: 8 << 20, cpu: 2s }, group => {
+  router.with(http.Options { max_body: 16 << 20, cpu: 2s }, group => {
     group.write("POST /surveys/:survey/sites/:site/records", submit)
   })
 }

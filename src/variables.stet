@@ -12,7 +12,7 @@ pub fn add_routes(edit router: http.Router<Text>) {
   router.read("GET /surveys/:survey/variables", list)
   router.read("GET /surveys/:survey/variables/:variable", show)
   router.write("DELETE /surveys/:survey/variables/:variable", delete)
-  router.with(http.Options { max_body: 2 << 20 }, group => {
+  router.with(http.Options { max_body: 4 << 20, cpu: 2s }, group => {
     // allow(mass-assignment): a coordinator sets the whole of a variable.
     group.write("PUT /surveys/:survey/variables/:variable", put)
   })

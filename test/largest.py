@@ -1,0 +1,116 @@
+#!/usr/bin/env python3
+"""Fills a survey to its limits in the built server, pools all of it, and does so again after a kill.
+
+It runs in an empty folder, with the program's path in PROGRAM and its address in URL. Each record
+answers 10 variables, or as many as the first argument says.
+"""
+import json, os, random, subprocess, sys, time, urllib.error, urllib.request
+
+SITES, CODES, RECORDS, BATCH, POOLED = 50, 1000, 200_000, 1000, 10
+VARIABLES = int(sys.argv[1]) if len(sys.argv) > 1 else POOLED
+token, slowest = "", {}
+
+
+def call(what, method, path, body=None, status=200):
+    headers = {"content-type": "application/json"}
+    if token:
+        headers["authorization"] = f"Bearer {token}"
+    data = None if body is None else json.dumps(body).encode()
+    request = urllib.request.Request(os.environ["URL"] + path, data, headers, method=method)
+    began = time.monotonic()
+    try:
+        reply = urllib.request.urlopen(request, timeout=120)
+    except urllib.error.HTTPError as refusal:
+        reply = refusal
+    text = reply.read()
+    slowest[what] = max(slowest.get(what, 0), time.monotonic() - began)
+    assert reply.status == status, (what, reply.status, text[:300])
+    return json.loads(text) if text else None
+
+
+def start():
+    log = open("server.log", "a")
+    server = subprocess.Popen([os.environ["PROGRAM"]], stdout=subprocess.PIPE, stderr=log)
+    assert server.stdout.readline(), "the server didn't start"
+    return server
+
+
+def key(prefix, n):
+    """Categories, codes and records have the longest names that are allowed."""
+    return f"{prefix}{n:063}"
+
+
+def variable(v):
+    if v % 2:
+        return {"kind": "numeric", "label": "Size", "unit": "ha"}
+    categories = {key("k", n): "x" * 200 for n in range(CODES)}
+    return {"kind": "categorical", "label": "Crop", "categories": categories}
+
+
+def codes(site, v):
+    """Sets come in blocks of 10 and bands in steps of 100. The last site straddles one pair."""
+    if v % 2:
+        meanings = [{"band": {"from": 100 * n, "below": 100 * n + 100 - site}} for n in range(CODES)]
+        straddling = {"band": {"from": 0, "below": 200}}
+    else:
+        blocks = [[key("k", n // 10 * 10 + k) for k in range(10)] for n in range(CODES)]
+        meanings = [{"categories": block} for block in blocks]
+        straddling = {"categories": [key("k", 0), key("k", 10)]}
+    if site == SITES - 1:
+        meanings[0] = straddling
+    return {"codes": {key("c", n): {"means": means} for n, means in enumerate(meanings)}}
+
+
+def fill(survey):
+    for v in range(VARIABLES):
+        call("variable", "PUT", f"{survey}/variables/v{v}", variable(v), 204)
+    for site in range(SITES):
+        call("site", "PUT", f"{survey}/sites/s{site}", {"label": "A site"}, 204)
+        for v in range(VARIABLES if site == 0 else POOLED):
+            call("codes", "PUT", f"{survey}/sites/s{site}/codes/v{v}", codes(site, v), 204)
+
+    # One site has every record, which is the worst case for removing a code. None uses the last.
+    rng = random.Random(1)
+    for first in range(0, RECORDS, BATCH):
+        records = {
+            key("r", n): {f"v{v}": key("c", rng.randrange(CODES - 1)) for v in range(VARIABLES)}
+            for n in range(first, first + BATCH)
+        }
+        call("records", "POST", f"{survey}/sites/s0/records", {"records": records})
+    call("records", "POST", f"{survey}/sites/s1/records", {"records": {"extra": {}}}, 409)
+
+
+def pool(survey):
+    query = [f"site=s{site}" for site in range(SITES)] + [f"variable=v{v}" for v in range(POOLED)]
+    report = call("pool", "GET", f"{survey}/pool?{'&'.join(query)}")
+    assert report["records"] == sum(line["records"] for line in report["table"]) == RECORDS
+    assert [len(each["categories"]) for each in report["variables"]] == [99, 999] * (POOLED // 2)
+    assert report["costliest"] == [f"s{SITES - 1}"]
+    assert report["costs"][0]["gained_without"] == POOLED
+    return report
+
+
+server = start()
+try:
+    token = call("join", "POST", "/join", {"name": "ann", "password": "a long password"})["token"]
+    survey = "/surveys/" + call("survey", "POST", "/surveys", {"title": "Farms"}, 201)["id"]
+    fill(survey)
+
+    fewer = codes(0, 0)
+    del fewer["codes"][key("c", CODES - 1)]
+    call("remove a code", "PUT", f"{survey}/sites/s0/codes/v0", fewer, 204)
+    call("edit a variable", "PUT", f"{survey}/variables/v0", {**variable(0), "label": "New"}, 204)
+    assert len(call("variables", "GET", f"{survey}/variables")["variables"]) == VARIABLES
+    assert call("list", "GET", f"{survey}/sites/s0/records")["total"] == RECORDS
+    before = pool(survey)
+
+    server.kill()
+    server.wait()
+    server = start()
+    assert pool(survey) == before, "the pooled table changed after a restart"
+
+    server.terminate()
+    assert server.wait(30) == 0, "the server didn't stop cleanly"
+finally:
+    server.kill()
+    print("slowest:", ", ".join(f"{what} {seconds:.2f} s" for what, seconds in slowest.items()))
