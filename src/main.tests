@@ -3,6 +3,7 @@ import tasks
 import server/access_test { Customer }
 import server/request_search
 import server/scenarios { Reply, TestClient, anonymous, as_user, kill, start }
+import server/two_worlds
 
 fn with_server(scenario: fn()) { scenarios.run(main, scenario) }
 
@@ -219,6 +220,28 @@ test "a site submits, corrects and deletes its records, and others can't even re
   })
 }
 
+test "a site's records come in pages" with scenarios {
+  with_server(() => {
+    Team { path, polish, .. } = full_team("ann")
+    records = "{path}/sites/pl/records"
+    blanks = List.filled_by(200, at => "\"a{at}\":\{}").join(",")
+    expect polish.post(records, "\{\"records\":\{{blanks}}}").int_at("added") == 200
+    first = polish.get(records)
+    expect first.int_at("total") == 202 and not first.contains(`"f1"`)
+    expect polish.get("{records}?from={first.text_at("next")}").body
+      == polish_records.replace(`{"records"`, `{"total":202,"records"`)
+  })
+}
+
+test "a site can't be removed while it has a record, even one with no answers" with scenarios {
+  with_server(() => {
+    Team { path, coordinator, .. } = new_team("ann")
+    expect coordinator.put("{path}/sites/de", `{"label":"Germany"}`).status() == 204
+    expect coordinator.post("{path}/sites/de/records", `{"records":{"a":{}}}`).status() == 200
+    expect coordinator.delete("{path}/sites/de").status() == 409
+  })
+}
+
 test "a batch with an unknown code or a repeated id saves nothing" with scenarios {
   with_server(() => {
     Team { path, polish, .. } = full_team("ann")
@@ -320,6 +343,23 @@ test "an analyst is shown which site's codes cost the most detail" with scenario
   })
 }
 
+test "a corrected code or a new order of categories applies to the saved records" with scenarios {
+  with_server(() => {
+    Team { path, coordinator, polish, analyst, .. } = full_team("ann")
+    reordered =
+      crop.replace(`"wheat":"Wheat","barley":"Barley"`, `"barley":"Barley","wheat":"Wheat"`)
+    expect coordinator.put("{path}/variables/crop", reordered).status() == 204
+    expect polish.put("{path}/sites/pl/codes/crop", polish_crops.replace(`,"oats"`, "")).status()
+      == 204
+
+    kill()
+    start([])
+    pooled = analyst.get("{path}/pool?site=fr&site=pl&variable=crop")
+    expect pooled.text_at("variables.0.categories.0.label") == "Barley"
+    expect pooled.json_at("variables.0.counts") == "[2,2,1,0]"
+  })
+}
+
 test "a selection that's empty, repeated or unknown is refused" with scenarios {
   with_server(() => {
     Team { path, analyst, .. } = full_team("ann")
@@ -394,4 +434,20 @@ test "each route keeps surveys apart" with scenarios {
 test "no sequence of requests breaks a rule" (seed: request_search.Seed) with scenarios {
   set_time_limit(5m)
   request_search.run(with_server, seed, set_up_customer)
+}
+
+// This runs twice, with the site and its record and without them, and fails if an outsider sees any
+// difference. It tries every word of the scene in every input, so the scene has to be small.
+test "nobody outside a survey can tell that it has a site or a record" with scenarios {
+  set_time_limit(5m)
+  two_worlds.run(with_server, worlds => {
+    (ann, bo) = (sign_up("ann"), sign_up("bo"))
+    path = "/surveys/{ann.post("/surveys", `{"title":"Farms"}`).text_at("id")}"
+    _ = worlds.secretly(owner: ann, outsiders: [bo, anonymous()], () => {
+      expect ann.put("{path}/sites/fr", `{"label":"France"}`).status() == 204
+      ann.post("{path}/sites/fr/records", `{"records":{"a":{}}}`)
+    })
+
+    worlds.also_get(["{path}/pool?site=fr&variable=crop"])
+  })
 }
