@@ -12,3 +12,17 @@
 4. Every record that I selected is counted exactly once, under one category or one stated kind of missing answer for each variable.
 5. A record that was accepted is never lost, counted twice or left with a code that means nothing.
 6. Only my site's partners and the survey's coordinators can read my site's records, or change them or its codes. Nobody outside the survey sees any of it.
+
+## Other rules
+- A site's codes may overlap each other, and needn't cover every category or number.
+- A reference category that no selected code covers is listed by itself, with no codes. A range of numbers that no selected code covers is in no band, so dropping a site can remove a band, though it never widens one.
+- Bands that only touch aren't merged. A band's ends have at most 6 decimal places and are within ±10¹², and others are refused, never rounded. Units aren't converted.
+- A code is 1 to 64 bytes of any text, and is matched exactly. The keys of sites, variables, categories and records are 1 to 64 ASCII letters, digits, `_`, `-` or `.`, and don't begin with `.`. Case matters in both.
+- A site may correct what a code means, and that applies to the records it has already sent. It can't remove a code that a record uses (409).
+- A coordinator may add, relabel and reorder categories. Removing one that a code covers, or changing the kind or unit that a code relies on, gets 409. Existing codes don't cover a new category until their sites say so.
+- A variable can't be deleted while it has codes, nor a site while it has codes, records or partners (409).
+- An unknown code or a repeated id refuses the whole batch (400). A record with no answers is accepted, and counted as missing.
+- A selection has to name at least one site and one variable, and none twice (400).
+- A person has one role in each survey, and a partner has one site. A survey always keeps a coordinator (409). Someone who leaves loses all access, and their site's data stays.
+- An outsider gets 404 for everything in a survey.
+- Surveys and accounts can't be deleted. A member may start 100 surveys.

@@ -1,3 +1,120 @@
 # Shared Survey Codebook
 
-An HTTP service that finds the finest categories that several survey sites' answer codes share, and pools their records by those.
+An HTTP service for research partners who each code their survey answers differently. A coordinator defines fine reference categories, each site describes its own codes as sets of those or as numeric bands, and submits records. For any choice of sites and variables, the service finds the finest categories that they all share, returns the pooled table, and says which site's codes cost the most detail.
+
+## Running it
+    stet build
+    tmp/main
+
+It listens on 127.0.0.1:8080 and saves its data in data/. HOST, PORT and DATA change those, and HOSTS lists the names that it answers to. Anyone who can reach it may sign up.
+
+## An example
+France tells barley from oats, and Poland doesn't. One coordinator does everything here.
+
+```sh
+url=http://127.0.0.1:8080
+field() { python3 -c "import json, sys; print(json.load(sys.stdin)['$1'])"; }
+token=$(curl -s $url/join --json '{"name": "ann", "password": "a long password"}' | field token)
+api() { curl -s -X "$1" "$url$2" -H "Authorization: Bearer $token" ${3:+--json} ${3:+"$3"}; }
+survey=/surveys/$(api POST /surveys '{"title": "Farms 2027"}' | field id)
+
+api PUT $survey/variables/crop '{"kind": "categorical", "label": "Main crop",
+  "categories": {"wheat": "Wheat", "barley": "Barley", "oats": "Oats"}}'
+api PUT $survey/variables/size '{"kind": "numeric", "label": "Farm size", "unit": "ha"}'
+api PUT $survey/sites/fr '{"label": "France"}'
+api PUT $survey/sites/pl '{"label": "Poland"}'
+
+api PUT $survey/sites/fr/codes/crop '{"codes": {
+  "B": {"label": "Blé", "means": {"categories": ["wheat"]}},
+  "O": {"label": "Orge", "means": {"categories": ["barley"]}},
+  "A": {"label": "Avoine", "means": {"categories": ["oats"]}},
+  "-9": {"means": {"missing": "refused"}}}}'
+api PUT $survey/sites/fr/codes/size '{"codes": {
+  "S": {"means": {"band": {"below": 20}}},
+  "L": {"means": {"band": {"from": 20}}}}}'
+api PUT $survey/sites/pl/codes/crop '{"codes": {
+  "1": {"means": {"categories": ["wheat"]}},
+  "2": {"means": {"categories": ["barley", "oats"]}}}}'
+
+api POST $survey/sites/fr/records '{"records": {
+  "f1": {"crop": "O", "size": "L"}, "f2": {"crop": "A", "size": "L"}, "f3": {"crop": "-9"}}}'
+api POST $survey/sites/pl/records '{"records": {"p1": {"crop": "1"}, "p2": {"crop": "2"}}}'
+
+api GET "$survey/pool?site=fr&site=pl&variable=crop&variable=size"
+```
+
+The reply, without the entry for `size` in `variables`:
+
+```json
+{
+  "records": 5,
+  "by_site": {"fr": 3, "pl": 2},
+  "variables": [{
+    "variable": "crop",
+    "label": "Main crop",
+    "categories": [
+      {"label": "Wheat", "reference": ["wheat"], "codes": {"fr": ["B"], "pl": ["1"]}},
+      {"label": "Barley + Oats", "reference": ["barley", "oats"], "codes": {"fr": ["O", "A"], "pl": ["2"]}}
+    ],
+    "counts": [1, 3],
+    "missing": {"refused": 1, "dont_know": 0, "not_applicable": 0, "not_answered": 0, "not_collected": 0},
+    "costs": [
+      {"site": "pl", "gained_without": 1, "merged_alone": 1, "splits": [{"category": 1, "into": 2, "codes": ["2"]}]},
+      {"site": "fr", "gained_without": 0, "merged_alone": 0, "splits": []}
+    ]
+  }],
+  "table": [
+    {"answers": [0, "not_collected"], "records": 1, "by_site": {"pl": 1}},
+    {"answers": [1, 1], "records": 2, "by_site": {"fr": 2}},
+    {"answers": [1, "not_collected"], "records": 1, "by_site": {"pl": 1}},
+    {"answers": ["refused", "not_answered"], "records": 1, "by_site": {"fr": 1}}
+  ],
+  "costs": [
+    {"site": "pl", "gained_without": 1, "merged_alone": 1},
+    {"site": "fr", "gained_without": 0, "merged_alone": 0}
+  ],
+  "costliest": ["pl"]
+}
+```
+
+## Reading the reply
+- **`table`** has a line for each combination of answers that occurs. `answers` follows the order of `variables`, and each is a position in that variable's `categories`, from 0, or a kind of missing answer.
+- **A category** has its `reference` categories or its `band`, and each site's `codes` in it. A site that isn't in `codes` has no way to report that category, so its lack of records there isn't a finding.
+- **Missing answers** are `refused`, `dont_know` or `not_applicable` if the site's code says so, `not_answered` if the record leaves the variable out, and `not_collected` if the site has no codes for it.
+- **`gained_without`** is how many more categories the other sites' codes would fall into if this site were dropped. `splits` says which categories would come apart, and this site's codes in them.
+- **`merged_alone`** is how many distinctions the site's codes erase by themselves, among the reference categories or the edges of the selected sites' bands.
+- **`costliest`** goes by `gained_without` and then `merged_alone`, each added up over the variables. It has every site that ties, and is empty if no site costs anything.
+
+## Routes
+`POST /join` and `POST /login` take a `name` and a `password`, and return a `token` to send as a bearer token. `POST /logout` ends it. `POST /surveys` starts a survey with you as its coordinator, and `GET /surveys` lists yours. The rest are under `/surveys/ID`:
+
+| Route | For | Who may |
+|-|-|-|
+| `GET` | Its title, sites and people | Anyone in the survey |
+| `PUT`, `DELETE /people/NAME` | An account's role: `{"role": "coordinator"}`, `{"role": "analyst"}` or `{"role": "partner", "site": "fr"}` | Coordinators. Anyone may remove themselves |
+| `PUT`, `DELETE /sites/SITE` | A site | Coordinators |
+| `PUT`, `DELETE /variables/VARIABLE` | A variable | Coordinators |
+| `GET /variables`, `/variables/VARIABLE` | The variables | Anyone in the survey |
+| `PUT`, `DELETE /sites/SITE/codes/VARIABLE` | All of a site's codes for a variable | Its partners, and coordinators |
+| `GET /sites/SITE/codes/VARIABLE` | The same | Anyone in the survey |
+| `POST`, `GET /sites/SITE/records` | A batch of records by id, or a page of them | Its partners, and coordinators |
+| `DELETE /sites/SITE/records/RECORD` | One record | Its partners, and coordinators |
+| `GET /pool?site=…&variable=…` | The pooled table | Anyone in the survey |
+
+A band includes its `from` and not its `below`, is in the variable's unit, and is open at an end that's left out. A record replaces the one with the same id at its site. A batch is saved whole or not at all. If a list has a `next`, pass it as `?from=` to get the rest. An error has an `error` code, a `message`, and often the `field` at fault.
+
+A survey may have 50 sites, 100 variables, 500 people and 200,000 records. A variable may have 1,000 categories, and a site 1,000 codes for it, which name at most 10,000 categories between them. A batch may have 1,000 records, and a table 10 variables. At those limits a table takes about 4 seconds. All data is kept in memory, and 200,000 records of 100 answers each need up to about 5 GB.
+
+## What's proved, and what's tested
+Proved, for every input:
+- The step that groups reference categories (src/sets.stet) divides no code, and merges two categories only if every grouping that divides no code does. Leaving out codes never merges two that were apart.
+- The step that merges bands (src/bands.stet) returns bands that don't overlap, and places each code in one that holds it whole. None can be cut without dividing a code, or reaches beyond its codes. After codes are left out, each band lies within one from before.
+- The table's counts add up to the number of records that were read for it, and each line's count is the number of those that were placed on it.
+- A route can only open a survey's variables, codes and records for someone who has a role in it. This trusts sign-in and the store.
+
+Checked on every change, which isn't saved if it breaks one of them: who may change what, that every code fits its variable, that every answer is one of its site's codes, and the quotas.
+
+Only tested:
+- Turning named codes into the numbers that the proved steps use, naming the results, placing each record, the counts by site and by variable, and the costs. The groupings, the counts and `gained_without` are compared with slow models on generated codebooks, and the rest has examples.
+- That the right records are read for a selection, and that only a site's own people can list them.
+- That an accepted batch survives a crash, a power loss or a disk fault, and that a retry counts nothing twice.

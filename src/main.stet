@@ -1,4 +1,13 @@
 // A service that pools survey records from sites that each code their answers differently.
+//
+// What must never happen, and what stops it:
+// - A code is divided, categories are merged for no reason, or dropping a site merges some. The
+//   claims in sets.stet and bands.stet rule those out, and grouping.tests covers the code around
+//   them.
+// - A record is left out of the table or counted twice. See pool.stet's claims, and pool.tests.
+// - A saved answer or code loses its meaning, or the wrong person changes one. `State.rules`
+//   refuses that, whichever route tries.
+// - Someone reads what isn't for them. Rows can only be opened through access.stet.
 
 import cores
 import settings
