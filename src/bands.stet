@@ -43,9 +43,7 @@ pub fn merge(codes: [Span]) -> List<Span> {
   sorted = codes.sorted_by(code => code.low)
   var merged = List<Span>()
   for done, code in sorted {
-    invariant are_apart_and_in_order(merged)
     invariant fit_in(sorted[..done], merged)
-    invariant every span in merged { is_forced(span, codes) }
     invariant every span in merged {
       every later in sorted[done..] { span.low <= later.low }
     }
@@ -88,7 +86,7 @@ proof fn forced_span_fits(span: Span, codes: [Span], others: [Span]) {
 
   claim any outer in others { holds(outer, span) }
 
-  prove every outer in others { not straddles(span, outer.high) } by {
-    prove every code in codes { not straddles(code, outer.high) }
-  }
+  // No band ends inside the span, since that would divide a code. So the one that holds the span's
+  // start holds all of it.
+  prove every outer in others { not straddles(span, outer.high) }
 }

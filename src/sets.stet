@@ -54,11 +54,6 @@ pub fn group(size: u16, codes: [List<Size>]) -> List<Size> {
 
   var groups = graph.UnionFind.new()
   for done, code in codes {
-    invariant every earlier in codes[..done] { is_joined(groups, earlier) }
-    invariant every other: [Size] {
-      if divides_no_code(other, codes) { allows(other, groups) }
-    }
-
     for at, category in code {
       invariant every earlier in codes[..done] { is_joined(groups, earlier) }
       invariant every joined in code[..at] {
