@@ -429,6 +429,61 @@ test "each route keeps surveys apart" with scenarios {
   ])
 }
 
+// The requests that the access test can't make up, since their parts have to agree with each other:
+// a pool of two variables, each case of a code's meaning, and each kind of variable.
+const intricate_requests: List<(Text, Text, Text)> = [
+  ("GET", "/pool?site=fr&site=pl&variable=crop&variable=size", ""),
+  ("PUT", "/variables/land", crop),
+  ("PUT", "/variables/herd", size),
+  ("PUT", "/variables/crop", crop.replace("Main crop", "Crop")),
+  ("PUT", "/variables/size", size.replace("Farm size", "Size")),
+  ("PUT", "/sites/fr/codes/crop", french_crops.replace(`["oats"]`, `["oats","vines"]`)),
+  ("PUT", "/sites/pl/codes/size", one_code(`{"band":{"from":1,"below":3}}`)),
+  ("PUT", "/sites/pl/codes/size", one_code(`{"missing":"dont_know"}`)),
+]
+
+fn send(client: TestClient, method: Str, path: Str, body: Str) -> Reply {
+  if method == "GET" { client.get(path) } else { client.put(path, body) }
+}
+
+// What the coordinator sees of everything that those requests could change.
+fn Team.codebook(self) -> List<Text> {
+  paths = ["/variables", "/sites/fr/codes/crop", "/sites/pl/codes/size"]
+  paths.map(path => @coordinator.get("{@path}{path}").body)
+}
+
+test "another survey's people are refused the requests that the access test can't make up"
+    with scenarios {
+  with_server(() => {
+    (team, other) = (full_team("ann"), full_team("bo"))
+    leaver = team.add_person("leaver", `{"role":"coordinator"}`)
+    expect team.coordinator.delete("{team.path}/people/leaver").status() == 204
+
+    // Bo coordinates his own survey, and that gives him no more than an analyst's rights in Ann's.
+    expect team.coordinator.put("{team.path}/people/bo", `{"role":"analyst"}`).status() == 204
+    boss = other.add_person("boss", `{"role":"coordinator"}`)
+    untouched = other.codebook()
+    for (method, path, body) in intricate_requests {
+      (before, url) = (team.codebook(), "{team.path}{path}")
+      for outsider in [boss, other.french, other.polish, other.analyst, leaver] {
+        refused = send(outsider, method, url, body)
+        expect refused.status() == 404
+        expect refused.body == send(outsider, method, "/surveys/unknown{path}", body).body
+      }
+
+      is_read = method == "GET"
+      expect send(anonymous(), method, url, body).status() == 401
+      expect send(other.coordinator, method, url, body).status() == if is_read { 200 } else { 403 }
+      expect team.codebook() == before
+
+      // The request itself is a good one, and only reaches the survey that it names.
+      expect send(team.coordinator, method, url, body).status() == if is_read { 200 } else { 204 }
+      expect (team.codebook() == before) == is_read
+      expect other.codebook() == untouched
+    }
+  })
+}
+
 // This sends thousands of generated requests, and fails if one breaks a rule in state.stet, causes
 // a panic or gets a 500.
 test "no sequence of requests breaks a rule" (seed: request_search.Seed) with scenarios {
