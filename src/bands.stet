@@ -8,7 +8,7 @@ spec fn holds(outer: Span, inner: Span) -> Bool {
 }
 
 // A boundary at `edge` would divide the span.
-spec fn straddles(span: Span, edge: Int) -> Bool { span.low < edge < span.high }
+pub spec fn straddles(span: Span, edge: Int) -> Bool { span.low < edge < span.high }
 
 spec fn are_apart_and_in_order(spans: [Span]) -> Bool {
   every i in 0..spans.size {
@@ -24,7 +24,7 @@ spec fn fit_in(fine: [Span], coarse: [Span]) -> Bool {
 }
 
 // The span begins and ends where codes do, and can't be cut anywhere without dividing one.
-spec fn is_forced(span: Span, codes: [Span]) -> Bool {
+pub spec fn is_forced(span: Span, codes: [Span]) -> Bool {
   (any code in codes { code.low == span.low })
     and (any code in codes { code.high == span.high })
     and every edge: Int {

@@ -2,7 +2,8 @@
 import json { Json }
 import ./bands { Span }
 import ./codebook { CodeName }
-import ./grouping { Grouping, Shapes }
+import ./grouping { Grouping }
+import ./merging { Shapes }
 import ./names { Key }
 import ./sets
 

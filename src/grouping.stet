@@ -1,10 +1,12 @@
-// Works out the pooled categories of one variable, and where each site's codes go among them. It
-// turns codes into the plain numbers that sets.stet and bands.stet work on, and back.
+// Works out the pooled categories of one variable, and where each site's codes go among them.
 import json { Json }
-import ./bands { Span }
-import ./codebook { Band, CodeName, Codes, Number, Reason, Reference, Variable }
+import ./codebook { Band, CodeName, Codes, Meaning, Number, Reason, Variable }
+import ./merging { Shapes }
 import ./names { Key }
-import ./sets
+import ./promises {
+  divides_no_code, extent, extents, fit_in, is_finest, list_their_codes, lists, meaning_of,
+  place_of,
+}
 
 pub type Missing =
   | refused
@@ -40,64 +42,254 @@ pub type SiteCodes = Map<Key, Codes>
 // A code that gives an answer, and the position of its category.
 pub data Placed { site: Key, name: CodeName, category: Size }
 
-// What each such code covers.
-pub type Shapes = sets(Sets) | spans(List<Span>)
-
 // `placed` and `shapes` have the same codes, in the same order.
 pub type Grouping {
   pub readonly categories: List<Category>,
   pub readonly placed: List<Placed>,
   pub readonly shapes: Shapes,
-  places: Map<Key, Map<CodeName, Place>>,
+  pub readonly sites: ProofOnly<SiteCodes>,
+  places: Places,
 }
+  claim has_every_place(@places, extents(@categories), @sites)
 
-pub fn Grouping.new(variable: Variable, sites: SiteCodes) -> Grouping {
-  match variable {
-    :categorical(defined) => {
-      numbered = as_sets(defined.categories, sites)
-      pooled = number_groups(sets.group(numbered.size, numbered.codes))
-      positions = numbered.codes.map(code => pooled[code[0]])
-      assemble(name_groups(defined.categories, pooled), sites, positions, :sets(numbered))
-    }
-    :numeric(defined) => {
-      spans = as_spans(sites)
-      merged = bands.merge(spans)
-      positions = spans.map(span => bands.position(merged, span))
-      categories = merged.map(span => name_band(to_band(span), defined.unit))
-      assemble(categories, sites, positions, :spans(spans))
-    }
+// By site and code.
+type Places = Map<Key, Map<CodeName, Place>>
+
+spec fn has_every_place(places: Places, pooled: [Meaning], sites: SiteCodes) -> Bool {
+  every site: Key {
+    places.has(site) == sites.has(site)
+      and if places.get(site) is some(own) {
+        every name: CodeName { own.get(name) == place_of(pooled, sites, site, name) }
+      }
   }
 }
 
-pub fn Grouping.place(self, site: Str, answer: CodeName?) -> Place {
+pub fn Grouping.new(variable: Variable, sites: SiteCodes) -> Grouping {
+  // No site's code is divided between two pooled categories.
+  claim divides_no_code(extents(result.categories), variable, sites)
+
+  // Nothing is merged unless the sites' codes force it.
+  claim is_finest(extents(result.categories), variable, sites)
+  claim list_their_codes(result.categories, sites)
+  claim identical(result.sites, sites)
+
+  (names, meanings) = answer_codes(sites)
+  merged = merging.merge(variable, meanings)
+  placed = List.filled_by(names.size, at => Placed {
+    site: names[at].0,
+    name: names[at].1,
+    category: merged.positions[at],
+  })
+
+  members = members_of(merged.pooled.size, placed)
+  categories =
+    List.filled_by(merged.pooled.size, at => describe(variable, merged.pooled[at], members[at]))
+  prove extents(categories) == merged.pooled
+  prove divides_no_code(merged.pooled, variable, sites)
+  prove every other: [Meaning] {
+    if divides_no_code(other, variable, sites) { fit_in(meanings, other) }
+  }
+
+  prove is_finest(merged.pooled, variable, sites)
+  prove are_placed(placed, merged.pooled, sites)
+  proof placed_codes_are_listed(categories, placed, sites)
+  Grouping {
+    categories,
+    places: places_of(proof_only(merged.pooled), sites, placed),
+    placed,
+    shapes: merged.shapes,
+    sites: proof_only(sites),
+  }
+}
+
+pub fn Grouping.place(self, site: Key, answer: CodeName?) -> Place {
+  claim result == place_of(extents(@categories), @sites, site, answer)
+
   places = @places.get(site) else return :missing(:not_collected)
   code = answer else return :missing(:not_answered)
   places.get(code) else panic("a saved answer is one of its site's codes")
 }
 
-// `positions` has the category of each code that isn't a missing answer, in the order of `sites`.
-fn assemble(
-  take categories: List<Category>,
-  sites: SiteCodes,
-  positions: [Size],
-  take shapes: Shapes,
-) -> Grouping {
-  var places = Map<Key, Map<CodeName, Place>>(), placed = List<Placed>()
+// Dropping sites from a selection never makes the grouping coarser: each category of the smaller
+// selection lies within one of the larger's.
+pub fn dropping_sites_never_coarsens(
+  variable: Variable,
+  all: SiteCodes,
+  dropped: Set<Key>,
+) -> ProofOnly<Bool> {
+  claim result
+
+  kept = all.filter((site, _) => not dropped.has(site))
+  (larger, smaller) = (Grouping(variable, all), Grouping(variable, kept))
+  proof promises.fewer_sites_are_finer(
+    variable,
+    all,
+    kept,
+    extents(larger.categories),
+    extents(smaller.categories),
+  )
+  proof_only(fit_in(extents(smaller.categories), extents(larger.categories)))
+}
+
+// Returns the site and name of each code that isn't a missing answer, and what it means.
+fn answer_codes(sites: SiteCodes) -> (List<(Key, CodeName)>, List<Meaning>) {
+  claim are_answer_codes(result.0, result.1, sites)
+  claim every site, codes in sites {
+    every name, code in codes { code.means is :missing(_) or result.0.has((site, name)) }
+  }
+
+  var names = List<(Key, CodeName)>(), meanings = List<Meaning>()
   for site, codes in sites {
-    edit own = places.get_or_insert(site, Map())
     for name, code in codes {
-      if code.means is :missing(reason) {
-        own[name] = :missing(stated(reason))
-      } else {
-        category = positions[placed.size]
-        own[name] = :category(category)
-        categories[category].codes.get_or_insert(site, []).push(name)
-        placed.push(Placed { site, name, category })
-      }
+      if code.means is :missing(_) { continue }
+      names.push((site, name))
+      meanings.push(code.means)
     }
   }
 
-  Grouping { categories, placed, shapes, places }
+  (names, meanings)
+}
+
+spec fn are_answer_codes(names: [(Key, CodeName)], meanings: [Meaning], sites: SiteCodes) -> Bool {
+  names.size == meanings.size and every at, means in meanings {
+    means is not :missing(_) and meaning_of(sites, names[at].0, names[at].1) == means
+  }
+}
+
+// `placed` has every code that gives an answer, each in the one category that holds it.
+spec fn are_placed(placed: [Placed], pooled: [Meaning], sites: SiteCodes) -> Bool {
+  promises.are_apart(pooled)
+    and (every code in placed {
+      code.category < pooled.size
+        and meaning_of(sites, code.site, code.name) is some(means)
+        and promises.holds(pooled[code.category], means)
+    })
+    and every site, codes in sites {
+      every name, code in codes {
+        code.means is :missing(_) or any each in placed { each.site == site and each.name == name }
+      }
+    }
+}
+
+spec fn has_code(codes: Map<Key, List<CodeName>>, site: Key, name: CodeName) -> Bool {
+  codes.get(site) is some(names) and names.has(name)
+}
+
+spec fn has_just_those_at(
+  codes: Map<Key, List<CodeName>>,
+  category: Int,
+  placed: [Placed],
+) -> Bool {
+  every site: Key {
+    every name: CodeName {
+      has_code(codes, site, name) == any code in placed {
+        code.site == site and code.name == name and code.category == category
+      }
+    }
+  }
+}
+
+// Returns each site's codes in each of `size` categories.
+fn members_of(size: Size, placed: [Placed]) -> List<Map<Key, List<CodeName>>> {
+  claim result.size == size
+  claim every category, codes in result { has_just_those_at(codes, category, placed) }
+
+  var members = List.filled(size, Map<Key, List<CodeName>>())
+  for done, code in placed {
+    invariant members.size == size
+    invariant every category, codes in members {
+      has_just_those_at(codes, category, placed[..done])
+    }
+
+    members[code.category].get_or_insert(code.site, []).push(code.name)
+  }
+
+  members
+}
+
+proof fn placed_codes_are_listed(categories: [Category], placed: [Placed], sites: SiteCodes) {
+  require are_placed(placed, extents(categories), sites)
+  require every at, category in categories { has_just_those_at(category.codes, at, placed) }
+
+  claim list_their_codes(categories, sites)
+
+  spec pooled = extents(categories)
+  prove every code in placed {
+    if meaning_of(sites, code.site, code.name) is some(means) {
+      every at, category in categories {
+        promises.holds(extent(category), means) == (at == code.category)
+      }
+    }
+  } by {
+    if meaning_of(sites, code.site, code.name) is some(means) {
+      promises.only_one_holds(pooled, code.category, means)
+    }
+  }
+
+  prove every site: Key {
+    every name: CodeName {
+      if meaning_of(sites, site, name) is some(means) and means is not :missing(_) {
+        any code in placed { code.site == site and code.name == name }
+      }
+    }
+  }
+}
+
+fn places_of(pooled: ProofOnly<List<Meaning>>, sites: SiteCodes, placed: [Placed]) -> Places {
+  proved require are_placed(placed, pooled, sites)
+
+  claim has_every_place(result, pooled, sites)
+
+  var places = Map<Key, Map<CodeName, Place>>()
+  for site, codes in sites {
+    invariant every key: Key { places.has(key) == (sites.has(key) and not _rest.has(key)) }
+    invariant every key, own in places {
+      sites.get(key) is some(its) and has_missing_places(own, its)
+    }
+
+    places[site] = missing_places(codes)
+  }
+
+  for done, code in placed {
+    invariant every site: Key { places.has(site) == sites.has(site) }
+    invariant every site, own in places {
+      every name: CodeName {
+        own.get(name) == place_of(pooled, sites, site, name)
+          or any later in placed[done..] { later.site == site and later.name == name }
+      }
+    }
+
+    prove place_of(pooled, sites, code.site, code.name) == Place.category(code.category) by {
+      if meaning_of(sites, code.site, code.name) is some(means) {
+        promises.only_one_holds(pooled, code.category, means)
+      }
+    }
+
+    places[code.site][code.name] = :category(code.category)
+  }
+
+  places
+}
+
+spec fn has_missing_places(places: Map<CodeName, Place>, codes: Codes) -> Bool {
+  every name: CodeName {
+    if codes.get(name)?.means is some(:missing(reason)) {
+      places.get(name) == Place.missing(stated(reason))
+    } else {
+      not places.has(name)
+    }
+  }
+}
+
+fn missing_places(codes: Codes) -> Map<CodeName, Place> {
+  claim has_missing_places(result, codes)
+
+  var places = Map<CodeName, Place>()
+  for name, code in codes {
+    if code.means is :missing(reason) { places[name] = :missing(stated(reason)) }
+  }
+
+  places
 }
 
 table stated(reason: Reason) -> Missing {
@@ -106,84 +298,31 @@ table stated(reason: Reason) -> Missing {
   :not_applicable => :not_applicable
 }
 
-// ### Sets of reference categories
+fn describe(variable: Variable, pooled: Meaning, codes: Map<Key, List<CodeName>>) -> Category {
+  claim extent(result) == pooled and identical(result.codes, codes)
 
-pub type Sets { pub readonly size: u16, pub readonly codes: List<List<Size>> }
-  claim sets.is_in_range(@codes, @size)
-
-fn as_sets(reference: Reference, sites: SiteCodes) -> Sets {
-  var numbers = Map<Key, Size>(), numbered = List<List<Size>>()
-  for at, key in reference.keys() {
-    invariant every _, number in numbers { number < reference.size }
-
-    numbers[key] = at
-  }
-
-  for _, codes in sites {
-    for _, code in codes {
-      :categories(covered) = code.means else continue
-      numbered.push(
-        covered.map(key => numbers.get(key) else panic("a saved code fits its variable"))
-      )
+  match (variable, pooled) {
+    (:categorical(defined), :categories(keys)) => Category {
+      label: keys.map(key => defined.categories[key]).join(" + "),
+      reference: keys,
+      codes,
     }
-  }
-
-  Sets { size: u16(reference.size), codes: numbered }
-}
-
-// Numbers the groups 0, 1, 2 and so on, in the order that they first appear.
-fn number_groups(labels: [Size]) -> List<Size> {
-  var numbers = Map<Size, Size>(), numbered = List<Size>()
-  for label in labels { numbered.push(numbers.get_or_insert(label, numbers.size)) }
-  numbered
-}
-
-fn name_groups(reference: Reference, pooled: [Size]) -> List<Category> {
-  var groups = Map<Size, List<(Key, Text)>>()
-  for at, entry in reference.entry_list() {
-    groups.get_or_insert(pooled[at], []).push((entry.key, entry.value))
-  }
-
-  groups.map((_, members) => Category {
-    label: members.map(member => member.1).join(" + "),
-    reference: members.map(member => member.0),
-  })
-}
-
-// ### Numeric bands
-
-// These are beyond any Number, so they stand for open ends.
-const no_low = Int.min_value()
-const no_high = Int.max_value()
-
-fn as_spans(sites: SiteCodes) -> List<Span> {
-  var spans = List<Span>()
-  for _, codes in sites {
-    for _, code in codes {
-      :band(band) = code.means else continue
-      spans.push(Span { low: band.from?.units else no_low, high: band.below?.units else no_high })
+    (:numeric(defined), :band(band)) => Category {
+      label: name_band(band, defined.unit),
+      band,
+      codes,
     }
-  }
-
-  spans
-}
-
-fn to_band(span: Span) -> Band {
-  Band {
-    from: if span.low == no_low { none } else { Number.units(span.low) },
-    below: if span.high == no_high { none } else { Number.units(span.high) },
+    else => panic("a pooled category fits its variable")
   }
 }
 
-fn name_band(band: Band, unit: Str) -> Category {
-  label = match (band.from, band.below) {
+fn name_band(band: Band, unit: Str) -> Text {
+  match (band.from, band.below) {
     (none, none) => "any number of {unit}"
     (none, some(below)) => "under {shown(below)} {unit}"
     (some(from), none) => "{shown(from)} {unit} or more"
     (some(from), some(below)) => "{shown(from)} to under {shown(below)} {unit}"
   }
-
-  Category { label, band }
 }
 
 fn shown(number: Number) -> Text { number.text().without_trailing_zeros() }

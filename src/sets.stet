@@ -10,18 +10,18 @@ pub spec fn is_in_range(codes: [List<Size>], size: Int) -> Bool {
   }
 }
 
-spec fn keeps_whole(labels: [Size], code: [Size]) -> Bool {
+pub spec fn keeps_whole(labels: [Size], code: [Size]) -> Bool {
   every a in code {
     every b in code { labels.get(a) == labels.get(b) }
   }
 }
 
-spec fn divides_no_code(labels: [Size], codes: [List<Size>]) -> Bool {
+pub spec fn divides_no_code(labels: [Size], codes: [List<Size>]) -> Bool {
   every code in codes { keeps_whole(labels, code) }
 }
 
 // Whatever `fine` puts together, `coarse` does too.
-spec fn is_as_fine_as(fine: [Size], coarse: [Size]) -> Bool {
+pub spec fn is_as_fine_as(fine: [Size], coarse: [Size]) -> Bool {
   every a in 0..fine.size {
     every b in 0..fine.size {
       if fine[a] == fine[b] { coarse.get(a) == coarse.get(b) }

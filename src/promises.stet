@@ -1,0 +1,164 @@
+// The terms in which the claims about a grouping are stated. Only claims use them, so they share
+// nothing with the code that they judge. A pooled category is described as a code is, by a Meaning.
+import ./codebook { Band, CodeName, Meaning, Variable }
+import ./grouping { Category, Place, SiteCodes }
+import ./names { Key }
+
+pub spec fn has_key(meaning: Meaning, key: Key) -> Bool {
+  meaning is :categories(keys) and keys.has(key)
+}
+
+spec fn band_holds(outer: Band, inner: Band) -> Bool {
+  (if outer.from is some(low) { inner.from is some(from) and low <= from })
+    and (if outer.below is some(high) { inner.below is some(below) and below <= high })
+}
+
+spec fn ends_before(a: Band, b: Band) -> Bool {
+  a.below is some(end) and b.from is some(start) and end <= start
+}
+
+// `outer` has everything that `inner` covers.
+pub spec fn holds(outer: Meaning, inner: Meaning) -> Bool {
+  match inner {
+    :categories(keys) => every key in keys { has_key(outer, key) }
+    :band(band) => outer is :band(wider) and band_holds(wider, band)
+    :missing(_) => false
+  }
+}
+
+// They have a reference category or a number in common.
+pub spec fn overlap(a: Meaning, b: Meaning) -> Bool {
+  match a {
+    :categories(keys) => any key in keys { has_key(b, key) }
+    :band(band) =>
+      b is :band(other) and not ends_before(band, other) and not ends_before(other, band)
+    :missing(_) => false
+  }
+}
+
+pub spec fn are_apart(pooled: [Meaning]) -> Bool {
+  every i in 0..pooled.size {
+    every j in 0..pooled.size { i == j or not overlap(pooled[i], pooled[j]) }
+  }
+}
+
+// Each of `fine` lies wholly in one of `coarse`.
+pub spec fn fit_in(fine: [Meaning], coarse: [Meaning]) -> Bool {
+  every inner in fine {
+    any outer in coarse { holds(outer, inner) }
+  }
+}
+
+// No reference category is left out.
+pub spec fn covers(pooled: [Meaning], variable: Variable) -> Bool {
+  if variable is :categorical(defined) {
+    every key, _ in defined.categories {
+      any category in pooled { has_key(category, key) }
+    }
+  }
+}
+
+// What a site's code means, if it has that code.
+pub spec fn meaning_of(sites: SiteCodes, site: Key, name: CodeName) -> Meaning? {
+  codes = try sites.get(site)
+  codes.get(name)?.means
+}
+
+// The categories don't overlap, and each site's code lies wholly in one, unless it's a missing
+// answer.
+pub spec fn divides_no_code(pooled: [Meaning], variable: Variable, sites: SiteCodes) -> Bool {
+  are_apart(pooled) and covers(pooled, variable) and every site: Key {
+    every name: CodeName {
+      if meaning_of(sites, site, name) is some(means) and means is not :missing(_) {
+        any category in pooled { holds(category, means) }
+      }
+    }
+  }
+}
+
+// No other way of dividing no code has a boundary inside one of these categories.
+pub spec fn is_finest(pooled: [Meaning], variable: Variable, sites: SiteCodes) -> Bool {
+  every other: [Meaning] {
+    if divides_no_code(other, variable, sites) { fit_in(pooled, other) }
+  }
+}
+
+// What the reply says that a category covers. If it has neither a band nor reference categories,
+// or has both, it's given a meaning that lies in nothing, which `is_finest` rules out.
+pub spec fn extent(category: Category) -> Meaning {
+  match (category.reference, category.band) {
+    (some(keys), none) if not keys.is_empty() => :categories(keys)
+    (none, some(band)) => :band(band)
+    else => :missing(:not_applicable)
+  }
+}
+
+pub spec fn extents(categories: [Category]) -> [Meaning] {
+  categories.map(category => extent(category))
+}
+
+pub spec fn lists(category: Category, site: Key, name: CodeName) -> Bool {
+  category.codes.get(site) is some(names) and names.has(name)
+}
+
+// Each category lists the codes that lie in it, and no others.
+pub spec fn list_their_codes(categories: [Category], sites: SiteCodes) -> Bool {
+  every category in categories {
+    every site: Key {
+      every name: CodeName {
+        lists(category, site, name)
+          == (meaning_of(sites, site, name) is some(means) and holds(extent(category), means))
+      }
+    }
+  }
+}
+
+// Where a site's answer has to be counted. It's none for a code that the site doesn't have, or that
+// no category holds.
+pub spec fn place_of(pooled: [Meaning], sites: SiteCodes, site: Key, answer: CodeName?) -> Place? {
+  if not sites.has(site) { return :missing(:not_collected) }
+  name = answer else return :missing(:not_answered)
+  match try meaning_of(sites, site, name) {
+    :missing(:refused) => :missing(:refused)
+    :missing(:dont_know) => :missing(:dont_know)
+    :missing(:not_applicable) => :missing(:not_applicable)
+    means => :category(try Size.of(try pooled.find_where(category => holds(category, means))))
+  }
+}
+
+// Categories that are apart can't both hold a code, so a code has only one place.
+pub proof fn only_one_holds(pooled: [Meaning], at: Int, means: Meaning) {
+  require are_apart(pooled), 0 <= at < pooled.size, holds(pooled[at], means)
+
+  claim every other, category in pooled { holds(category, means) == (other == at) }
+  claim pooled.find_where(category => holds(category, means)) == at
+
+  if means is :categories(keys) { prove keys.has(keys[0]) and has_key(pooled[at], keys[0]) }
+  prove every other, category in pooled {
+    if holds(category, means) { overlap(pooled[at], category) and other == at }
+  }
+}
+
+// Whatever divides none of the sites' codes also divides none of fewer sites'.
+pub proof fn fewer_sites_are_finer(
+  variable: Variable,
+  all: SiteCodes,
+  kept: SiteCodes,
+  larger: [Meaning],
+  smaller: [Meaning],
+) {
+  require every site, codes in kept { all.get(site) is some(same) and identical(same, codes) }
+  require larger.size <= 1 << 48,
+    divides_no_code(larger, variable, all),
+    is_finest(smaller, variable, kept)
+
+  claim fit_in(smaller, larger)
+
+  prove every site: Key {
+    every name: CodeName {
+      if meaning_of(kept, site, name) is some(means) { meaning_of(all, site, name) == means }
+    }
+  }
+
+  prove divides_no_code(larger, variable, kept)
+}
