@@ -4,8 +4,9 @@ import server/http { Request, Response, SignedIn }
 import server/verbs { Verbs }
 import ./access { Viewer }
 import ./codebook { Codes }
+import ./counting { Row }
 import ./names { Key }
-import ./pool { Row, Selected }
+import ./pool { Selected }
 import ./state { database, State }
 
 pub fn add_routes(edit router: http.Router<Text>) {

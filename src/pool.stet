@@ -1,17 +1,16 @@
 // Pools the selected sites' records into one table.
 import json { Json }
-import ./codebook { CodeName, Variable }
+import ./codebook { Meaning, Variable }
+import ./counting {
+  Cell, Row, Shares, belongs_on, count_on_line, place_records, share, tally, total_at,
+  total_on_line,
+}
 import ./costs { Cost, Total }
 import ./grouping { Category, Grouping, Missing, Place, SiteCodes }
 import ./names { Key }
+import ./promises { divides_no_code, extents, is_finest, list_their_codes }
 
 pub data Selected { key: Key, variable: Variable, codes: SiteCodes }
-
-// A record's code for each selected variable, in their order.
-pub type Row = List<CodeName?>
-
-// Where a record is counted, for each selected variable.
-type Cell = List<Place>
 
 pub data Report is Json {
   records: Int,
@@ -38,19 +37,56 @@ pub data Line is Json { answers: Cell, records: Int, by_site: Map<Key, Int> }
 pub fn report(selected: [Selected], sites: Map<Key, List<Row>>) -> Report {
   claim result.records == sites.values().sum(rows => rows.size)
   claim result.table.sum(line => line.records) == result.records
+  claim every site: Key { result.by_site.get(site) == sites.get(site)?.size }
+
+  // Each variable's categories keep the promises about its sites' codes.
+  claim result.variables.size == selected.size and every at, each in selected {
+    result.variables[at].variable == each.key and suit(result.variables[at].categories, each)
+  }
+
+  // Each line counts just the records that belong on it, in all and for each site.
+  claim every line in result.table {
+    line.records > 0
+      and line.records
+        == total_on_line(pooled_in(result.variables), selected, sites.entry_list(), line.answers)
+  }
+
+  claim every line in result.table {
+    every site: Key {
+      (line.by_site.get(site) else 0) == count_on_line(
+        pooled_in(result.variables),
+        selected,
+        site,
+        sites.get(site) else [],
+        line.answers,
+      )
+    }
+  }
+
+  // Every record belongs on a line, and no two lines have the same answers.
+  claim every site, rows in sites {
+    every row in rows {
+      any line in result.table {
+        belongs_on(pooled_in(result.variables), selected, site, row, line.answers)
+      }
+    }
+  }
+
+  claim result.table.all_distinct(line => line.answers)
+
+  // Each category, and each kind of missing answer, counts just the records that land there.
+  claim result.variables.size == selected.size and every at, summary in result.variables {
+    has_counts(summary, selected[at].codes, sites.entry_list(), at)
+  }
 
   groupings = selected.map(each => Grouping(each.variable, each.codes))
-  var cells = List<Cell>(), shares = Map<Cell, Map<Key, Int>>()
-  for site, rows in sites {
-    own = rows.map(row => cell_of(groupings, site, row))
-    for cell, records in tally(own) { shares.get_or_insert(cell, Map()).put(site, records) }
-    cells.append(own)
-  }
-
-  var variables = List<Summary>()
-  for at, each in selected {
-    variables.push(summarize(each, groupings[at], cells.map(cell => cell[at])))
-  }
+  spec pooled = groupings.map(grouping => extents(grouping.categories))
+  (cells, shares) = place_records(groupings, proof_only(selected), sites)
+  variables = List.filled_by(
+    selected.size,
+    at => summarize(selected[at], groupings[at], cells.map(cell => cell[at])),
+  )
+  prove identical(pooled_in(variables), pooled)
 
   totals = costs.totals(sites.keys(), variables.flat_map(summary => summary.costs))
   Report {
@@ -63,9 +99,49 @@ pub fn report(selected: [Selected], sites: Map<Key, List<Row>>) -> Report {
   }
 }
 
-fn tabulate(cells: [Cell], shares: Map<Cell, Map<Key, Int>>) -> List<Line> {
+spec fn pooled_in(variables: [Summary]) -> [[Meaning]] {
+  variables.map(summary => extents(summary.categories))
+}
+
+spec fn suit(categories: [Category], selected: Selected) -> Bool {
+  divides_no_code(extents(categories), selected.variable, selected.codes)
+    and is_finest(extents(categories), selected.variable, selected.codes)
+    and list_their_codes(categories, selected.codes)
+}
+
+spec fn has_counts(
+  summary: Summary,
+  codes: SiteCodes,
+  sites: [MapEntry<Key, List<Row>>],
+  at: Int,
+) -> Bool {
+  summary.counts.size == summary.categories.size
+    and (every position, count in summary.counts {
+      count == total_at(extents(summary.categories), codes, sites, at, :category(position))
+    })
+    and every kind: Missing {
+      summary.missing.get(kind.name) is some(count)
+        and count == total_at(extents(summary.categories), codes, sites, at, :missing(kind))
+    }
+}
+
+fn tabulate(cells: [Cell], shares: Shares) -> List<Line> {
   claim result.sum(line => line.records) == cells.size
-  claim every line in result { line.records == cells.count(cell => cell == line.answers) }
+  claim every line in result {
+    line.records > 0 and line.records == cells.count(cell => cell == line.answers)
+  }
+
+  claim every line in result {
+    every site: Key {
+      (line.by_site.get(site) else 0) == share(shares, line.answers, site)
+    }
+  }
+
+  claim every cell in cells {
+    any line in result { line.answers == cell }
+  }
+
+  claim result.all_distinct(line => line.answers)
 
   var lines = tally(cells).map((cell, records) => {
     Line {
@@ -79,10 +155,6 @@ fn tabulate(cells: [Cell], shares: Map<Cell, Map<Key, Int>>) -> List<Line> {
   lines
 }
 
-fn cell_of(groupings: [Grouping], site: Key, row: Row) -> Cell {
-  List.filled_by(groupings.size, at => groupings[at].place(site, row[at]))
-}
-
 fn is_before(a: Cell, b: Cell) -> Bool {
   for at, place in a {
     if place != b[at] { return place.rank() < b[at].rank() }
@@ -92,6 +164,17 @@ fn is_before(a: Cell, b: Cell) -> Bool {
 }
 
 fn summarize(selected: Selected, grouping: Grouping, places: [Place]) -> Summary {
+  claim result.variable == selected.key and identical(result.categories, grouping.categories)
+  claim result.counts.size == grouping.categories.size
+  claim every position, count in result.counts {
+    count == places.count(place => place == :category(position))
+  }
+
+  claim every kind: Missing {
+    result.missing.get(kind.name) is some(count)
+      and count == places.count(place => place == :missing(kind))
+  }
+
   counts = tally(places)
   Summary {
     variable: selected.key,
@@ -101,17 +184,4 @@ fn summarize(selected: Selected, grouping: Grouping, places: [Place]) -> Summary
     missing: Map.of(Missing.all, kind => (copy kind.name, counts.get(:missing(kind)) else 0)),
     costs: costs.of_sites(grouping, selected.codes.keys()),
   }
-}
-
-// Counts how often each value occurs.
-fn tally<T: Key + Copy>(values: [T]) -> Map<T, Int> {
-  claim every value: T {
-    (result.get(value) else 0) == values.count(each => each == value)
-  }
-
-  claim result.values().sum() == values.size
-
-  var counts = Map<T, Int>()
-  for value in values { counts.increment(value) }
-  counts
 }

@@ -1,3 +1,4 @@
+import ./codebook { CodeName }
 import ./samples {
   CropCode, SizeCode, code_name, crop_codes, crop_variable, site_key, size_codes, size_variable,
 }
