@@ -28,7 +28,7 @@ fn show(caller: SignedIn<Text>, request: Request, survey: Str, selection: Select
 
     var sites = Map<Key, List<Row>>()
     for site in selection.site {
-      sites[site] = access.rows_to_pool(state, viewer, site, selection.variable)
+      sites[site] = state.rows_to_pool(viewer, site, selection.variable)
     }
 
     // A large table is encoded here too, where it doesn't hold up other requests.

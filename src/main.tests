@@ -233,6 +233,18 @@ test "a site's records come in pages" with scenarios {
   })
 }
 
+test "a cursor from one site's list shows nothing of it in another's" with scenarios {
+  with_server(() => {
+    Team { path, french, polish, .. } = full_team("ann")
+    (theirs, own) = ("{path}/sites/fr/records", "{path}/sites/pl/records")
+    blanks = List.filled_by(200, at => "\"a{at}\":\{}").join(",")
+    expect french.post(theirs, "\{\"records\":\{{blanks}}}").int_at("added") == 200
+    cursor = french.get(theirs).text_at("next")
+    expect polish.get("{own}?from={cursor}").body == polish.get(own).body
+    expect polish.get("{theirs}?from={cursor}").status() == 403
+  })
+}
+
 test "a site can't be removed while it has a record, even one with no answers" with scenarios {
   with_server(() => {
     Team { path, coordinator, .. } = new_team("ann")
@@ -504,5 +516,52 @@ test "nobody outside a survey can tell that it has a site or a record" with scen
     })
 
     worlds.also_get(["{path}/pool?site=fr&variable=crop"])
+  })
+}
+
+// The site has one record in both worlds, under different ids. The scene has no variable, since
+// every word of a pooled table would be tried in every input, so the next test covers that route.
+test "an analyst or another site's partner can't tell what a site's record ids are" with scenarios {
+  set_time_limit(5m)
+  role = each(`{"role":"analyst"}`, `{"role":"partner","site":"pl"}`)
+  two_worlds.run(with_server, worlds => {
+    (ann, bo) = (sign_up("ann"), sign_up("bo"))
+    path = "/surveys/{ann.post("/surveys", `{"title":"Farms"}`).text_at("id")}"
+    for site in ["fr", "pl"] {
+      expect ann.put("{path}/sites/{site}", `{"label":"Farms"}`).status() == 204
+    }
+
+    expect ann.put("{path}/people/bo", role).status() == 204
+    (french, polish) = ("{path}/sites/fr/records", "{path}/sites/pl/records")
+    _ = worlds.secretly_either(
+      owner: ann,
+      outsiders: [bo],
+      () => ann.post(french, `{"records":{"a":{}}}`),
+      () => ann.post(french, `{"records":{"b":{}}}`),
+    )
+
+    // Bo guesses the id that the first world has, at that site and at the other.
+    for records in [french, polish] {
+      _ = bo.delete("{records}/a")
+      _ = bo.post(records, `{"records":{"a":{}}}`)
+    }
+
+    _ = bo.delete("{path}/sites/fr")
+  })
+}
+
+test "the pooled table is the same whatever the records' ids are, and their order" with scenarios {
+  with_server(() => {
+    Team { path, french, analyst, .. } = full_team("ann")
+    pool = "{path}/pool?site=fr&site=pl&variable=crop&variable=size"
+    before = analyst.get(pool)
+    var renamed = copy french_records
+    for n in 1..=4 {
+      expect french.delete("{path}/sites/fr/records/f{n}").status() == 204
+      renamed = renamed.replace("\"f{n}\"", "\"farm-{9 - n}\"")
+    }
+
+    expect french.post("{path}/sites/fr/records", renamed).int_at("added") == 4
+    expect before.int_at("records") == 6 and analyst.get(pool).body == before.body
   })
 }

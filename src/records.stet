@@ -4,9 +4,9 @@ import json { Json }
 import server/http { Request, Response, SignedIn }
 import server/verbs { Verbs }
 import ./access { Viewer }
-import ./codebook { Answers, Codes }
+import ./codebook { Codes }
 import ./names { Key }
-import ./state { database, State }
+import ./state { Batch, database, RecordPage, State }
 
 pub fn add_routes(edit router: http.Router<Text>) {
   router.read("GET /surveys/:survey/sites/:site/records", list)
@@ -16,7 +16,6 @@ pub fn add_routes(edit router: http.Router<Text>) {
   })
 }
 
-type Batch = Map<Key, Answers> where 1 <= it.size <= 1_000, "must have 1 to 1,000 records"
 data Submission is Json { records: Batch }
 data Receipt is Json { added: Int, replaced: Int }
 
@@ -33,11 +32,7 @@ fn submit(
     access.must_work_at(state, viewer, site)
     refuse_unknown_codes(state, viewer, site, submission.records)
 
-    replaced = submission.records.count((id, _) => state.records.has((survey, site, id)))
-    for id, answers in submission.records {
-      state.records.put((survey, site, id), viewer.own(answers))
-    }
-
+    replaced = state.save_records(viewer, site, submission.records)
     http.json_of(200, Receipt { added: submission.records.size - replaced, replaced })
   })
 }
@@ -58,7 +53,6 @@ fn refuse_unknown_codes(state: State, viewer: Viewer, site: Str, batch: Batch) {
 }
 
 data Wanted is http.Query { from: Text = "" }
-data RecordList is Json { total: Int, records: Map<Text, Answers>, next: Text? }
 
 fn list(
   caller: SignedIn<Text>,
@@ -66,22 +60,11 @@ fn list(
   survey: Str,
   site: Key,
   wanted: Wanted,
-) -> RecordList {
+) -> RecordPage {
   database.read(request, state => {
     viewer = access.viewer_for(state, caller, survey)
     access.must_work_at(state, viewer, site)
-    page = state.records.all()
-      .under((survey, site))
-      .page(
-        wanted.from,
-        200,
-        ((_, _, id), stored) => (id, access.read_record(viewer, site, stored)),
-      )
-    RecordList {
-      total: state.records.count_under((survey, site)),
-      records: Map.of_pairs(page.items),
-      next: page.next,
-    }
+    state.record_page(viewer, site, wanted.from)
   })
 }
 
@@ -93,12 +76,12 @@ fn delete(
   record: Key,
 ) -> Response {
   database.write(request, caller, (state, tx) => {
-    access.must_work_at(state, access.writer_for(state, tx, survey), site)
-    if not state.records.has((survey, site, record)) {
+    viewer = access.writer_for(state, tx, survey)
+    access.must_work_at(state, viewer, site)
+    if not state.remove_record(viewer, site, record) {
       fail error.not_found("there's no such record")
     }
 
-    state.records.remove((survey, site, record))
     http.empty(204)
   })
 }

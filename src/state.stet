@@ -1,11 +1,13 @@
 // The stored data, and the rules that every change to it has to follow.
-part validity
+part record_table, validity
 
 import json { Json }
 import server/private_rows { Private }
 import server/saved_state { Tx }
 import server/store
+import ./access { Viewer }
 import ./codebook { Answers, CodeName, Codes, Meaning, Variable }
+import ./counting { Row }
 import ./names { Key, Label }
 
 // Everyone in a survey may read its codebook and pool its records. An analyst can do no more.
@@ -49,7 +51,7 @@ pub type State {
   pub codes: store.Table<(Text, Text, Text), Private<Codes>> = store.Table(),
 
   // by survey, site and the site's id for the record
-  pub records: store.Table<(Text, Text, Text), Private<Answers>> = store.Table(),
+  records: store.Table<(Text, Text, Text), Private<Answers>> = store.Table(),
 }
 
 pub State is store.Tables
