@@ -5,8 +5,10 @@ import server/verbs { Verbs }
 import ./access { Viewer }
 import ./codebook { Codes }
 import ./counting { Row }
+import ./grouping
+import ./merging
 import ./names { Key }
-import ./pool { Selected }
+import ./pool { Report, Selected }
 import ./state { database, State }
 
 pub fn add_routes(edit router: http.Router<Text>) {
@@ -24,16 +26,30 @@ fn show(caller: SignedIn<Text>, request: Request, survey: Str, selection: Select
   database.read(request, state => {
     viewer = access.viewer_for(state, caller, survey)
     check_selection(state, viewer, selection)
-    selected = selection.variable.map(key => select(state, viewer, key, selection.site))
-
-    var sites = Map<Key, List<Row>>()
-    for site in selection.site {
-      sites[site] = state.rows_to_pool(viewer, site, selection.variable)
-    }
 
     // A large table is encoded here too, where it doesn't hold up other requests.
-    http.json_of(200, pool.report(selected, sites))
+    http.json_of(200, pooled(state, viewer, selection))
   })
+}
+
+fn pooled(state: State, viewer: Viewer, selection: Selection) -> Report {
+  // The report is made from the saved codes and records of just the selected sites.
+  claim before pool.report(selected, sites) {
+    are_selected(selected, state, viewer.survey_id(), selection)
+      and are_their_rows(sites, state, viewer.survey_id(), selection)
+  }
+
+  claim if succeeds { last pool.report returned made and identical(made, result) }
+
+  // Saved data is valid, so the pool finds a meaning for every code and answer.
+  claim if state.is_valid() {
+    merging.misfit never called and grouping.unknown_answer never called
+  }
+
+  selected = select_all(state, viewer, selection)
+  sites = rows_by_site(state, viewer, selection)
+  proof valid_data_is_meaningful(state, viewer.survey_id(), selection, selected, sites)
+  pool.report(selected, sites)
 }
 
 fn check_selection(state: State, viewer: Viewer, selection: Selection) {
@@ -53,11 +69,76 @@ fn check_selection(state: State, viewer: Viewer, selection: Selection) {
   }
 }
 
+// It has the variable as it's saved, and the codes of each of these sites that has any.
+spec fn is_saved(selected: Selected, state: State, survey: Str, sites: [Key]) -> Bool {
+  state.saved_variable(survey, selected.key) is some(variable)
+    and identical(selected.variable, variable)
+    and every site: Key {
+      identical(
+        selected.codes.get(site),
+        if sites.has(site) { state.saved_codes(survey, site, selected.key) } else { none },
+      )
+    }
+}
+
+spec fn are_selected(all: [Selected], state: State, survey: Str, selection: Selection) -> Bool {
+  all.size == selection.variable.size and every at, each in all {
+    each.key == selection.variable[at] and is_saved(each, state, survey, selection.site)
+  }
+}
+
+spec fn are_their_rows(
+  sites: Map<Key, List<Row>>,
+  state: State,
+  survey: Str,
+  selection: Selection,
+) -> Bool {
+  (every site: Key { sites.has(site) == selection.site.has(site) }) and every site, rows in sites {
+    any ids: [Text] {
+      state.are_rows_of(survey, site, selection.variable, ids, rows)
+    }
+  }
+}
+
+fn select_all(state: State, viewer: Viewer, selection: Selection) -> List<Selected> {
+  claim if succeeds { are_selected(result, state, viewer.survey_id(), selection) }
+
+  selection.variable.map(key => select(state, viewer, key, selection.site))
+}
+
 fn select(state: State, viewer: Viewer, key: Key, sites: [Key]) -> Selected {
+  claim if succeeds {
+    result.key == key and is_saved(result, state, viewer.survey_id(), sites)
+  }
+
   var codes = Map<Key, Codes>()
   for site in sites {
     if access.codes(state, viewer, site, key) is some(own) { codes[site] = own }
   }
 
   Selected { key, variable: access.variable(state, viewer, key), codes }
+}
+
+fn rows_by_site(state: State, viewer: Viewer, selection: Selection) -> Map<Key, List<Row>> {
+  claim are_their_rows(result, state, viewer.survey_id(), selection)
+
+  var sites = Map<Key, List<Row>>()
+  for site in selection.site {
+    sites[site] = state.rows_to_pool(viewer, site, selection.variable)
+  }
+
+  sites
+}
+
+proof fn valid_data_is_meaningful(
+  state: State,
+  survey: Str,
+  selection: Selection,
+  selected: [Selected],
+  sites: Map<Key, List<Row>>,
+) {
+  require are_selected(selected, state, survey, selection)
+  require are_their_rows(sites, state, survey, selection)
+
+  claim if state.is_valid() { pool.is_meaningful(selected, sites) }
 }

@@ -78,6 +78,11 @@ pub spec fn total_at(
   sites.sum(site => count_at(pooled, codes, site.key, site.value, at, place))
 }
 
+pub spec fn has_known_answers(selected: [Selected], site: Key, row: Row) -> Bool {
+  row.size == selected.size
+    and every at, each in selected { promises.is_known(each.codes, site, row[at]) }
+}
+
 // ### Placing the records
 
 spec fn pooled_by(groupings: [Grouping]) -> [[Meaning]] {
@@ -133,6 +138,12 @@ pub fn place_records(
     every row in rows {
       any cell in result.0 { belongs_on(pooled_by(groupings), selected, site, row, cell) }
     }
+  }
+
+  claim if every site, rows in sites {
+    every row in rows { has_known_answers(selected, site, row) }
+  } {
+    grouping.unknown_answer never called
   }
 
   var cells = List<Cell>(), shares = Shares()
@@ -217,6 +228,10 @@ fn cells_of(
     }
   }
 
+  claim if every row in rows { has_known_answers(selected, site, row) } {
+    grouping.unknown_answer never called
+  }
+
   rows.map(row => cell_of(groupings, selected, site, row))
 }
 
@@ -229,6 +244,7 @@ fn cell_of(
   proved require are_for(groupings, selected)
 
   claim belongs_on(pooled_by(groupings), selected, site, row, result)
+  claim if has_known_answers(selected, site, row) { grouping.unknown_answer never called }
 
   List.filled_by(groupings.size, at => groupings[at].place(site, row[at]))
 }

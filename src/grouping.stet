@@ -51,6 +51,7 @@ pub type Grouping {
   places: Places,
 }
   claim has_every_place(@places, extents(@categories), @sites)
+  claim has_every_code(@places, @sites)
 
 // By site and code.
 type Places = Map<Key, Map<CodeName, Place>>
@@ -64,6 +65,12 @@ spec fn has_every_place(places: Places, pooled: [Meaning], sites: SiteCodes) -> 
   }
 }
 
+spec fn has_every_code(places: Places, sites: SiteCodes) -> Bool {
+  every site, own in places {
+    every name: CodeName { meaning_of(sites, site, name) is none or own.has(name) }
+  }
+}
+
 pub fn Grouping.new(variable: Variable, sites: SiteCodes) -> Grouping {
   // No site's code is divided between two pooled categories.
   claim divides_no_code(extents(result.categories), variable, sites)
@@ -72,6 +79,7 @@ pub fn Grouping.new(variable: Variable, sites: SiteCodes) -> Grouping {
   claim is_finest(extents(result.categories), variable, sites)
   claim list_their_codes(result.categories, sites)
   claim identical(result.sites, sites)
+  claim if promises.codes_fit(variable, sites) { merging.misfit never called }
 
   (names, meanings) = answer_codes(sites)
   merged = merging.merge(variable, meanings)
@@ -104,11 +112,14 @@ pub fn Grouping.new(variable: Variable, sites: SiteCodes) -> Grouping {
 
 pub fn Grouping.place(self, site: Key, answer: CodeName?) -> Place {
   claim result == place_of(extents(@categories), @sites, site, answer)
+  claim if promises.is_known(@sites, site, answer) { unknown_answer never called }
 
   places = @places.get(site) else return :missing(:not_collected)
   code = answer else return :missing(:not_answered)
-  places.get(code) else panic("a saved answer is one of its site's codes")
+  places.get(code) else unknown_answer()
 }
+
+pub fn unknown_answer() -> never { panic("a saved answer is one of its site's codes") }
 
 // Dropping sites from a selection never makes the grouping coarser: each category of the smaller
 // selection lies within one of the larger's.
@@ -239,6 +250,7 @@ fn places_of(pooled: ProofOnly<List<Meaning>>, sites: SiteCodes, placed: [Placed
   proved require are_placed(placed, pooled, sites)
 
   claim has_every_place(result, pooled, sites)
+  claim has_every_code(result, sites)
 
   var places = Map<Key, Map<CodeName, Place>>()
   for site, codes in sites {

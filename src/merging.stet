@@ -3,7 +3,7 @@
 import ./bands { Span }
 import ./codebook { Band, Meaning, Number, Reference, Variable }
 import ./names { Key }
-import ./promises { are_apart, covers, fit_in, has_key, holds }
+import ./promises { are_apart, covers, fit_in, fits, has_key, holds }
 import ./sets
 
 // What each code covers.
@@ -28,11 +28,17 @@ pub fn merge(variable: Variable, codes: [Meaning]) -> Merged {
     }
   }
 
+  claim if every code in codes { fits(code, variable) and code is not :missing(_) } {
+    misfit never called
+  }
+
   match variable {
     :categorical(defined) => merge_sets(defined.categories, codes)
     :numeric(_) => merge_bands(codes)
   }
 }
+
+pub fn misfit() -> never { panic("a saved code fits its variable") }
 
 // ### Sets of reference categories
 
@@ -82,8 +88,8 @@ spec fn is_numbered(code: Meaning, keys: [Key], numbers: [Size]) -> Bool {
 fn as_set(reference: Reference, code: Meaning) -> List<Size> {
   claim is_numbered(code, reference.keys(), result)
 
-  :categories(covered) = code else panic("a saved code fits its variable")
-  covered.map(key => Size(reference.position(key) else panic("a saved code fits its variable")))
+  :categories(covered) = code else misfit()
+  covered.map(key => Size(reference.position(key) else misfit()))
 }
 
 spec fn has_only_its_keys(groups: [Meaning], keys: [Key], homes: [Size]) -> Bool {
@@ -217,7 +223,7 @@ spec fn is_span_of(span: Span, meaning: Meaning) -> Bool {
 fn as_span(code: Meaning) -> Span {
   claim is_span_of(result, code)
 
-  :band(band) = code else panic("a saved code fits its variable")
+  :band(band) = code else misfit()
   Span { low: band.from?.units else no_low, high: band.below?.units else no_high }
 }
 

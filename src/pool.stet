@@ -7,6 +7,7 @@ import ./counting {
 }
 import ./costs { Cost, Total }
 import ./grouping { Category, Grouping, Missing, Place, SiteCodes }
+import ./merging
 import ./names { Key }
 import ./promises { divides_no_code, extents, is_finest, list_their_codes }
 
@@ -79,6 +80,11 @@ pub fn report(selected: [Selected], sites: Map<Key, List<Row>>) -> Report {
     has_counts(summary, selected[at].codes, sites.entry_list(), at)
   }
 
+  // No selection of valid data is refused for a code or an answer that has no meaning.
+  claim if is_meaningful(selected, sites) {
+    merging.misfit never called and grouping.unknown_answer never called
+  }
+
   groupings = selected.map(each => Grouping(each.variable, each.codes))
   spec pooled = groupings.map(grouping => extents(grouping.categories))
   (cells, shares) = place_records(groupings, proof_only(selected), sites)
@@ -97,6 +103,14 @@ pub fn report(selected: [Selected], sites: Map<Key, List<Row>>) -> Report {
     costs: totals,
     costliest: costs.costliest(totals),
   }
+}
+
+// Each code fits its variable, and each answer is one of its site's codes.
+pub spec fn is_meaningful(selected: [Selected], sites: Map<Key, List<Row>>) -> Bool {
+  (every each in selected { promises.codes_fit(each.variable, each.codes) })
+    and every site, rows in sites {
+      every row in rows { counting.has_known_answers(selected, site, row) }
+    }
 }
 
 spec fn pooled_in(variables: [Summary]) -> [[Meaning]] {

@@ -58,10 +58,30 @@ pub spec fn covers(pooled: [Meaning], variable: Variable) -> Bool {
   }
 }
 
+pub spec fn fits(means: Meaning, variable: Variable) -> Bool {
+  match means {
+    :categories(keys) => variable is :categorical(defined)
+      and every key in keys { defined.categories.has(key) }
+    :band(_) => variable is :numeric(_)
+    :missing(_) => true
+  }
+}
+
 // What a site's code means, if it has that code.
 pub spec fn meaning_of(sites: SiteCodes, site: Key, name: CodeName) -> Meaning? {
   codes = try sites.get(site)
   codes.get(name)?.means
+}
+
+pub spec fn codes_fit(variable: Variable, sites: SiteCodes) -> Bool {
+  every _, codes in sites {
+    every _, code in codes { fits(code.means, variable) }
+  }
+}
+
+// The answer is left out, or is one of the site's codes.
+pub spec fn is_known(sites: SiteCodes, site: Key, answer: CodeName?) -> Bool {
+  if answer is some(name) { meaning_of(sites, site, name) is not none }
 }
 
 // The categories don't overlap, and each site's code lies wholly in one, unless it's a missing

@@ -6,9 +6,10 @@ import server/private_rows { Private }
 import server/saved_state { Tx }
 import server/store
 import ./access { Viewer }
-import ./codebook { Answers, CodeName, Codes, Meaning, Variable }
+import ./codebook { Answers, CodeName, Codes, Variable }
 import ./counting { Row }
 import ./names { Key, Label }
+import ./promises { fits }
 
 // Everyone in a survey may read its codebook and pool its records. An analyst can do no more.
 pub type Role = coordinator | analyst | partner(Partner)

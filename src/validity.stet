@@ -1,13 +1,12 @@
 // What's true of the saved data between changes, which the pool relies on.
 part of state
 
-pub spec fn fits(means: Meaning, variable: Variable) -> Bool {
-  match means {
-    :categories(keys) => variable is :categorical(defined)
-      and every key in keys { defined.categories.has(key) }
-    :band(_) => variable is :numeric(_)
-    :missing(_) => true
-  }
+pub spec fn State.saved_variable(self, survey: Str, key: Str) -> Variable? {
+  contents(try @variables.row((survey, key)))
+}
+
+pub spec fn State.saved_codes(self, survey: Str, site: Str, variable: Str) -> Codes? {
+  contents(try @codes.row((survey, site, variable)))
 }
 
 spec fn State.has_site(self, survey: Str, site: Str) -> Bool {
