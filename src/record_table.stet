@@ -27,6 +27,17 @@ pub fn State.record_page(self, viewer: Viewer, site: Str, from: Str) -> RecordPa
 pub fn State.save_records(edit self, viewer: Viewer, site: Str, batch: Batch) -> Int {
   proved require access.may_handle_records(self, viewer, site)
 
+  // Every record of the batch is saved as it was sent, and no other is changed or lost.
+  claim every id, answers in batch {
+    @records.row((viewer.survey_id(), site, id)) is some(stored)
+      and identical(contents(stored), answers)
+  }
+
+  claim every key: (Text, Text, Text) {
+    (key.0 == viewer.survey_id() and key.1 == site and any id, _ in batch { id[..] == key.2 })
+      or identical(@records.row(key), (old self).records.row(key))
+  }
+
   survey = viewer.survey_id()
   replaced = batch.count((id, _) => @records.has((survey, site, id)))
   for id, answers in batch { @records.put((survey, site, id), viewer.own(answers)) }
@@ -36,6 +47,15 @@ pub fn State.save_records(edit self, viewer: Viewer, site: Str, batch: Batch) ->
 // Returns false if there's no such record.
 pub fn State.remove_record(edit self, viewer: Viewer, site: Str, id: Str) -> Bool {
   proved require access.may_handle_records(self, viewer, site)
+
+  claim result == ((old self).records.row((viewer.survey_id(), site, id)) is not none)
+  claim every other: (Text, Text, Text) {
+    if other == (viewer.survey_id(), site, id) {
+      @records.row(other) is none
+    } else {
+      identical(@records.row(other), (old self).records.row(other))
+    }
+  }
 
   key = (viewer.survey_id(), site, id)
   if not @records.has(key) { return false }
