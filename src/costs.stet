@@ -28,8 +28,41 @@ pub fn of_sites(grouping: Grouping, sites: [Key]) -> List<Cost> {
     .sorted_by(cost => (-cost.gained_without, -cost.merged_alone))
 }
 
+// There's a total for each site, and it adds up that site's costs.
+pub spec fn add_up(totals: [Total], sites: [Key], costs: [Cost]) -> Bool {
+  totals.size == sites.size
+    and (every site in sites {
+      any total in totals { total.site == site }
+    })
+    and every total in totals {
+      total.gained_without
+          == costs.filter(cost => cost.site == total.site).sum(cost => cost.gained_without)
+        and total.merged_alone
+          == costs.filter(cost => cost.site == total.site).sum(cost => cost.merged_alone)
+    }
+}
+
+spec fn costs_more(a: Total, b: Total) -> Bool {
+  a.gained_without > b.gained_without
+    or (a.gained_without == b.gained_without and a.merged_alone > b.merged_alone)
+}
+
+// A site is named if it costs something, and no other costs more.
+pub spec fn are_costliest(named: [Key], totals: [Total]) -> Bool {
+  every site: Key {
+    named.has(site) == any total in totals {
+      total.site == site
+        and (total.gained_without != 0 or total.merged_alone != 0)
+        and every other in totals { not costs_more(other, total) }
+    }
+  }
+}
+
 // Returns the costliest first.
 pub fn totals(sites: [Key], costs: [Cost]) -> List<Total> {
+  claim add_up(result, sites, costs)
+  claim every at in 1..result.size { not costs_more(result[at], result[at - 1]) }
+
   all = sites.map(site => {
     own = costs.filter(cost => cost.site == site)
     Total {
@@ -46,6 +79,8 @@ fn Total.weight(self) -> (Int, Int) { (@gained_without, @merged_alone) }
 
 // Returns every site that ties for the highest cost, or none if no site costs anything.
 pub fn costliest(totals: [Total]) -> List<Key> {
+  claim are_costliest(result, totals)
+
   worst = totals.map(total => total.weight()).max() else return []
   if worst == (0, 0) { return [] }
   totals.filter(total => total.weight() == worst).map(total => total.site)

@@ -1,6 +1,9 @@
 import ./codebook { Variable }
 import ./grouping { SiteCodes }
-import ./samples { CropCode, SizeCode, crop_codes, crop_variable, size_codes, size_variable }
+import ./samples {
+  Crop, CropCode, code_name, site_key, SizeCode, crop_codes, crop_variable, size_codes,
+  size_variable,
+}
 
 fn costs_for(variable: Variable, sites: SiteCodes) -> List<Cost> {
   of_sites(Grouping(variable, sites), sites.keys())
@@ -85,4 +88,86 @@ test "what's gained is what dropping the site really gives" (
 ) {
   expect_gains_are_real(crop_variable(), crop_codes(crops.map(codes => copy codes[..])))
   expect_gains_are_real(size_variable(), size_codes(bands.map(codes => copy codes[..])))
+}
+
+// ### A model of the costs, which calls none of the code that groups
+
+// A code, as the crops or the whole numbers that it covers.
+data Plain { site: Key, name: CodeName, covers: Set<Int> }
+
+fn plain_codes<T>(sites: [List<T>], covers: fn(T) -> List<Int>) -> List<Plain> {
+  var all = List<Plain>()
+  for site, codes in sites {
+    for at, code in codes {
+      all.push(Plain { site: site_key(site), name: code_name(at), covers: Set.of(covers(code)) })
+    }
+  }
+
+  all.filter(code => not code.covers.is_empty())
+}
+
+// Joins codes that have anything in common, and returns what each group covers.
+fn joined(codes: [Plain]) -> List<Set<Int>> {
+  var groups = List<Set<Int>>()
+  for code in codes {
+    var group = copy code.covers
+    for other in groups.filter(other => other.has_any(code.covers)) { group.add_all(other) }
+    groups.retain(other => not other.has_any(code.covers))
+    groups.push(group)
+  }
+
+  groups
+}
+
+// Each group of all the codes that's more than one group of the other sites' codes.
+fn model_splits(grouping: Grouping, codes: [Plain], site: Key) -> List<Split> {
+  without = joined(codes.filter(code => code.site != site))
+  var splits = List<Split>()
+  for group in joined(codes) {
+    into = without.count(piece => group.has_all(piece))
+    if into < 2 { continue }
+    names =
+      codes.filter(code => code.site == site and group.has_all(code.covers)).map(code => code.name)
+    category = grouping.categories.find_where(each => each.codes.get(site)?.has(names[0]) == true)
+      else panic("every code is listed")
+    splits.push(Split { category, into, codes: names })
+  }
+
+  splits.sorted_by(split => split.category)
+}
+
+fn expect_costs(variable: Variable, sites: SiteCodes, codes: [Plain], erased_by: fn(Key) -> Int) {
+  (grouping, costs) = (Grouping(variable, sites), costs_for(variable, sites))
+  expect costs.map(cost => cost.site).sorted() == sites.keys().sorted()
+  for cost in costs {
+    expect cost.splits == model_splits(grouping, codes, cost.site)
+    expect cost.merged_alone == erased_by(cost.site)
+  }
+
+  weights = costs.map(cost => (cost.gained_without, cost.merged_alone))
+  expect weights == weights.sorted().reversed()
+  top = costs.filter(cost => (cost.gained_without, cost.merged_alone) == weights[0])
+  expect worst(costs) == if weights[0] == (0, 0) { [] } else { top.map(cost => cost.site) }
+}
+
+test "the costs of sets agree with a model" (a: [CropCode; 4], b: [CropCode; 2], c: CropCode) {
+  sites: List<List<CropCode>> = [copy a[..], copy b[..], [c]]
+  codes = plain_codes(sites, code => code.crops().map(crop => Int(crop)))
+  expect_costs(
+    crop_variable(),
+    crop_codes(sites),
+    codes,
+    site => joined(codes.filter(code => code.site == site)).sum(group => group.size - 1),
+  )
+}
+
+test "the costs of bands agree with a model" (a: [SizeCode; 4], b: [SizeCode; 2], c: SizeCode) {
+  sites: List<List<SizeCode>> = [copy a[..], copy b[..], [c]]
+  numbers = List.filled_by(8, n => Int(n))
+  codes = plain_codes(sites, code => numbers.filter(n => code.has(n)))
+  edges = numbers[1..].filter(n => codes.any(code => code.covers.has(n - 1) != code.covers.has(n)))
+  expect_costs(size_variable(), size_codes(sites), codes, site => {
+    own = codes.filter(code => code.site == site)
+    edges.count(n => own.any(code => code.covers.has(n - 1) and code.covers.has(n)))
+  })
 }

@@ -80,6 +80,10 @@ pub fn report(selected: [Selected], sites: Map<Key, List<Row>>) -> Report {
     has_counts(summary, selected[at].codes, sites.entry_list(), at)
   }
 
+  // The costliest sites are named by their costs over all the variables.
+  claim costs.add_up(result.costs, sites.keys(), result.variables.flat_map(each => each.costs))
+  claim costs.are_costliest(result.costliest, result.costs)
+
   // No selection of valid data is refused for a code or an answer that has no meaning.
   claim if is_meaningful(selected, sites) {
     merging.misfit never called and grouping.unknown_answer never called
