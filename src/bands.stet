@@ -3,14 +3,14 @@
 // The numbers from `low` up to but not including `high`, so bands that only touch share nothing.
 pub data Span { low: Int, high: Int } where low < high
 
-spec fn holds(outer: Span, inner: Span) -> Bool {
+pub spec fn holds(outer: Span, inner: Span) -> Bool {
   outer.low <= inner.low and inner.high <= outer.high
 }
 
 // A boundary at `edge` would divide the span.
 pub spec fn straddles(span: Span, edge: Int) -> Bool { span.low < edge < span.high }
 
-spec fn are_apart_and_in_order(spans: [Span]) -> Bool {
+pub spec fn are_apart_and_in_order(spans: [Span]) -> Bool {
   every i in 0..spans.size {
     every j in 0..i { spans[j].high <= spans[i].low }
   }

@@ -1,11 +1,9 @@
 // Measures how much detail each site's codes cost a selection.
 import json { Json }
-import ./bands { Span }
 import ./codebook { CodeName }
 import ./grouping { Grouping }
-import ./merging { Shapes }
 import ./names { Key }
-import ./sets
+import ./regrouping { edges_of, merged_by, regroup }
 
 // A site's cost for one variable.
 // - `gained_without` is how many more categories the other sites' codes would fall into if it were
@@ -22,7 +20,7 @@ pub data Total is Json { site: Key, gained_without: Int, merged_alone: Int }
 
 // Returns the costliest first.
 pub fn of_sites(grouping: Grouping, sites: [Key]) -> List<Cost> {
-  edges = if grouping.shapes is :spans(spans) { edges_of(spans) } else { [] }
+  edges = edges_of(grouping.shapes)
   sites
     .map(site => cost_of(grouping, edges, site))
     .sorted_by(cost => (-cost.gained_without, -cost.merged_alone))
@@ -87,6 +85,8 @@ pub fn costliest(totals: [Total]) -> List<Key> {
 }
 
 fn cost_of(grouping: Grouping, edges: [Int], site: Key) -> Cost {
+  proved require regrouping.are_edges_of(edges, grouping.shapes)
+
   var own = List<Size>(), others = List<Size>()
   for at, code in grouping.placed {
     if code.site == site { own.push(at) } else { others.push(at) }
@@ -114,39 +114,4 @@ fn cost_of(grouping: Grouping, edges: [Int], site: Key) -> Cost {
     merged_alone: merged_by(grouping.shapes, edges, own),
     splits,
   }
-}
-
-// Pools only the codes at these positions, and returns a label for each one's category.
-fn regroup(shapes: Shapes, kept: [Size]) -> List<Size> {
-  match shapes {
-    :sets(all) => {
-      codes = kept.map(at => all.codes[at])
-      labels = sets.group(all.size, codes)
-      codes.map(code => labels[code[0]])
-    }
-    :spans(all) => {
-      codes = kept.map(at => all[at])
-      merged = bands.merge(codes)
-      codes.map(code => bands.position(merged, code))
-    }
-  }
-}
-
-// Counts the distinctions that the codes at these positions erase by themselves.
-fn merged_by(shapes: Shapes, edges: [Int], own: [Size]) -> Int {
-  match shapes {
-    :sets(all) => all.size - Set.of(sets.group(all.size, own.map(at => all.codes[at]))).size
-    :spans(all) => bands.merge(own.map(at => all[at])).sum(span => {
-      edges.partition_point(edge => edge < span.high)
-        - edges.partition_point(edge => edge <= span.low)
-    })
-  }
-}
-
-// Returns each edge once, in order.
-fn edges_of(spans: [Span]) -> List<Int> {
-  var edges = spans.map(span => span.low) + spans.map(span => span.high)
-  edges.sort()
-  edges.dedup()
-  edges
 }
