@@ -3,7 +3,7 @@ import json { Json }
 import ./codebook { CodeName }
 import ./grouping { Grouping }
 import ./names { Key }
-import ./regrouping { edges_of, merged_by, regroup }
+import ./regrouping { are_edges_of, are_tied, edges_of, erased_by, merged_by, regroup }
 
 // A site's cost for one variable.
 // - `gained_without` is how many more categories the other sites' codes would fall into if it were
@@ -20,10 +20,14 @@ pub data Total is Json { site: Key, gained_without: Int, merged_alone: Int }
 
 // Returns the costliest first.
 pub fn of_sites(grouping: Grouping, sites: [Key]) -> List<Cost> {
+  claim are_exact(result, grouping, sites)
+
   edges = edges_of(grouping.shapes)
-  sites
-    .map(site => cost_of(grouping, edges, site))
-    .sorted_by(cost => (-cost.gained_without, -cost.merged_alone))
+  var costs = List<Cost>()
+  for site in sites { costs.push(cost_of(grouping, edges, site)) }
+  costs.sort_by(cost => (-cost.gained_without, -cost.merged_alone))
+  prove every cost in costs { is_exact(cost, grouping, edges) }
+  costs
 }
 
 // There's a total for each site, and it adds up that site's costs.
@@ -85,20 +89,66 @@ pub fn costliest(totals: [Total]) -> List<Key> {
 }
 
 fn cost_of(grouping: Grouping, edges: [Int], site: Key) -> Cost {
-  proved require regrouping.are_edges_of(edges, grouping.shapes)
+  proved require are_edges_of(edges, grouping.shapes)
 
-  var own = List<Size>(), others = List<Size>()
-  for at, code in grouping.placed {
-    if code.site == site { own.push(at) } else { others.push(at) }
+  claim result.site == site and is_exact(result, grouping, edges)
+
+  (own, others) = (positions(grouping, site, true), positions(grouping, site, false))
+  splits = splits_of(grouping, site, count_pieces(grouping, others))
+  Cost {
+    site,
+    gained_without: splits.sum(split => split.into - 1),
+    merged_alone: merged_by(grouping.shapes, edges, own),
+    splits,
+  }
+}
+
+// Returns the positions of the site's own codes, or else of all the others.
+fn positions(grouping: Grouping, site: Key, are_own: Bool) -> List<Size> {
+  claim every at: Size {
+    result.has(at) == (grouping.placed.get(at) is some(code) and (code.site == site) == are_own)
   }
 
-  // Dropping a site never merges anything, so each new category is a piece of one old one.
+  List
+    .filled_by(grouping.placed.size, at => Size(at))
+    .filter(at => (grouping.placed[at].site == site) == are_own)
+}
+
+// Dropping a site never merges anything, so each new category is a piece of one old one.
+fn count_pieces(grouping: Grouping, kept: [Size]) -> List<Int> {
+  claim result.size == grouping.categories.size
+  claim every category, count in result { count == pieces_in(grouping, kept, category) }
+
+  labels = regroup(grouping.shapes, kept)
   var pieces = List.filled(grouping.categories.size, 0), seen = Set<Size>()
-  for at, label in regroup(grouping.shapes, others) {
+  for done, label in labels {
+    invariant pieces.size == grouping.categories.size
+    invariant every each: Size { seen.has(each) == labels[..done].has(each) }
+    invariant every category, count in pieces {
+      count == range_list(0, done).count(i => starts_piece(grouping, kept, category, i))
+    }
+
+    prove seen.has(label) == is_tied_to_earlier(grouping, kept, done)
     if seen.has(label) { continue }
     seen.add(label)
-    pieces[grouping.placed[others[at]].category] += 1
+    pieces[grouping.placed[kept[done]].category] += 1
   }
+
+  pieces
+}
+
+fn splits_of(grouping: Grouping, site: Key, pieces: [Int]) -> List<Split> {
+  claim every split in result {
+    split.into >= 2
+      and pieces.get(split.category) == split.into
+      and has_codes(split, grouping, site)
+  }
+
+  claim every category, into in pieces {
+    into < 2 or any split in result { split.category == category }
+  }
+
+  claim result.all_distinct(split => split.category)
 
   var splits = List<Split>()
   for category, into in pieces {
@@ -108,10 +158,57 @@ fn cost_of(grouping: Grouping, edges: [Int], site: Key) -> Cost {
     splits.push(Split { category, into, codes })
   }
 
-  Cost {
-    site,
-    gained_without: splits.sum(split => split.into - 1),
-    merged_alone: merged_by(grouping.shapes, edges, own),
-    splits,
-  }
+  splits
+}
+
+// ### Terms for the claims about one variable
+
+spec fn is_tied_to_earlier(grouping: Grouping, kept: [Size], i: Int) -> Bool {
+  0 <= i < kept.size and any j in 0..i { are_tied(grouping.shapes, kept, kept[i], kept[j]) }
+}
+
+// The kept code at `i` is in this category, and is the first of its piece.
+spec fn starts_piece(grouping: Grouping, kept: [Size], category: Int, i: Int) -> Bool {
+  kept.get(i) is some(at)
+    and grouping.placed.get(at) is some(code)
+    and code.category == category
+    and not is_tied_to_earlier(grouping, kept, i)
+}
+
+// How many categories this one's kept codes fall into without the rest.
+spec fn pieces_in(grouping: Grouping, kept: [Size], category: Int) -> Int {
+  range_list(0, kept.size).count(i => starts_piece(grouping, kept, category, i))
+}
+
+spec fn has_codes(split: Split, grouping: Grouping, site: Key) -> Bool {
+  grouping.categories.get(split.category)?.codes.get(site) == split.codes
+}
+
+// The splits are the categories that come apart without the site, each once.
+spec fn is_exact(cost: Cost, grouping: Grouping, edges: [Int]) -> Bool {
+  others = positions(grouping, cost.site, false)
+  cost.merged_alone == erased_by(grouping.shapes, edges, positions(grouping, cost.site, true))
+    and cost.gained_without == cost.splits.sum(split => split.into - 1)
+    and cost.splits.all_distinct(split => split.category)
+    and (every split in cost.splits {
+      split.into >= 2
+        and split.into == pieces_in(grouping, others, split.category)
+        and has_codes(split, grouping, cost.site)
+    })
+    and every category in 0..grouping.categories.size {
+      pieces_in(grouping, others, category) < 2
+        or any split in cost.splits { split.category == category }
+    }
+}
+
+// There's a cost for each site, and it's exact.
+pub spec fn are_exact(costs: [Cost], grouping: Grouping, sites: [Key]) -> Bool {
+  costs.size == sites.size
+    and (every site in sites {
+      any cost in costs { cost.site == site }
+    })
+    and any edges: [Int] {
+      are_edges_of(edges, grouping.shapes)
+        and every cost in costs { is_exact(cost, grouping, edges) }
+    }
 }

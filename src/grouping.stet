@@ -71,6 +71,18 @@ spec fn has_every_code(places: Places, sites: SiteCodes) -> Bool {
   }
 }
 
+// `placed` and `shapes`, from which the costs are worked out, have just these sites' codes.
+pub spec fn Grouping.has_codes_of(self, variable: Variable, sites: SiteCodes) -> Bool {
+  are_placed(@placed, extents(@categories), sites) and any meanings: [Meaning] {
+    are_meanings_of(meanings, @placed, sites) and merging.are_shapes_of(@shapes, variable, meanings)
+  }
+}
+
+spec fn are_meanings_of(meanings: [Meaning], placed: [Placed], sites: SiteCodes) -> Bool {
+  meanings.size == placed.size
+    and every at, code in placed { meaning_of(sites, code.site, code.name) == meanings[at] }
+}
+
 pub fn Grouping.new(variable: Variable, sites: SiteCodes) -> Grouping {
   // No site's code is divided between two pooled categories.
   claim divides_no_code(extents(result.categories), variable, sites)
@@ -79,6 +91,7 @@ pub fn Grouping.new(variable: Variable, sites: SiteCodes) -> Grouping {
   claim is_finest(extents(result.categories), variable, sites)
   claim list_their_codes(result.categories, sites)
   claim identical(result.sites, sites)
+  claim result.has_codes_of(variable, sites)
   claim if promises.codes_fit(variable, sites) { merging.misfit never called }
 
   (names, meanings) = answer_codes(sites)
@@ -100,6 +113,7 @@ pub fn Grouping.new(variable: Variable, sites: SiteCodes) -> Grouping {
 
   prove is_finest(merged.pooled, variable, sites)
   prove are_placed(placed, merged.pooled, sites)
+  prove are_meanings_of(meanings, placed, sites)
   proof placed_codes_are_listed(categories, placed, sites)
   Grouping {
     categories,

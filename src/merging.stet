@@ -18,10 +18,18 @@ pub spec fn keeps_whole(merged: Merged, codes: [Meaning]) -> Bool {
   }
 }
 
+// The shapes are the codes' own, as numbers.
+pub spec fn are_shapes_of(shapes: Shapes, variable: Variable, codes: [Meaning]) -> Bool {
+  match shapes {
+    :sets(all) => variable is :categorical(defined) and are_sets_of(all, defined.categories, codes)
+    :spans(all) => are_spans_of(all, codes)
+  }
+}
+
 // None of `codes` may be a missing answer.
 pub fn merge(variable: Variable, codes: [Meaning]) -> Merged {
   claim are_apart(result.pooled) and covers(result.pooled, variable)
-  claim keeps_whole(result, codes)
+  claim keeps_whole(result, codes) and are_shapes_of(result.shapes, variable, codes)
   claim every other: [Meaning] {
     if are_apart(other) and covers(other, variable) and fit_in(codes, other) {
       fit_in(result.pooled, other)
@@ -51,7 +59,14 @@ spec fn has_every_key(pooled: [Meaning], reference: Reference) -> Bool {
   }
 }
 
+spec fn are_sets_of(all: Sets, reference: Reference, codes: [Meaning]) -> Bool {
+  all.size == reference.size
+    and all.codes.size == codes.size
+    and every at, code in codes { is_numbered(code, reference.keys(), all.codes[at]) }
+}
+
 fn merge_sets(reference: Reference, codes: [Meaning]) -> Merged {
+  claim result.shapes is :sets(all) and are_sets_of(all, reference, codes)
   claim are_apart(result.pooled) and has_every_key(result.pooled, reference)
   claim keeps_whole(result, codes)
   claim every other: [Meaning] {
@@ -181,7 +196,12 @@ proof fn groups_fit(groups: [Meaning], keys: [Key], homes: [Size], other: [Meani
 const no_low = Int.min_value()
 const no_high = Int.max_value()
 
+spec fn are_spans_of(all: [Span], codes: [Meaning]) -> Bool {
+  all.size == codes.size and every at, code in codes { is_span_of(all[at], code) }
+}
+
 fn merge_bands(codes: [Meaning]) -> Merged {
+  claim result.shapes is :spans(all) and are_spans_of(all, codes)
   claim are_apart(result.pooled)
   claim keeps_whole(result, codes)
   claim every other: [Meaning] {

@@ -80,6 +80,11 @@ pub fn report(selected: [Selected], sites: Map<Key, List<Row>>) -> Report {
     has_counts(summary, selected[at].codes, sites.entry_list(), at)
   }
 
+  // Each site's cost for a variable is exact, for the grouping that the reply shows.
+  claim result.variables.size == selected.size and every at, summary in result.variables {
+    any grouping: Grouping { has_costs(summary, selected[at], grouping) }
+  }
+
   // The costliest sites are named by their costs over all the variables.
   claim costs.add_up(result.costs, sites.keys(), result.variables.flat_map(each => each.costs))
   claim costs.are_costliest(result.costliest, result.costs)
@@ -97,6 +102,7 @@ pub fn report(selected: [Selected], sites: Map<Key, List<Row>>) -> Report {
     at => summarize(selected[at], groupings[at], cells.map(cell => cell[at])),
   )
   prove identical(pooled_in(variables), pooled)
+  prove every at, summary in variables { has_costs(summary, selected[at], groupings[at]) }
 
   totals = costs.totals(sites.keys(), variables.flat_map(summary => summary.costs))
   Report {
@@ -143,6 +149,12 @@ spec fn has_counts(
     }
 }
 
+spec fn has_costs(summary: Summary, selected: Selected, grouping: Grouping) -> Bool {
+  identical(summary.categories, grouping.categories)
+    and grouping.has_codes_of(selected.variable, selected.codes)
+    and costs.are_exact(summary.costs, grouping, selected.codes.keys())
+}
+
 fn tabulate(cells: [Cell], shares: Shares) -> List<Line> {
   claim result.sum(line => line.records) == cells.size
   claim every line in result {
@@ -183,6 +195,7 @@ fn is_before(a: Cell, b: Cell) -> Bool {
 
 fn summarize(selected: Selected, grouping: Grouping, places: [Place]) -> Summary {
   claim result.variable == selected.key and identical(result.categories, grouping.categories)
+  claim costs.are_exact(result.costs, grouping, selected.codes.keys())
   claim result.counts.size == grouping.categories.size
   claim every position, count in result.counts {
     count == places.count(place => place == :category(position))
