@@ -11,7 +11,7 @@
 3. Dropping a site from my selection never makes the grouping coarser.
 4. Every record that I selected is counted exactly once, under one category or one stated kind of missing answer for each variable.
 5. A record that was accepted is never lost, counted twice or left with a code that means nothing.
-6. Only my site's partners and the survey's coordinators can read my site's records, or change them or its codes. Nobody outside the survey sees any of it.
+6. Only my site's partners and the survey's coordinators can read my site's records or learn their ids, or change them or its codes. Nobody outside the survey sees any of it.
 
 ## Other rules
 - A site's codes may overlap each other, and needn't cover every category or number.

@@ -106,15 +106,38 @@ A band includes its `from` and not its `below`, is in the variable's unit, and i
 A survey may have 50 sites, 100 variables, 500 people and 200,000 records. A variable may have 1,000 categories, and a site 1,000 codes for it, which name at most 10,000 categories between them. A batch may have 1,000 records, and a table 10 variables. At those limits a table takes about 4 seconds. All data is kept in memory, and 200,000 records of 100 answers each need up to about 5 GB.
 
 ## What's proved, and what's tested
-Proved, for every input:
-- The step that groups reference categories (src/sets.stet) divides no code, and merges two categories only if every grouping that divides no code does. Leaving out codes never merges two that were apart.
-- The step that merges bands (src/bands.stet) returns bands that don't overlap, and places each code in one that holds it whole. None can be cut without dividing a code, or reaches beyond its codes. After codes are left out, each band lies within one from before.
-- The table's counts add up to the number of records that were read for it, and each line's count is the number of those that were placed on it.
-- A route can only open a survey's variables, codes and records for someone who has a role in it. This trusts sign-in and the store.
+The proofs trust sign-in and the store. Those about a result cover the calls that return one.
 
-Checked on every change, which isn't saved if it breaks one of them: who may change what, that every code fits its variable, that every answer is one of its site's codes, and the quotas.
+### Proved, for every input
+**The pooled table** (src/analysis.stet, src/pool.stet)
+- It's made from the saved variables, and from the codes and records of just the selected sites, with each record read once.
+- No selected site's code is divided between two categories. The categories don't overlap, leave out no reference category, and each lists just the codes that lie in it.
+- No other grouping that divides no code has a boundary inside one of them. After sites are dropped, each category lies within one from before.
+- Every record belongs on exactly one line, going by what its codes mean. Each line counts just those records, in all and for each site. So does each category and each kind of missing answer, and the totals add up.
+- A site's `splits` are just the categories that would come apart without it, each with its number of pieces and the site's codes in it. `gained_without` and `merged_alone` are exact, the totals add them up, and `costliest` has just the sites that cost something and that no other exceeds.
 
-Only tested:
-- Turning named codes into the numbers that the proved steps use, naming the results, placing each record, the counts by site and by variable, and the costs. The groupings, the counts and `gained_without` are compared with slow models on generated codebooks, and the rest has examples.
-- That the right records are read for a selection, and that only a site's own people can list them.
+These stop at the report, before it's written as JSON.
+
+**Saved data** (src/validity.stet, src/record_table.stet)
+- After any change that's saved, by any route, every code still fits its variable, every answer is still one of its site's codes, and every row still belongs to the survey in its key. The first two hold because of the checks below. What's proved is that those checks, which look only at what changed, are enough.
+- On such data, the pool never panics over a code or an answer that has no meaning. Its other guards, such as those on indexes and sums, aren't proved to pass, and it can run out of time or memory.
+- Saving a batch stores each record as it's given, and changes no other. Removing a record removes only that one.
+
+**Access** (src/access.stet, src/record_table.stet)
+- A route can only open a survey's variables, codes and records for someone who has a role in it.
+- A route can only list, save or remove a site's records for a coordinator or one of that site's partners, and a list has no other site's ids.
+- The only other way that a route can read records is the pool's, which gives their answers without their ids, and has no refusal.
+
+The last two rest on the table's being private to the state module, so a function that's added there needs claims of its own. They say nothing of timing. Everyone in a survey can learn how many records a site has, and their answers, from the pool.
+
+### Checked on every change
+A change isn't saved if it breaks one of these: who may change what, that new codes fit their variables, that new answers are among their site's codes, that nothing is removed or redefined while a code, a record or a partner relies on it, that a survey keeps a coordinator, and the quotas. That these checks saw every changed row is itself checked each time.
+
+### Only tested
+- That a good request is accepted, and a bad one gets the right status and not a 500. Generated changes to codes and records are compared with a plain model, and a search sends thousands of other requests.
+- Reading requests and writing JSON, the categories' labels, and the order of the categories, the lines and each variable's costs.
+- That no reply or refusal to an analyst or another site's partner depends on a site's record ids, and that the pooled table doesn't depend on the order that the ids put the records in.
+- That an outsider can't tell what a survey has. The access test tries every route as another survey's people. It notes three kinds of request that it can't make up, which the test after it sends by hand.
 - That an accepted batch survives a crash, a power loss or a disk fault, and that a retry counts nothing twice.
+
+The groupings, the counts and the costs are also compared with slow models, on generated codebooks.

@@ -2,12 +2,13 @@
 //
 // What must never happen, and what stops it:
 // - A code is divided, categories are merged for no reason, or dropping a site merges some. The
-//   claims in sets.stet and bands.stet rule those out, and grouping.tests covers the code around
-//   them.
-// - A record is left out of the table or counted twice. See pool.stet's claims, and pool.tests.
+//   claims in grouping.stet rule those out, in the terms of promises.stet.
+// - A record is left out of the table, counted twice or put on the wrong line, or the wrong site is
+//   blamed for lost detail. See the claims in analysis.stet and pool.stet.
 // - A saved answer or code loses its meaning, or the wrong person changes one. `State.rules`
-//   refuses that, whichever route tries.
-// - Someone reads what isn't for them. Rows can only be opened through access.stet.
+//   refuses that, whichever route tries, and validity.stet proves that no meaning is lost.
+// - Someone reads what isn't for them. Rows can only be opened through access.stet, and records can
+//   only be reached through record_table.stet.
 
 import cores
 import settings
