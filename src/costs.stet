@@ -122,7 +122,6 @@ fn count_pieces(grouping: Grouping, kept: [Size]) -> List<Int> {
   labels = regroup(grouping.shapes, kept)
   var pieces = List.filled(grouping.categories.size, 0), seen = Set<Size>()
   for done, label in labels {
-    invariant pieces.size == grouping.categories.size
     invariant every each: Size { seen.has(each) == labels[..done].has(each) }
     invariant every category, count in pieces {
       count == range_list(0, done).count(i => starts_piece(grouping, kept, category, i))

@@ -221,7 +221,6 @@ fn members_of(size: Size, placed: [Placed]) -> List<Map<Key, List<CodeName>>> {
 
   var members = List.filled(size, Map<Key, List<CodeName>>())
   for done, code in placed {
-    invariant members.size == size
     invariant every category, codes in members {
       has_just_those_at(codes, category, placed[..done])
     }
@@ -268,7 +267,6 @@ fn places_of(pooled: ProofOnly<List<Meaning>>, sites: SiteCodes, placed: [Placed
 
   var places = Map<Key, Map<CodeName, Place>>()
   for site, codes in sites {
-    invariant every key: Key { places.has(key) == (sites.has(key) and not _rest.has(key)) }
     invariant every key, own in places {
       sites.get(key) is some(its) and has_missing_places(own, its)
     }

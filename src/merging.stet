@@ -158,15 +158,6 @@ proof fn labels_divide_no_code(
   require every at, code in codes { is_numbered(code, keys, numbered[at]) }
 
   claim sets.divides_no_code(labels_in(other, keys), numbered)
-
-  spec labels = labels_in(other, keys)
-  prove every at, code in codes { sets.keeps_whole(labels, numbered[at]) } by {
-    prove every home, outer in other {
-      if holds(outer, code) {
-        every number in numbered[at] { labels.get(number) == home }
-      }
-    }
-  }
 }
 
 proof fn groups_fit(groups: [Meaning], keys: [Key], homes: [Size], other: [Meaning]) {
@@ -179,13 +170,11 @@ proof fn groups_fit(groups: [Meaning], keys: [Key], homes: [Size], other: [Meani
 
   claim fit_in(groups, other)
 
-  spec labels = labels_in(other, keys)
   prove every home, group in groups {
     any outer in other { holds(outer, group) }
   } by {
     if group is :categories(members) {
       prove homes.has(home) by { prove members.has(members[0]) }
-      if homes.find(home) is some(first) { prove holds(other[labels[first]], group) }
     }
   }
 }
@@ -275,16 +264,6 @@ proof fn forced_band_fits(
   prove every outer in other {
     if outer is :band(wider) {
       every at in 0..codes.size { not bands.straddles(spans[at], high_of(wider)) }
-    }
-  }
-
-  prove every outer in other {
-    if outer is :band(wider) { not bands.straddles(span, high_of(wider)) }
-  }
-
-  if spans.find_where(code => code.low == span.low) is some(first) {
-    prove every outer in other {
-      if holds(outer, codes[first]) { holds(outer, band) }
     }
   }
 }

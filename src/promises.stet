@@ -152,11 +152,6 @@ pub proof fn only_one_holds(pooled: [Meaning], at: Int, means: Meaning) {
 
   claim every other, category in pooled { holds(category, means) == (other == at) }
   claim pooled.find_where(category => holds(category, means)) == at
-
-  if means is :categories(keys) { prove keys.has(keys[0]) and has_key(pooled[at], keys[0]) }
-  prove every other, category in pooled {
-    if holds(category, means) { overlap(pooled[at], category) and other == at }
-  }
 }
 
 // Whatever divides none of the sites' codes also divides none of fewer sites'.
@@ -174,11 +169,6 @@ pub proof fn fewer_sites_are_finer(
 
   claim fit_in(smaller, larger)
 
-  prove every site: Key {
-    every name: CodeName {
-      if meaning_of(kept, site, name) is some(means) { meaning_of(all, site, name) == means }
-    }
-  }
-
+  // So `larger` is one of the groupings that `smaller` is the finest of.
   prove divides_no_code(larger, variable, kept)
 }

@@ -83,16 +83,7 @@ fn group_sets(all: Sets, kept: [Size]) -> List<Size> {
     }
   }
 
-  codes = kept.map(at => all.codes[at])
-  labels = sets.group(all.size, codes)
-  prove every at in kept { sets.keeps_whole(labels, all.codes.get(at) else []) }
-  prove every other: [Size] {
-    if every at in kept { sets.keeps_whole(other, all.codes.get(at) else []) } {
-      sets.divides_no_code(other, codes)
-    }
-  }
-
-  labels
+  sets.group(all.size, kept.map(at => all.codes[at]))
 }
 
 fn regroup_bands(all: List<Span>, kept: [Size]) -> List<Size> {
@@ -104,15 +95,9 @@ fn regroup_bands(all: List<Span>, kept: [Size]) -> List<Size> {
 
   merged = merge_bands(all, kept)
   positions = kept.map(at => bands.position(merged, all[at]))
+
+  // Codes in different bands can be parted at the end of the lower band.
   prove every span in merged { not is_straddled(all, kept, span.high) }
-  prove every i in 0..kept.size {
-    every j in 0..kept.size {
-      if positions[i] < positions[j] {
-        all[kept[i]].high <= merged[positions[i]].high <= all[kept[j]].low
-          and not is_straddled(all, kept, merged[positions[i]].high)
-      }
-    }
-  }
 
   positions
 }
@@ -171,11 +156,7 @@ fn count_inside(spans: [Span], edges: [Int]) -> Int {
   claim result == edges.count(edge => any span in spans { straddles(span, edge) })
 
   var count = 0
-  for done, span in spans {
-    invariant count == edges.count(edge => any each in spans[..done] { straddles(each, edge) })
-
-    count += count_within(span, edges)
-  }
+  for span in spans { count += count_within(span, edges) }
 
   count
 }
@@ -187,7 +168,8 @@ fn count_within(span: Span, edges: [Int]) -> Int {
 
   start = edges.partition_point(edge => edge <= span.low)
   end = edges.partition_point(edge => edge < span.high)
-  prove start <= end
+
+  // The edges inside the span are one run, with none before it or after it.
   prove edges[..start].count(edge => straddles(span, edge)) == 0
   prove edges[start..end].count(edge => straddles(span, edge)) == end - start
   prove edges[end..].count(edge => straddles(span, edge)) == 0

@@ -153,14 +153,11 @@ proof fn codes_still_fit(before: State, after: State) {
     if before.codes.row(key) is some(old_codes)
         and after.codes.row(key) is some(codes)
         and old_codes == codes {
-      prove before.has_site(key.0, key.1) and after.has_site(key.0, key.1)
       if before.variables.row((key.0, key.2)) is some(was)
           and after.variables.row((key.0, key.2)) is some(now) {
-        prove all_fit(contents(old_codes), contents(was))
         prove contents(old_codes) == contents(codes)
         equal_rows_fit_alike(contents(old_codes), contents(was), contents(codes), contents(now))
         prove if was == now { contents(was) == contents(now) }
-        prove all_fit(contents(codes), contents(now))
       }
     }
   }
