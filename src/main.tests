@@ -2,6 +2,7 @@
 import tasks
 import server/access_test { Customer }
 import server/request_search
+import server/rules
 import server/scenarios { Reply, TestClient, anonymous, as_user, kill, start }
 import server/two_worlds
 
@@ -79,6 +80,49 @@ test "anyone but the last coordinator may leave, and only a coordinator removes 
     expect coordinator.put("{path}/people/ann", `{"role":"analyst"}`).status() == 409
     expect coordinator.put("{path}/people/ann_analyst", `{"role":"coordinator"}`).status() == 204
     expect analyst.delete("{path}/people/ann").status() == 204
+  })
+}
+
+test "a sign-up with an email address is refused, since nobody checks whose it is" with scenarios {
+  with_server(() => {
+    form = "name=marie@example.org&password=marie+password"
+    refused = anonymous().post("/join", form, :form)
+    expect refused.status() == 400 and refused.text_at("error") == "bad_name"
+    expect anonymous().post("/login", form, :form).status() == 401
+  })
+}
+
+// Saves an account such as sign-up made when it took email addresses.
+fn add_older_account() {
+  with saved_state.Store = database.open() {
+    password = members.hash_password("marie password", database)
+    database.change(rules.no_caller(), (_, tx) => {
+      _ = members.add_account(edit tx, "marie@example.org", password, database)
+    })
+  }
+}
+
+fn main_with_older_account() -> u8 {
+  add_older_account() catch _ { return 1 }
+  main()
+}
+
+test "an older account with an email address can lose its access, and can't be given any"
+    with scenarios {
+  scenarios.run(main_with_older_account, () => {
+    login = anonymous().post("/login", "name=marie@example.org&password=marie+password", :form)
+    (marie, ann) = (as_user("marie").with_login(login), sign_up("ann"))
+    path = "/surveys/{marie.post("/surveys", `{"title":"Farms"}`).text_at("id")}"
+    expect marie.put("{path}/people/ann", `{"role":"coordinator"}`).status() == 204
+
+    place = "{path}/people/marie@example.org"
+    expect ann.put(place, `{"role":"analyst"}`).status() == 204
+    expect marie.put("{path}/sites/fr", `{"label":"France"}`).status() == 403
+    expect (if each(true, false) { ann } else { marie }).delete(place).status() == 204
+    expect marie.get(path).status() == 404
+
+    expect ann.put(place, `{"role":"analyst"}`).status() == 404
+    expect marie.get(path).status() == 404
   })
 }
 
