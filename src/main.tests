@@ -1,4 +1,5 @@
 // These tests run the real server on a simulated network, disk and clock.
+import json
 import tasks
 import server/access_test { Customer }
 import server/request_search
@@ -80,6 +81,35 @@ test "anyone but the last coordinator may leave, and only a coordinator removes 
     expect coordinator.put("{path}/people/ann", `{"role":"analyst"}`).status() == 409
     expect coordinator.put("{path}/people/ann_analyst", `{"role":"coordinator"}`).status() == 204
     expect analyst.delete("{path}/people/ann").status() == 204
+  })
+}
+
+// These mean something in an address, a URL or an id, or have another case.
+const name_marks = "@.-_+ /\\%?#;:&=~'Éß"
+type MarkAt = Int where 0 <= it < name_marks.char_count()
+type Marks = List<MarkAt> where it.size <= 3
+
+test "whoever can sign up can be given a role by that name, and lose it" (marks: Marks)
+    with scenarios {
+  name = "m{marks.map(at => "{name_marks.char_list()[at]}").join("x")}org"
+  with_server(() => {
+    login = json.object().put("name", name).put("password", "a long password").finish()
+    joined = anonymous().post("/join", login)
+    if joined.status() != 200 {
+      expect joined.status() == 400 and joined.text_at("error") == "bad_name"
+      expect marks.any(at => name_marks.char_list()[at] is '@' | '/')
+      return
+    }
+
+    (person, ann) = (as_user("person").with_login(joined), sign_up("ann"))
+    path = "/surveys/{ann.post("/surveys", `{"title":"Farms"}`).text_at("id")}"
+    place = "{path}/people/{name.percent_encode()}"
+    for remover in [ann, person] {
+      expect ann.put(place, `{"role":"analyst"}`).status() == 204
+      expect person.get(path).status() == 200
+      expect remover.delete(place).status() == 204
+      expect person.get(path).status() == 404
+    }
   })
 }
 
