@@ -23,6 +23,7 @@
 - A variable can't be deleted while it has codes, nor a site while it has codes, records or partners (409).
 - An unknown code or a repeated id refuses the whole batch (400). A record with no answers is accepted, and counted as missing.
 - A selection has to name at least one site and one variable, and none twice (400).
+- A name can't be an email address (400), since the server can't check whose it is. An older account that has one can be given another role or removed where it already belongs, but can't be added to a survey (404).
 - A person has one role in each survey, and a partner has one site. A survey always keeps a coordinator (409). Someone who leaves loses all access, and their site's data stays.
 - An outsider gets 404 for everything in a survey.
 - Surveys and accounts can't be deleted. A member may start 100 surveys.

@@ -2,10 +2,11 @@
 import error
 import json { Json }
 import server/http { Created, Reply, Request, Response, SignedIn }
+import server/saved_state { Tx }
 import server/verbs { Verbs }
 import ./access
 import ./names { Key, Label }
-import ./state { database, Role, Survey }
+import ./state { database, Role, State, Survey }
 
 pub fn add_routes(edit router: http.Router<Text>) {
   router.read("GET /surveys", list)
@@ -86,6 +87,14 @@ fn delete_site(caller: SignedIn<Text>, request: Request, survey: Str, site: Key)
   })
 }
 
+// An older account may be named by an email address that nobody has checked. It's only found in a
+// survey that it's already in, so it can lose access but can't be let in.
+fn id_for_name(state: State, tx: Tx, survey: Str, name: Str) -> Text? {
+  member = try tx.members.any_by_name(name)
+  if member.unconfirmed and state.role(survey, member.id) is none { return none }
+  member.id
+}
+
 fn put_person(
   caller: SignedIn<Text>,
   request: Request,
@@ -95,15 +104,16 @@ fn put_person(
 ) -> Response {
   database.write(request, caller, (state, tx) => {
     access.writer_for(state, tx, survey).must_coordinate()
-    member = tx.members.by_name(name) else fail error.not_found("nobody has that name")
-    _ = state.surveys.update(survey, row => { row.people[member.id] = role })
+    member_id =
+      id_for_name(state, tx, survey, name) else fail error.not_found("nobody has that name")
+    _ = state.surveys.update(survey, row => { row.people[member_id] = role })
     http.empty(204)
   })
 }
 
 fn delete_person(caller: SignedIn<Text>, request: Request, survey: Str, name: Str) -> Response {
   database.write(request, caller, (state, tx) => {
-    member_id = tx.members.by_name(name)?.id
+    member_id = id_for_name(state, tx, survey, name)
     access.writer_for(state, tx, survey).must_be_able_to_remove(member_id)
     _ = state.surveys.update(survey, row => {
       _ = error.found(row.people.swap_remove(error.found(member_id)))
