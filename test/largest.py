@@ -8,6 +8,7 @@ import json, os, random, subprocess, sys, time, urllib.error, urllib.request
 
 SITES, CODES, RECORDS, BATCH, POOLED = 50, 1000, 200_000, 1000, 10
 VARIABLES = int(sys.argv[1]) if len(sys.argv) > 1 else POOLED
+LABEL = "\N{EAR OF RICE}" * 200  # as many bytes as a label can have
 token, slowest = "", {}
 
 
@@ -58,7 +59,7 @@ def codes(site, v):
         straddling = {"categories": [key("k", 0), key("k", 10)]}
     if site == SITES - 1:
         meanings[0] = straddling
-    return {"codes": {key("c", n): {"means": means} for n, means in enumerate(meanings)}}
+    return {"codes": {key("c", n): {"label": LABEL, "means": m} for n, m in enumerate(meanings)}}
 
 
 def fill(survey):
