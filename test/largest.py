@@ -29,11 +29,21 @@ def call(what, method, path, body=None, status=200):
     return json.loads(text) if text else None
 
 
+def print_times():
+    print("slowest:", ", ".join(f"{what} {seconds:.2f} s" for what, seconds in slowest.items()))
+
+
 def start():
     log = open("server.log", "a")
     server = subprocess.Popen([os.environ["PROGRAM"]], stdout=subprocess.PIPE, stderr=log)
     assert server.stdout.readline(), "the server didn't start"
     return server
+
+
+def new_survey():
+    global token
+    token = call("join", "POST", "/join", {"name": "ann", "password": "a long password"})["token"]
+    return "/surveys/" + call("survey", "POST", "/surveys", {"title": "Farms"}, 201)["id"]
 
 
 def key(prefix, n):
@@ -91,27 +101,31 @@ def pool(survey):
     return report
 
 
-server = start()
-try:
-    token = call("join", "POST", "/join", {"name": "ann", "password": "a long password"})["token"]
-    survey = "/surveys/" + call("survey", "POST", "/surveys", {"title": "Farms"}, 201)["id"]
-    fill(survey)
-
-    fewer = codes(0, 0)
-    del fewer["codes"][key("c", CODES - 1)]
-    call("remove a code", "PUT", f"{survey}/sites/s0/codes/v0", fewer, 204)
-    call("edit a variable", "PUT", f"{survey}/variables/v0", {**variable(0), "label": "New"}, 204)
-    assert len(call("variables", "GET", f"{survey}/variables")["variables"]) == VARIABLES
-    assert call("list", "GET", f"{survey}/sites/s0/records")["total"] == RECORDS
-    before = pool(survey)
-
-    server.kill()
-    server.wait()
+def main():
     server = start()
-    assert pool(survey) == before, "the pooled table changed after a restart"
+    try:
+        survey = new_survey()
+        fill(survey)
 
-    server.terminate()
-    assert server.wait(30) == 0, "the server didn't stop cleanly"
-finally:
-    server.kill()
-    print("slowest:", ", ".join(f"{what} {seconds:.2f} s" for what, seconds in slowest.items()))
+        fewer = codes(0, 0)
+        del fewer["codes"][key("c", CODES - 1)]
+        call("remove a code", "PUT", f"{survey}/sites/s0/codes/v0", fewer, 204)
+        call("edit a variable", "PUT", f"{survey}/variables/v0", {**variable(0), "label": "New"}, 204)
+        assert len(call("variables", "GET", f"{survey}/variables")["variables"]) == VARIABLES
+        assert call("list", "GET", f"{survey}/sites/s0/records")["total"] == RECORDS
+        before = pool(survey)
+
+        server.kill()
+        server.wait()
+        server = start()
+        assert pool(survey) == before, "the pooled table changed after a restart"
+
+        server.terminate()
+        assert server.wait(30) == 0, "the server didn't stop cleanly"
+    finally:
+        server.kill()
+        print_times()
+
+
+if __name__ == "__main__":
+    main()
