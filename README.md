@@ -103,7 +103,9 @@ The reply, without the entry for `size` in `variables`:
 
 A band includes its `from` and not its `below`, is in the variable's unit, and is open at an end that's left out. A record replaces the one with the same id at its site. A batch is saved whole or not at all. If a list has a `next`, pass it as `?from=` to get the rest. An error has an `error` code, a `message`, and often the `field` at fault.
 
-A survey may have 50 sites, 100 variables, 500 people and 200,000 records. A variable may have 1,000 categories, and a site 1,000 codes for it, which name at most 10,000 categories between them. A batch may have 1,000 records, and a table 10 variables. At those limits a table takes about 4 seconds. All data is kept in memory, and 200,000 records of 100 answers each need up to about 5 GB.
+A survey may have 50 sites, 100 variables, 500 people and 200,000 records. A variable may have 1,000 categories, and a site 1,000 codes for it, which name at most 10,000 categories between them. A batch may have 1,000 records in 16 MiB of JSON, and a table 10 variables.
+
+All data is kept in memory, and 200,000 records of 100 answers each need up to about 5 GB. A table at the limits takes 4 to 12 seconds, and up to about 3 GB more while it's made. If the server hasn't that much to spare, or too many are asked for at once, it answers 507, 503 or 504. Removing a code reads all of the site's records, and at the limits other changes wait about a second for it.
 
 ## What's proved, and what's tested
 The proofs trust sign-in and the store. Those about a result cover the calls that return one.

@@ -12,7 +12,8 @@ import ./pool { Report, Selected }
 import ./state { database, State }
 
 pub fn add_routes(edit router: http.Router<Text>) {
-  router.with(http.Options { cpu: 30s, memory: 1 << 30 }, group => {
+  // These have room for the heaviest pool that a survey's limits allow. See slow/heaviest.py.
+  router.with(http.Options { cpu: 30s, memory: 4 << 30 }, group => {
     group.read("GET /surveys/:survey/pool", show)
   })
 }
