@@ -4,7 +4,7 @@
 It runs in an empty folder, with the program's path in PROGRAM and its address in URL. Each record
 answers 10 variables, or as many as the first argument says.
 """
-import json, os, random, subprocess, sys, time, urllib.error, urllib.request
+import functools, json, os, random, subprocess, sys, time, urllib.error, urllib.request
 
 SITES, CODES, RECORDS, BATCH, POOLED = 50, 1000, 200_000, 1000, 10
 VARIABLES = int(sys.argv[1]) if len(sys.argv) > 1 else POOLED
@@ -16,7 +16,7 @@ def call(what, method, path, body=None, status=200):
     headers = {"content-type": "application/json"}
     if token:
         headers["authorization"] = f"Bearer {token}"
-    data = None if body is None else json.dumps(body).encode()
+    data = json.dumps(body).encode() if isinstance(body, dict) else body
     request = urllib.request.Request(os.environ["URL"] + path, data, headers, method=method)
     began = time.monotonic()
     try:
@@ -46,6 +46,7 @@ def new_survey():
     return "/surveys/" + call("survey", "POST", "/surveys", {"title": "Farms"}, 201)["id"]
 
 
+@functools.cache
 def key(prefix, n):
     """Categories, codes and records have the longest names that are allowed."""
     return f"{prefix}{n:063}"
@@ -77,14 +78,16 @@ def fill(survey):
         call("variable", "PUT", f"{survey}/variables/v{v}", variable(v), 204)
     for site in range(SITES):
         call("site", "PUT", f"{survey}/sites/s{site}", {"label": "A site"}, 204)
+        bodies = [json.dumps(codes(site, v), ensure_ascii=False).encode() for v in range(2)]
         for v in range(VARIABLES if site == 0 else POOLED):
-            call("codes", "PUT", f"{survey}/sites/s{site}/codes/v{v}", codes(site, v), 204)
+            call("codes", "PUT", f"{survey}/sites/s{site}/codes/v{v}", bodies[v % 2], 204)
 
     # One site has every record, which is the worst case for removing a code. None uses the last.
     rng = random.Random(1)
+    variables, used = [f"v{v}" for v in range(VARIABLES)], [key("c", n) for n in range(CODES - 1)]
     for first in range(0, RECORDS, BATCH):
         records = {
-            key("r", n): {f"v{v}": key("c", rng.randrange(CODES - 1)) for v in range(VARIABLES)}
+            key("r", n): dict(zip(variables, rng.choices(used, k=VARIABLES)))
             for n in range(first, first + BATCH)
         }
         call("records", "POST", f"{survey}/sites/s0/records", {"records": records})
