@@ -651,7 +651,13 @@ const intricate_requests: List<(Text, Text, Text)> = [
 ]
 
 fn send(client: TestClient, method: Str, path: Str, body: Str) -> Reply {
-  if method == "GET" { client.get(path) } else { client.put(path, body) }
+  match method {
+    "GET" => client.get(path)
+    "PUT" => client.put(path, body)
+    "POST" => client.post(path, body)
+    "DELETE" => client.delete(path)
+    else => panic("the API has no other method")
+  }
 }
 
 // What the coordinator sees of everything that those requests could change.
@@ -712,6 +718,42 @@ test "nobody outside a survey can tell that it has a site or a record" with scen
     })
 
     worlds.also_get(["{path}/pool?site=fr&variable=crop"])
+  })
+}
+
+// That scene has no variable or codes, so here an outsider names ones that exist and ones that
+// don't.
+test "an outsider is answered as if there were no such survey, whatever they name" with scenarios {
+  with_server(() => {
+    (team, eve) = (full_team("ann"), sign_up("eve"))
+    var requests: List<(Text, Text, Text)> = [("GET", "", ""), ("GET", "/variables", "")]
+    for name in ["ann", "ann_fr", "eve", "nobody"] {
+      for method in ["PUT", "DELETE"] {
+        requests.push((method, "/people/{name}", `{"role":"partner","site":"fr"}`))
+      }
+    }
+
+    for site in ["fr", "pl", "xx"] {
+      for method in ["PUT", "DELETE"] { requests.push((method, "/sites/{site}", `{"label":"A"}`)) }
+      for method in ["GET", "POST"] {
+        requests.push((method, "/sites/{site}/records", french_records))
+      }
+
+      requests.push(("DELETE", "/sites/{site}/records/f3", ""))
+      for variable in ["crop", "size", "herd"] {
+        requests.push(("GET", "/pool?site={site}&variable={variable}", ""))
+        for method in ["GET", "PUT", "DELETE"] {
+          requests.push((method, "/variables/{variable}", size))
+          requests.push((method, "/sites/{site}/codes/{variable}", french_sizes))
+        }
+      }
+    }
+
+    for (method, path, body) in requests {
+      refused = send(eve, method, "{team.path}{path}", body)
+      expect refused.status() == 404
+      expect refused.body == send(eve, method, "/surveys/unknown{path}", body).body
+    }
   })
 }
 
