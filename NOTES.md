@@ -2,8 +2,9 @@
 
 ## Open questions
 - **Should a code that no record uses still merge categories?** Here it does, since SPEC.md says that no site's code is ever divided. So the grouping depends on the codebooks alone, and doesn't shift as records arrive. A site can remove a code that it doesn't use.
-- **What does a site's codes "cost"?** Here it's the number of categories that the other selected sites would gain without it. Two sites with the same coarse code hide each other by that measure, so ties are settled by how much a site's codes merge by themselves.
-- **Should small counts be hidden?** Here they aren't, since every record has to land in the table. A cell of one record shows that farm's answers, without its id, to everyone in the survey.
+- **What does a site's codes "cost"?** Here it's the number of categories that the other selected sites would gain without it. Two sites with the same coarse code hide each other by that measure, so ties are settled by how much a site's codes merge by themselves. A third site that merges just one other pair is then named the costliest, though those two may merge many. Ranking by `merged_alone` first would name them, but would also blame a site for detail that nobody else has.
+- **Should small counts be hidden?** Here they aren't, since every record has to land in the table. A cell of one record shows that farm's answers, without its id, to everyone in the survey. Pooling one site on ten variables can give each record a line, and overlapping selections can then be joined into whole records. Hiding small cells wouldn't be enough, since tables can be subtracted, so the other choice is to let only some roles pool.
+- **Who may sign up, and how much may they store?** Here anyone who can reach the server, and only each survey has limits. So one stranger can fill the memory, at about 30 MB a second, and then nobody can add data (507) and no coordinator can remove the stranger's. Reading, and taking access away, still work. The other choices are invitations, or a quota of bytes for each founder. Within a survey, one site can likewise use all 200,000 records.
 
 ## What must always hold
 1. None of my site's codes is ever divided between two pooled categories.
@@ -11,7 +12,8 @@
 3. Dropping a site from my selection never makes the grouping coarser.
 4. Every record that I selected is counted exactly once, under one category or one stated kind of missing answer for each variable.
 5. A record that was accepted is never lost, counted twice or left with a code that means nothing.
-6. Only my site's partners and the survey's coordinators can read my site's records or learn their ids, or change them or its codes. Nobody outside the survey sees any of it.
+6. Only my site's partners and the survey's coordinators can list my site's records or learn their ids, or change them or its codes. Others in the survey see their answers only through the pool, and nobody outside it sees any of it.
+7. A coordinator can always take someone else's access away.
 
 ## Other rules
 - A site's codes may overlap each other, and needn't cover every category or number.

@@ -126,8 +126,8 @@ These stop at the report, before it's written as JSON.
 - Saving a batch stores each record as it's given, and changes no other. Removing a record removes only that one.
 
 **Access** (src/access.stet, src/record_table.stet)
-- A route can only open a survey's variables, codes and records for someone who has a role in it.
-- A route can only list, save or remove a site's records for a coordinator or one of that site's partners, and a list has no other site's ids.
+- A route can only open a survey's variables, codes and records for someone who has a role in it. That doesn't cover its title, sites and people, or which variables and codes exist. Hiding those is only tested.
+- A route can only list, save or remove a site's records for a coordinator or one of that site's partners, and each record in a list has one of that site's ids. A list's answers, `total` and `next` are only tested.
 - The only other way that a route can read records is the pool's, which gives their answers without their ids, and has no refusal.
 
 The last two rest on the table's being private to the state module, so a function that's added there needs claims of its own. They say nothing of timing. Everyone in a survey can learn how many records a site has, and their answers, from the pool.
@@ -139,7 +139,9 @@ A change isn't saved if it breaks one of these: who may change what, that new co
 - That a good request is accepted, and a bad one gets the right status and not a 500. Generated changes to codes and records are compared with a plain model, and a search sends thousands of other requests.
 - Reading requests and writing JSON, the categories' labels, and the order of the categories, the lines and each variable's costs.
 - That no reply or refusal to an analyst or another site's partner depends on a site's record ids, and that the pooled table doesn't depend on the order that the ids put the records in.
-- That an outsider can't tell what a survey has. The access test tries every route as another survey's people. It notes three kinds of request that it can't make up, which the test after it sends by hand.
+- That an outsider can't tell what a survey has. The access test tries every route as another survey's people. It notes three kinds of request that it can't make up, which the test after it sends by hand. Another sends each route an outsider's guesses at the names in a survey.
+- That whoever can sign up can be given a role by their name, and lose it.
+- That a table at the limits fits in the time and memory that it's allowed (test/largest.py, slow/heaviest.py).
 - That an accepted batch survives a crash, a power loss or a disk fault, and that a retry counts nothing twice.
 
 The groupings, the counts and the costs are also compared with slow models, on generated codebooks.
