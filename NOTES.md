@@ -1,10 +1,7 @@
 # Notes
 
 ## Open questions
-- **Should a code that no record uses still merge categories?** Here it does, since SPEC.md says that no site's code is ever divided. So the grouping depends on the codebooks alone, and doesn't shift as records arrive. A site can remove a code that it doesn't use.
-- **What does a site's codes "cost"?** Here it's the number of categories that the other selected sites would gain without it. Two sites with the same coarse code hide each other by that measure, so ties are settled by how much a site's codes merge by themselves. A third site that merges just one other pair is then named the costliest, though those two may merge many. Ranking by `merged_alone` first would name them, but would also blame a site for detail that nobody else has.
-- **Should small counts be hidden?** Here they aren't, since every record has to land in the table. A cell of one record shows that farm's answers, without its id, to everyone in the survey. Pooling one site on ten variables can give each record a line, and overlapping selections can then be joined into whole records. Hiding small cells wouldn't be enough, since tables can be subtracted, so the other choice is to let only some roles pool.
-- **Who may sign up, and how much may they store?** Here anyone who can reach the server, and only each survey has limits. So one stranger can fill the memory, at about 30 MB a second, and then nobody can add data (507) and no coordinator can remove the stranger's. Reading, and taking access away, still work. The other choices are invitations, or a quota of bytes for each founder. Within a survey, one site can likewise use all 200,000 records.
+None.
 
 ## What must always hold
 1. None of my site's codes is ever divided between two pooled categories.
@@ -14,8 +11,17 @@
 5. A record that was accepted is never lost, counted twice or left with a code that means nothing.
 6. Only my site's partners and the survey's coordinators can list my site's records or learn their ids, or change them or its codes. Others in the survey see their answers only through the pool, and nobody outside it sees any of it.
 7. A coordinator can always take someone else's access away.
+8. While a join key is set, nobody gets an account without it, by any route.
+9. The join key never shows in a reply, a log or the saved data.
 
 ## Other rules
+- `JOIN_KEY` is 16 to 200 bytes. Any other value, even an empty one, stops the server before it opens its data.
+- With a key set, a sign-up whose `join_key` is missing or isn't exactly that gets 403 `bad_join_key`, before its name or password is looked at. With none, sign-up is open on a loopback address, and gets 403 `sign_up_closed` on any other.
+- The key gives no role. Setting, changing or removing it leaves accounts, tokens and roles working.
+- Invited people are trusted with space, so a founder or a site has no quota of bytes, and one site may use all of a survey's 200,000 records.
+- Everyone in a survey may pool, and small counts aren't hidden, so a line of the table can show one farm's answers, without its id.
+- A code that no record uses still merges categories, so the grouping depends on the codebooks alone.
+- Cost goes by `gained_without`, and then `merged_alone`, even though sites with the same coarse code hide each other.
 - A site's codes may overlap each other, and needn't cover every category or number.
 - A reference category that no selected code covers is listed by itself, with no codes. A range of numbers that no selected code covers is in no band, so dropping a site can remove a band, though it never widens one.
 - Bands that only touch aren't merged. A band's ends have at most 6 decimal places and are within ±10¹², and others are refused, never rounded. Units aren't converted.
