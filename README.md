@@ -6,7 +6,14 @@ An HTTP service for research partners who each code their survey answers differe
     stet build
     tmp/main
 
-It listens on 127.0.0.1:8080 and saves its data in data/. HOST, PORT and DATA change those, and HOSTS lists the names that it answers to. Anyone who can reach it may sign up.
+It listens on 127.0.0.1:8080 and saves its data in data/. HOST, PORT and DATA change those, and HOSTS lists the names that it answers to.
+
+### Who may sign up
+Set `JOIN_KEY` to a secret of 16 to 200 bytes, and hand it to the people you invite. Wrong guesses aren't limited, so make it a random one, as with `openssl rand -hex 16`. With any other value, even an empty one, the server doesn't start, and leaves its data untouched.
+
+`POST /join` then needs a `join_key` beside `name` and `password`, which has to match exactly. A missing or wrong one gets 403 `bad_join_key`, whether or not the name is taken.
+
+The key only makes an account. A coordinator still has to give that account a role in their survey. To change or remove the key, restart the server. Existing accounts, tokens and roles go on working, so changing a key that has leaked doesn't shut out those who have already used it.
 
 ## An example
 France tells barley from oats, and Poland doesn't. One coordinator does everything here.
@@ -86,7 +93,7 @@ The reply, without the entry for `size` in `variables`:
 - **`costliest`** goes by `gained_without` and then `merged_alone`, each added up over the variables. It has every site that ties, and is empty if no site costs anything.
 
 ## Routes
-`POST /join` and `POST /login` take a `name` and a `password`, and return a `token` to send as a bearer token. `POST /logout` ends it. `POST /surveys` starts a survey with you as its coordinator, and `GET /surveys` lists yours. The rest are under `/surveys/ID`:
+`POST /join` and `POST /login` take a `name` and a `password`, and return a `token` to send as a bearer token. Joining also takes the `join_key`, if the server has one. `POST /logout` ends it. `POST /surveys` starts a survey with you as its coordinator, and `GET /surveys` lists yours. The rest are under `/surveys/ID`:
 
 | Route | For | Who may |
 |-|-|-|

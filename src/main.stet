@@ -21,6 +21,7 @@ import server/private_rows
 import server/saved_state
 import ./access
 import ./accounts
+import ./admission
 import ./analysis
 import ./codes
 import ./records
@@ -50,7 +51,8 @@ fn sign_in(request: http.SignInRequest) -> auth.SignIn<Text> {
   members.identify_caller(request, database.members())
 }
 
-// HOSTS lists the names that the server answers to, and DATA is the folder for its data.
+// HOSTS lists the names that the server answers to, DATA is the folder for its data, and JOIN_KEY
+// is the secret that people need to sign up.
 fn main() {
   system.private_file_modes()  // so that this machine's other users can't read what it saves
   host = settings.host("HOST") else "127.0.0.1"
@@ -60,7 +62,8 @@ fn main() {
 
   // Check the settings first, since opening the data may upgrade it, and that can't be undone.
   http_config.validate(host)
-  with saved_state.Store = database.open() {
+  who_may_join = admission.from_settings()
+  with settings.Given = settings.give(who_may_join), saved_state.Store = database.open() {
     cores.each(config.core_count(port), _ => {
       http.serve(
         host,
