@@ -17,6 +17,7 @@ None.
 ## Other rules
 - `JOIN_KEY` is 16 to 200 bytes. Any other value, even an empty one, stops the server before it opens its data.
 - With a key set, a sign-up whose `join_key` is missing or isn't exactly that gets 403 `bad_join_key`, before its name or password is looked at. With none, sign-up is open on a loopback address, and gets 403 `sign_up_closed` on any other.
+- A `join_key` is text, so nobody can join with a `JOIN_KEY` that isn't UTF-8. One that isn't a string, or is in a body that can't be read, counts as missing. Wrong guesses aren't limited.
 - The key gives no role. Setting, changing or removing it leaves accounts, tokens and roles working.
 - Invited people are trusted with space, so a founder or a site has no quota of bytes, and one site may use all of a survey's 200,000 records.
 - Everyone in a survey may pool, and small counts aren't hidden, so a line of the table can show one farm's answers, without its id.

@@ -13,6 +13,8 @@ Set `JOIN_KEY` to a secret of 16 to 200 bytes, and hand it to the people you inv
 
 `POST /join` then needs a `join_key` beside `name` and `password`, which has to match exactly. A missing or wrong one gets 403 `bad_join_key`, whether or not the name is taken.
 
+With no key, anyone who can reach the server may sign up if it listens on a loopback address, and any `join_key` is ignored. On any other address it runs, but sign-up gets 403 `sign_up_closed`. **A server behind a proxy needs a key too,** since it may listen on 127.0.0.1 while the proxy brings it strangers.
+
 The key only makes an account. A coordinator still has to give that account a role in their survey. To change or remove the key, restart the server. Existing accounts, tokens and roles go on working, so changing a key that has leaked doesn't shut out those who have already used it.
 
 ## An example

@@ -2,8 +2,8 @@
 import json
 import tasks
 import server/scenarios {
-  Checkpoint, Reply, anonymous, as_user, count_files_containing, count_writes_containing,
-  run_command, send_sigterm, start,
+  Checkpoint, Reply, anonymous, as_user, becomes_true, count_files_containing,
+  count_writes_containing, run_command, send_sigterm, start, start_command,
 }
 import ./main
 
@@ -141,6 +141,44 @@ test "with no key set, anyone on this machine may join, and any key is ignored" 
     for i, key in odd_keys {
       expect anonymous().post("/join", login_with_json("odd{i}", key)).status() == 200
     }
+  })
+}
+
+test "with no key set, sign-up is closed on any other address, and members carry on" {
+  host = each("0.0.0.0", "::")
+  scenarios.run(main.main, () => {
+    ann = as_user("ann").with_login(join_as("ann"))
+    start(["HOST={host}"])
+    for reply in [join_as("eve"), join_as("eve", first_key), join_as("ann")] {
+      expect refusal(reply) == "403 sign_up_closed"
+    }
+
+    expect log_in_as("eve").status() == 401
+    expect ann.get("/surveys").status() == 200 and log_in_as("ann").status() == 200
+
+    start(["JOIN_KEY={first_key}"])
+    expect refusal(join_as("eve")) == "403 bad_join_key"
+    expect join_as("eve", first_key).status() == 200
+  })
+}
+
+test "setting a key, and then removing it, leaves accounts, tokens and roles working" {
+  scenarios.run(main.main, () => {
+    ann = as_user("ann").with_login(join_as("ann"))
+    survey = "/surveys/{ann.post("/surveys", `{"title":"Farms"}`).text_at("id")}"
+    send_sigterm()
+
+    // A variable that's given to `start` would stay set for later starts.
+    keyed = start_command("JOIN_KEY={first_key}")
+    expect becomes_true(10s, () => keyed.stdout().contains("ready"))
+    expect refusal(join_as("bob")) == "403 bad_join_key"
+    bob = as_user("bob").with_login(join_as("bob", first_key))
+    expect ann.put("{survey}/people/bob", `{"role":"analyst"}`).status() == 204
+    keyed.signal(:kill)
+
+    start([])
+    expect bob.get(survey).text_at("people.ann.role") == "coordinator"
+    expect log_in_as("bob").status() == 200 and join_as("cat").status() == 200
   })
 }
 

@@ -62,7 +62,7 @@ fn main() {
 
   // Check the settings first, since opening the data may upgrade it, and that can't be undone.
   http_config.validate(host)
-  who_may_join = admission.from_settings()
+  who_may_join = admission.from_settings(host)
   with settings.Given = settings.give(who_may_join), saved_state.Store = database.open() {
     cores.each(config.core_count(port), _ => {
       http.serve(
