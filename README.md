@@ -141,6 +141,12 @@ These stop at the report, before it's written as JSON.
 
 The last two rest on the table's being private to the state module, so a function that's added there needs claims of its own. They say nothing of timing. Everyone in a survey can learn how many records a site has, and their answers, from the pool.
 
+**Sign-up** (src/admission.stet, src/main.stet)
+- An account is only made by `POST /join`, after that request has passed the check for sign-up. package.stet bars the library's other ways to make one, by name.
+- With a key, that check passes just when the key that it's given has the same SHA-256 hash. It always fails if sign-up is closed, and never if it's open.
+
+Getting those from `JOIN_KEY`, `HOST` and the request is only tested.
+
 ### Checked on every change
 A change isn't saved if it breaks one of these: who may change what, that new codes fit their variables, that new answers are among their site's codes, that nothing is removed or redefined while a code, a record or a partner relies on it, that a survey keeps a coordinator, and the quotas. That these checks saw every changed row is itself checked each time.
 
@@ -149,6 +155,8 @@ A change isn't saved if it breaks one of these: who may change what, that new co
 - Reading requests and writing JSON, the categories' labels, and the order of the categories, the lines and each variable's costs.
 - That no reply or refusal to an analyst or another site's partner depends on a site's record ids, and that the pooled table doesn't depend on the order that the ids put the records in.
 - That an outsider can't tell what a survey has. The access test tries every route as another survey's people. It notes three kinds of request that it can't make up, which the test after it sends by hand. Another sends each route an outsider's guesses at the names in a survey.
+- That a bad `JOIN_KEY` stops the server before it writes anything, that a refused sign-up doesn't tell which names are taken, and that accounts outlast a change of key.
+- That the join key isn't in a reply, the log or the saved data. The server keeps only its hash, in memory. Someone who types the key as a name or a label still has it saved like any other.
 - That whoever can sign up can be given a role by their name, and lose it.
 - That a table at the limits fits in the time and memory that it's allowed (test/largest.py, slow/heaviest.py).
 - That an accepted batch survives a crash, a power loss or a disk fault, and that a retry counts nothing twice.

@@ -31,6 +31,13 @@ expect not ["0.0.0.0", "::", "", "10.0.0.1", "128.0.0.1", "::ffff:0.0.0.0"].any(
 expect not ["127.0.0.1.example.org", "2002:7f00:1::", "fe80::1"].any(is_loopback)
 
 pub fn Admission.must_admit(self, offered_key: Str?) {
+  claim if self is :by_key(hash) {
+    succeeds == (offered_key is some(key) and sha256.sha256(key) == hash)
+  }
+
+  claim if self is :open { succeeds }
+  claim if self is :closed { fails }
+
   match self {
     :open => {}
     :closed => fail error.forbidden("this server takes no sign-ups", code: "sign_up_closed")

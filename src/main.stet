@@ -9,6 +9,9 @@
 //   refuses that, whichever route tries, and validity.stet proves that no meaning is lost.
 // - Someone reads what isn't for them. Rows can only be opened through access.stet, and records can
 //   only be reached through record_table.stet.
+// - A stranger gets an account. The claim below has every sign-up go through admission.stet.
+// - The join key is shown or saved. Only its hash outlasts the start, and accounts.tests looks for
+//   it in replies, the log and the disk.
 
 import cores
 import settings
@@ -36,6 +39,11 @@ claim never uses private_rows.read_as except [
   access.writer_for,
   state.State.rules,
 ]
+
+// Each new account's request has been admitted. package.stet bars the other ways to make one.
+claim before members.sign_up_and_log_in inside accounts.join {
+  admission.Admission.must_admit returned _
+}
 
 fn add_routes(edit router: http.Router<Text>) {
   accounts.add_routes(edit router)
