@@ -94,6 +94,8 @@ The reply, without the entry for `size` in `variables`:
 - **`merged_alone`** is how many distinctions the site's codes erase by themselves, among the reference categories or the edges of the selected sites' bands.
 - **`costliest`** goes by `gained_without` and then `merged_alone`, each added up over the variables. It has every site that ties, and is empty if no site costs anything.
 
+**Sites with the same coarse code hide each other.** Dropping one of them gains nothing while another still merges the same categories, so `costliest` can name a site that merges far less. To spot that, look in a variable's `costs` for two or more sites whose `merged_alone` is well above their `gained_without`, and in its `categories` for a wide one that each of them covers with a single code. Then pool again with only one of those sites. If they were hiding each other, its `gained_without` goes up.
+
 ## Routes
 `POST /join` and `POST /login` take a `name` and a `password`, and return a `token` to send as a bearer token. Joining also takes the `join_key`, if the server has one. `POST /logout` ends it. `POST /surveys` starts a survey with you as its coordinator, and `GET /surveys` lists yours. The rest are under `/surveys/ID`:
 

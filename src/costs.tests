@@ -37,6 +37,16 @@ test "two sites with the same coarse code are both named" {
   expect worst(costs) == ["s1", "s2"]
 }
 
+test "sites that hide each other can be spotted as README.md says" {
+  fine = Crop.all.map(crop => CropCode.one(crop))
+  (slight, coarse) = (CropCode.two(:maize, :vines), CropCode.three(:wheat, :barley, :oats))
+  hidden = costs_for(crop_variable(), crop_codes([fine, [slight], [coarse], [coarse]]))
+  expect brief(hidden) == ["s1 1 1", "s2 0 2", "s3 0 2", "s0 0 0"] and worst(hidden) == ["s1"]
+
+  shown = costs_for(crop_variable(), crop_codes([fine, [slight], [coarse]]))
+  expect brief(shown) == ["s2 2 2", "s1 1 1", "s0 0 0"] and worst(shown) == ["s2"]
+}
+
 fn sizes(edges: [Int]) -> List<SizeCode> {
   List.filled_by(edges.size - 1, at => SizeCode {
     from: edges[at],
