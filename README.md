@@ -9,7 +9,7 @@ An HTTP service for research partners who each code their survey answers differe
 It listens on 127.0.0.1:8080 and saves its data in data/. HOST, PORT and DATA change those, and HOSTS lists the names that it answers to.
 
 ### Who may sign up
-Set `JOIN_KEY` to a secret of 16 to 200 bytes, and hand it to the people you invite. Wrong guesses aren't limited, so make it a random one, as with `openssl rand -hex 16`. With any other value, even an empty one, the server doesn't start, and leaves its data untouched.
+Set `JOIN_KEY` to a secret of 16 to 200 bytes, and hand it to the people you invite. If it's any other size, even empty, the server doesn't start, and leaves its data untouched. Wrong guesses aren't limited, so choose a random key, as with `openssl rand -hex 16`.
 
 `POST /join` then needs a `join_key` beside `name` and `password`, which has to match exactly. A missing or wrong one gets 403 `bad_join_key`, whether or not the name is taken.
 
