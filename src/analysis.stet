@@ -1,5 +1,6 @@
 // The route that pools an analyst's selection.
 import error
+import url
 import server/http { Request, Response, SignedIn }
 import server/verbs { Verbs }
 import ./access { Viewer }
@@ -26,6 +27,7 @@ data Selection is http.Query { site: List<Key>, variable: List<Key> }
 fn show(caller: SignedIn<Text>, request: Request, survey: Str, selection: Selection) -> Response {
   database.read(request, state => {
     viewer = access.viewer_for(state, caller, survey)
+    refuse_unknown_parameters(request)
     check_selection(state, viewer, selection)
 
     // A large table is encoded here too, where it doesn't hold up other requests.
@@ -51,6 +53,15 @@ fn pooled(state: State, viewer: Viewer, selection: Selection) -> Report {
   sites = rows_by_site(state, viewer, selection)
   proof valid_data_is_meaningful(state, viewer.survey_id(), selection, selected, sites)
   pool.report(selected, sites)
+}
+
+// The library ignores them, and then a typo would silently give the wrong table.
+fn refuse_unknown_parameters(request: Request) {
+  for parameter in url.parse_query(request.target().cut('?').1 else "") {
+    if parameter.name is not "site" | "variable" {
+      fail error.with_field(error.bad_request("isn't a parameter of the pool"), parameter.name)
+    }
+  }
 }
 
 fn check_selection(state: State, viewer: Viewer, selection: Selection) {

@@ -466,6 +466,25 @@ test "a selection that's empty, repeated or unknown is refused" with scenarios {
   })
 }
 
+test "a parameter that the pool doesn't have is refused by name" with scenarios {
+  with_server(() => {
+    Team { path, analyst, .. } = full_team("ann")
+    for (query, name) in [
+      ("site=fr&variable=crop&asdie=pl:crop:9", "asdie"),
+      ("sites=fr&variable=crop", "sites"),
+      ("site=fr&Site=pl&variable=crop", "Site"),
+      ("site=fr&variable=crop&all", "all"),
+      ("site=fr&variable=crop&a+b%3F=", "a b?"),
+    ] {
+      refused = analyst.get("{path}/pool?{query}")
+      expect refused.status() == 400 and refused.text_at("field") == name
+      expect refused.text_at("message").contains(name)
+    }
+
+    expect analyst.get("{path}/pool?%73ite=fr&&variable=crop&").int_at("records") == 4
+  })
+}
+
 test "a site whose key begins with another's isn't pooled with it" with scenarios {
   with_server(() => {
     Team { path, coordinator, .. } = full_team("ann")
