@@ -4,9 +4,9 @@ import url
 import server/http { Request, Response, SignedIn }
 import server/verbs { Verbs }
 import ./access { Viewer }
-import ./codebook { Codes }
+import ./codebook { CodeName, Codes }
 import ./counting { Row }
-import ./grouping
+import ./grouping { SelectedCode, SelectedCodes, SiteCodes }
 import ./merging
 import ./names { Key }
 import ./pool { Report, Selected }
@@ -86,11 +86,19 @@ spec fn is_saved(selected: Selected, state: State, survey: Str, sites: [Key]) ->
   state.saved_variable(survey, selected.key) is some(variable)
     and identical(selected.variable, variable)
     and every site: Key {
-      identical(
-        selected.codes.get(site),
-        if sites.has(site) { state.saved_codes(survey, site, selected.key) } else { none },
-      )
+      if sites.has(site) and state.saved_codes(survey, site, selected.key) is some(saved) {
+        selected.codes.get(site) is some(own) and are_marked(own, saved)
+      } else {
+        not selected.codes.has(site)
+      }
     }
+}
+
+// They're the saved codes, in their order.
+spec fn are_marked(own: SelectedCodes, saved: Codes) -> Bool {
+  own.keys() == saved.keys() and every name: CodeName {
+    own.get(name)?.means == saved.get(name)?.means and own.get(name)?.is_named != true
+  }
 }
 
 spec fn are_selected(all: [Selected], state: State, survey: Str, selection: Selection) -> Bool {
@@ -123,12 +131,23 @@ fn select(state: State, viewer: Viewer, key: Key, sites: [Key]) -> Selected {
     result.key == key and is_saved(result, state, viewer.survey_id(), sites)
   }
 
-  var codes = Map<Key, Codes>()
+  var codes = SiteCodes()
   for site in sites {
-    if access.codes(state, viewer, site, key) is some(own) { codes[site] = own }
+    if access.codes(state, viewer, site, key) is some(own) { codes[site] = mark(own) }
   }
 
   Selected { key, variable: access.variable(state, viewer, key), codes }
+}
+
+fn mark(saved: Codes) -> SelectedCodes {
+  claim are_marked(result, saved)
+
+  var own = SelectedCodes()
+  for name, code in saved {
+    own[name] = SelectedCode { means: code.means, is_named: false }
+  }
+
+  own
 }
 
 fn rows_by_site(state: State, viewer: Viewer, selection: Selection) -> Map<Key, List<Row>> {

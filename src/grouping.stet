@@ -1,11 +1,11 @@
 // Works out the pooled categories of one variable, and where each site's codes go among them.
 import json { Json }
-import ./codebook { Band, CodeName, Codes, Meaning, Number, Reason, Variable }
+import ./codebook { Band, CodeName, Meaning, Number, Reason, Variable }
 import ./merging { Shapes }
 import ./names { Key }
 import ./promises {
   divides_no_code, extent, extents, fit_in, is_finest, list_their_codes, lists, meaning_of,
-  place_of,
+  place_of, remaining,
 }
 
 pub type Missing =
@@ -14,6 +14,7 @@ pub type Missing =
   | not_applicable
   | not_answered   // The site has codes for the variable, and the record has none of them.
   | not_collected  // The site has no codes for the variable.
+  | set_aside      // The analyst gave up the answers that have this code.
 
 // Where an answer is counted. A category is given by its position.
 pub type Place = category(Size) | missing(Missing)
@@ -36,8 +37,17 @@ pub data Category is Json {
   codes: Map<Key, List<CodeName>> = Map(),
 }
 
+// What a code means, and whether the analyst named it in an `aside`.
+pub data SelectedCode { means: Meaning, is_named: Bool }
+pub type SelectedCodes = Map<CodeName, SelectedCode>
+
+// Returns none for a code that's pooled. One that already means a missing answer keeps its kind.
+pub fn SelectedCode.missing(self) -> Missing? {
+  if @means is :missing(reason) { stated(reason) } else if @is_named { :set_aside } else { none }
+}
+
 // The codes of each selected site that collects the variable.
-pub type SiteCodes = Map<Key, Codes>
+pub type SiteCodes = Map<Key, SelectedCodes>
 
 // A code that gives an answer, and the position of its category.
 pub data Placed { site: Key, name: CodeName, category: Size }
@@ -71,7 +81,7 @@ spec fn has_every_code(places: Places, sites: SiteCodes) -> Bool {
   }
 }
 
-// `placed` and `shapes`, from which the costs are worked out, have just these sites' codes.
+// `placed` and `shapes`, from which the costs are worked out, have just the remaining codes.
 pub spec fn Grouping.has_codes_of(self, variable: Variable, sites: SiteCodes) -> Bool {
   are_placed(@placed, extents(@categories), sites) and any meanings: [Meaning] {
     are_meanings_of(meanings, @placed, sites) and merging.are_shapes_of(@shapes, variable, meanings)
@@ -80,14 +90,14 @@ pub spec fn Grouping.has_codes_of(self, variable: Variable, sites: SiteCodes) ->
 
 spec fn are_meanings_of(meanings: [Meaning], placed: [Placed], sites: SiteCodes) -> Bool {
   meanings.size == placed.size
-    and every at, code in placed { meaning_of(sites, code.site, code.name) == meanings[at] }
+    and every at, code in placed { remaining(sites, code.site, code.name) == meanings[at] }
 }
 
 pub fn Grouping.new(variable: Variable, sites: SiteCodes) -> Grouping {
-  // No site's code is divided between two pooled categories.
+  // No remaining code is divided between two pooled categories.
   claim divides_no_code(extents(result.categories), variable, sites)
 
-  // Nothing is merged unless the sites' codes force it.
+  // Nothing is merged unless the remaining codes force it.
   claim is_finest(extents(result.categories), variable, sites)
   claim list_their_codes(result.categories, sites)
   claim identical(result.sites, sites)
@@ -146,7 +156,32 @@ pub fn dropping_sites_never_coarsens(
 
   kept = all.filter((site, _) => not dropped.has(site))
   (larger, smaller) = (Grouping(variable, all), Grouping(variable, kept))
-  proof promises.fewer_sites_are_finer(
+  proof promises.fewer_codes_are_finer(
+    variable,
+    all,
+    kept,
+    extents(larger.categories),
+    extents(smaller.categories),
+  )
+  proof_only(fit_in(extents(smaller.categories), extents(larger.categories)))
+}
+
+// Nor does setting one more code aside.
+pub fn setting_aside_never_coarsens(
+  variable: Variable,
+  all: SiteCodes,
+  site: Key,
+  name: CodeName,
+) -> ProofOnly<Bool> {
+  claim result
+
+  var kept = copy all
+  if edit kept.get(site) is some(codes) and edit codes.get(name) is some(code) {
+    code.is_named = true
+  }
+
+  (larger, smaller) = (Grouping(variable, all), Grouping(variable, kept))
+  proof promises.fewer_codes_are_finer(
     variable,
     all,
     kept,
@@ -160,13 +195,13 @@ pub fn dropping_sites_never_coarsens(
 fn answer_codes(sites: SiteCodes) -> (List<(Key, CodeName)>, List<Meaning>) {
   claim are_answer_codes(result.0, result.1, sites)
   claim every site, codes in sites {
-    every name, code in codes { code.means is :missing(_) or result.0.has((site, name)) }
+    every name, code in codes { code.missing() is not none or result.0.has((site, name)) }
   }
 
   var names = List<(Key, CodeName)>(), meanings = List<Meaning>()
   for site, codes in sites {
     for name, code in codes {
-      if code.means is :missing(_) { continue }
+      if code.missing() is not none { continue }
       names.push((site, name))
       meanings.push(code.means)
     }
@@ -177,21 +212,22 @@ fn answer_codes(sites: SiteCodes) -> (List<(Key, CodeName)>, List<Meaning>) {
 
 spec fn are_answer_codes(names: [(Key, CodeName)], meanings: [Meaning], sites: SiteCodes) -> Bool {
   names.size == meanings.size and every at, means in meanings {
-    means is not :missing(_) and meaning_of(sites, names[at].0, names[at].1) == means
+    means is not :missing(_) and remaining(sites, names[at].0, names[at].1) == means
   }
 }
 
-// `placed` has every code that gives an answer, each in the one category that holds it.
+// `placed` has every remaining code, each in the one category that holds it.
 spec fn are_placed(placed: [Placed], pooled: [Meaning], sites: SiteCodes) -> Bool {
   promises.are_apart(pooled)
     and (every code in placed {
       code.category < pooled.size
-        and meaning_of(sites, code.site, code.name) is some(means)
+        and remaining(sites, code.site, code.name) is some(means)
         and promises.holds(pooled[code.category], means)
     })
     and every site, codes in sites {
-      every name, code in codes {
-        code.means is :missing(_) or any each in placed { each.site == site and each.name == name }
+      every name, _ in codes {
+        remaining(sites, site, name) is none
+          or any each in placed { each.site == site and each.name == name }
       }
     }
 }
@@ -252,7 +288,7 @@ proof fn placed_codes_are_listed(categories: [Category], placed: [Placed], sites
 
   prove every site: Key {
     every name: CodeName {
-      if meaning_of(sites, site, name) is some(means) and means is not :missing(_) {
+      if remaining(sites, site, name) is not none {
         any code in placed { code.site == site and code.name == name }
       }
     }
@@ -295,22 +331,22 @@ fn places_of(pooled: ProofOnly<List<Meaning>>, sites: SiteCodes, placed: [Placed
   places
 }
 
-spec fn has_missing_places(places: Map<CodeName, Place>, codes: Codes) -> Bool {
+spec fn has_missing_places(places: Map<CodeName, Place>, codes: SelectedCodes) -> Bool {
   every name: CodeName {
-    if codes.get(name)?.means is some(:missing(reason)) {
-      places.get(name) == Place.missing(stated(reason))
+    if codes.get(name) is some(code) and code.missing() is some(kind) {
+      places.get(name) == Place.missing(kind)
     } else {
       not places.has(name)
     }
   }
 }
 
-fn missing_places(codes: Codes) -> Map<CodeName, Place> {
+fn missing_places(codes: SelectedCodes) -> Map<CodeName, Place> {
   claim has_missing_places(result, codes)
 
   var places = Map<CodeName, Place>()
   for name, code in codes {
-    if code.means is :missing(reason) { places[name] = :missing(stated(reason)) }
+    if code.missing() is some(kind) { places[name] = :missing(kind) }
   }
 
   places

@@ -1,6 +1,6 @@
 import ./samples {
-  Crop, CropCode, SizeCode, code_name, crop_codes, crop_variable, site_codes, site_key, size_codes,
-  size_variable,
+  Crop, CropCode, Pick, SizeCode, naming, code_name, crop_codes, crop_variable, site_codes,
+  site_key, size_codes, size_variable,
 }
 
 fn labels(grouping: Grouping) -> List<Text> { grouping.categories.map(category => category.label) }
@@ -123,4 +123,48 @@ test "bands agree with a model" (a: [SizeCode; 3], b: [SizeCode; 2]) {
       }
     }
   }
+}
+
+test "a named code merges nothing, and one that's missing already keeps its kind" {
+  sites = crop_codes([[:two(:oats, :wheat), :refusal], [:two(:rye, :oats)]])
+  picks = [Pick { site: 0, code: 0 }, Pick { site: 0, code: 1 }]
+  grouping = Grouping(crop_variable(), naming(sites, picks))
+  expect labels(grouping) == ["wheat", "barley", "oats + rye", "maize", "vines"]
+  expect grouping.categories.all(category => not category.codes.has("s0"))
+  expect grouping.place("s0", "c0") == :missing(:set_aside)
+  expect grouping.place("s0", "c1") == :missing(:refused)
+  expect grouping.place("s0", none) == :missing(:not_answered)
+  expect grouping.place("s1", "c0") == :category(2)
+}
+
+fn expect_named_codes_are_missing(variable: Variable, sites: SiteCodes) {
+  var missing = copy sites
+  for site, codes in sites {
+    for name, code in codes {
+      if code.is_named and code.means is not :missing(_) {
+        missing[site][name] = SelectedCode { means: :missing(:dont_know), is_named: false }
+      }
+    }
+  }
+
+  (actual, model) = (Grouping(variable, sites), Grouping(variable, missing))
+  expect actual.categories == model.categories and actual.placed == model.placed
+  for site, codes in sites {
+    for name, _ in codes {
+      place = model.place(site, name)
+      expect actual.place(site, name)
+        == if place is :missing(:dont_know) { :missing(:set_aside) } else { place }
+    }
+  }
+}
+
+test "a named code is grouped just as a missing answer is" (
+  crops: [[CropCode; 3]; 3],
+  sizes: [[SizeCode; 3]; 3],
+  picks: List<Pick>,
+) {
+  crop_sites = crop_codes(crops.map(codes => copy codes[..]))
+  size_sites = size_codes(sizes.map(codes => copy codes[..]))
+  expect_named_codes_are_missing(crop_variable(), naming(crop_sites, picks))
+  expect_named_codes_are_missing(size_variable(), naming(size_sites, picks))
 }

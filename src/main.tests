@@ -403,7 +403,7 @@ test "an analyst gets the pooled table, which is finer without the coarse site" 
     expect both.json_at("variables.0.counts") == "[2,3,0]"
     expect both.text_at("variables.1.categories.1.label") == "2.5 to under 20 ha"
     expect both.json_at("variables.1.missing")
-      == `{"refused":0,"dont_know":0,"not_applicable":0,"not_answered":1,"not_collected":2}`
+      == `{"refused":0,"dont_know":0,"not_applicable":0,"not_answered":1,"not_collected":2,"set_aside":0}`
     lines = [
       `{"answers":[0,0],"records":1,"by_site":{"fr":1}}`,
       `{"answers":[0,"not_collected"],"records":1,"by_site":{"pl":1}}`,

@@ -30,7 +30,7 @@ fn belongs(
     :missing(:refused) => is_refusal
     :missing(:not_answered) => is_collected and answer is none
     :missing(:not_collected) => not is_collected
-    :missing(:dont_know | :not_applicable) => false
+    :missing(:dont_know | :not_applicable | :set_aside) => false
   }
 }
 

@@ -73,6 +73,20 @@ pub spec fn meaning_of(sites: SiteCodes, site: Key, name: CodeName) -> Meaning? 
   codes.get(name)?.means
 }
 
+// What a code covers, unless it's a missing answer or the analyst named it.
+pub spec fn remaining(sites: SiteCodes, site: Key, name: CodeName) -> Meaning? {
+  codes = try sites.get(site)
+  code = try codes.get(name)
+  if code.is_named or code.means is :missing(_) { none } else { code.means }
+}
+
+// What a code covers, if the analyst named it and it isn't a missing answer already.
+pub spec fn given_up(sites: SiteCodes, site: Key, name: CodeName) -> Meaning? {
+  codes = try sites.get(site)
+  code = try codes.get(name)
+  if code.is_named and code.means is not :missing(_) { code.means } else { none }
+}
+
 pub spec fn codes_fit(variable: Variable, sites: SiteCodes) -> Bool {
   every _, codes in sites {
     every _, code in codes { fits(code.means, variable) }
@@ -84,12 +98,11 @@ pub spec fn is_known(sites: SiteCodes, site: Key, answer: CodeName?) -> Bool {
   if answer is some(name) { meaning_of(sites, site, name) is not none }
 }
 
-// The categories don't overlap, and each site's code lies wholly in one, unless it's a missing
-// answer.
+// The categories don't overlap, and each remaining code lies wholly in one.
 pub spec fn divides_no_code(pooled: [Meaning], variable: Variable, sites: SiteCodes) -> Bool {
   are_apart(pooled) and covers(pooled, variable) and every site: Key {
     every name: CodeName {
-      if meaning_of(sites, site, name) is some(means) and means is not :missing(_) {
+      if remaining(sites, site, name) is some(means) {
         any category in pooled { holds(category, means) }
       }
     }
@@ -121,13 +134,13 @@ pub spec fn lists(category: Category, site: Key, name: CodeName) -> Bool {
   category.codes.get(site) is some(names) and names.has(name)
 }
 
-// Each category lists the codes that lie in it, and no others.
+// Each category lists the remaining codes that lie in it, and no others.
 pub spec fn list_their_codes(categories: [Category], sites: SiteCodes) -> Bool {
   every category in categories {
     every site: Key {
       every name: CodeName {
         lists(category, site, name)
-          == (meaning_of(sites, site, name) is some(means) and holds(extent(category), means))
+          == (remaining(sites, site, name) is some(means) and holds(extent(category), means))
       }
     }
   }
@@ -138,6 +151,7 @@ pub spec fn list_their_codes(categories: [Category], sites: SiteCodes) -> Bool {
 pub spec fn place_of(pooled: [Meaning], sites: SiteCodes, site: Key, answer: CodeName?) -> Place? {
   if not sites.has(site) { return :missing(:not_collected) }
   name = answer else return :missing(:not_answered)
+  if given_up(sites, site, name) is not none { return :missing(:set_aside) }
   match try meaning_of(sites, site, name) {
     :missing(:refused) => :missing(:refused)
     :missing(:dont_know) => :missing(:dont_know)
@@ -154,15 +168,24 @@ pub proof fn only_one_holds(pooled: [Meaning], at: Int, means: Meaning) {
   claim pooled.find_where(category => holds(category, means)) == at
 }
 
-// Whatever divides none of the sites' codes also divides none of fewer sites'.
-pub proof fn fewer_sites_are_finer(
+// Each code that remains in `kept` also remains in `all`, with the same meaning.
+pub spec fn are_among(kept: SiteCodes, all: SiteCodes) -> Bool {
+  every site: Key {
+    every name: CodeName {
+      if remaining(kept, site, name) is some(means) { remaining(all, site, name) == means }
+    }
+  }
+}
+
+// Whatever divides none of the remaining codes also divides none of fewer.
+pub proof fn fewer_codes_are_finer(
   variable: Variable,
   all: SiteCodes,
   kept: SiteCodes,
   larger: [Meaning],
   smaller: [Meaning],
 ) {
-  require every site, codes in kept { all.get(site) is some(same) and identical(same, codes) }
+  require are_among(kept, all)
   require larger.size <= 1 << 48,
     divides_no_code(larger, variable, all),
     is_finest(smaller, variable, kept)

@@ -1,8 +1,6 @@
 // Small codebooks for tests, which are made from values that are easy to generate.
-import ./codebook {
-  Band, Categorical, Code, CodeName, Codes, Meaning, Number, Numeric, Reference, Variable,
-}
-import ./grouping { SiteCodes }
+import ./codebook { Band, Categorical, CodeName, Meaning, Number, Numeric, Reference, Variable }
+import ./grouping { SelectedCode, SelectedCodes, SiteCodes }
 import ./names { Key, Label }
 
 pub type Crop = wheat | barley | oats | rye | maize | vines
@@ -55,10 +53,13 @@ pub fn code_name(at: Int) -> CodeName { "c{at}" }
 
 // Names the sites and their codes by position. A site with no codes doesn't collect the variable.
 pub fn site_codes(sites: [List<Meaning>]) -> SiteCodes {
-  var all = Map<Key, Codes>()
+  var all = SiteCodes()
   for site, meanings in sites {
-    var codes = Map<CodeName, Code>()
-    for at, means in meanings { codes[code_name(at)] = Code { label: none, means } }
+    var codes = SelectedCodes()
+    for at, means in meanings {
+      codes[code_name(at)] = SelectedCode { means, is_named: false }
+    }
+
     if not codes.is_empty() { all[site_key(site)] = codes }
   }
 
@@ -71,4 +72,20 @@ pub fn crop_codes(sites: [List<CropCode>]) -> SiteCodes {
 
 pub fn size_codes(sites: [List<SizeCode>]) -> SiteCodes {
   site_codes(sites.map(codes => codes.map(code => code.meaning())))
+}
+
+// A site and one of its codes, by position.
+pub type Position = Int where 0 <= it <= 3
+pub data Pick { site: Position, code: Position }
+
+// Names the picked codes, where there are such.
+pub fn naming(sites: SiteCodes, picks: [Pick]) -> SiteCodes {
+  var all = copy sites
+  for pick in picks {
+    edit codes = all.get(site_key(pick.site)) else continue
+    edit code = codes.get(code_name(pick.code)) else continue
+    code.is_named = true
+  }
+
+  all
 }
