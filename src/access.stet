@@ -90,3 +90,9 @@ pub fn variable(state: State, viewer: Viewer, key: Str) -> Variable {
 pub fn codes(state: State, viewer: Viewer, site: Str, variable: Str) -> Codes? {
   viewer.open(try state.codes.get((viewer.reader.owner, site, variable)))
 }
+
+// Unlike `codes`, this copies nothing, so a request can ask it of thousands of codes.
+pub fn has_code(state: State, viewer: Viewer, site: Str, variable: Str, code: Str) -> Bool {
+  key = (viewer.reader.owner, site, variable)
+  state.codes.read(key, stored => viewer.open(stored).has(code)) else false
+}

@@ -4,6 +4,7 @@ import url
 import server/http { Request, Response, SignedIn }
 import server/verbs { Verbs }
 import ./access { Viewer }
+import ./asides { Asides }
 import ./codebook { CodeName, Codes }
 import ./counting { Row }
 import ./grouping { SelectedCode, SelectedCodes, SiteCodes }
@@ -15,7 +16,7 @@ import ./state { database, State }
 pub fn add_routes(edit router: http.Router<Text>) {
   // These have room for the heaviest pool that a survey's limits allow. See slow/heaviest.py.
   router.with(http.Options { cpu: 30s, memory: 4 << 30 }, group => {
-    group.read("GET /surveys/:survey/pool", show)
+    group.with_errors(asides.quote_aside, routes => routes.read("GET /surveys/:survey/pool", show))
   })
 }
 
@@ -27,18 +28,19 @@ data Selection is http.Query { site: List<Key>, variable: List<Key> }
 fn show(caller: SignedIn<Text>, request: Request, survey: Str, selection: Selection) -> Response {
   database.read(request, state => {
     viewer = access.viewer_for(state, caller, survey)
-    refuse_unknown_parameters(request)
+    named = asides.parse_all(aside_parameters(request))
     check_selection(state, viewer, selection)
+    asides.check_all_exist(state, viewer, named)
 
     // A large table is encoded here too, where it doesn't hold up other requests.
-    http.json_of(200, pooled(state, viewer, selection))
+    http.json_of(200, pooled(state, viewer, selection, named))
   })
 }
 
-fn pooled(state: State, viewer: Viewer, selection: Selection) -> Report {
+fn pooled(state: State, viewer: Viewer, selection: Selection, named: Asides) -> Report {
   // The report is made from the saved codes and records of just the selected sites.
   claim before pool.report(selected, sites) {
-    are_selected(selected, state, viewer.survey_id(), selection)
+    are_selected(selected, state, viewer.survey_id(), selection, named)
       and are_their_rows(sites, state, viewer.survey_id(), selection)
   }
 
@@ -49,19 +51,26 @@ fn pooled(state: State, viewer: Viewer, selection: Selection) -> Report {
     merging.misfit never called and grouping.unknown_answer never called
   }
 
-  selected = select_all(state, viewer, selection)
+  selected = select_all(state, viewer, selection, named)
   sites = rows_by_site(state, viewer, selection)
-  proof valid_data_is_meaningful(state, viewer.survey_id(), selection, selected, sites)
+  proof valid_data_is_meaningful(state, viewer.survey_id(), selection, named, selected, sites)
   pool.report(selected, sites)
 }
 
-// The library ignores them, and then a typo would silently give the wrong table.
-fn refuse_unknown_parameters(request: Request) {
-  for parameter in url.parse_query(request.target().cut('?').1 else "") {
-    if parameter.name is not "site" | "variable" {
-      fail error.with_field(error.bad_request("isn't a parameter of the pool"), parameter.name)
+// This reads the query by hand, since `Selection` would ignore a mistyped name and so give the
+// wrong table, and couldn't quote an `aside` that isn't UTF-8.
+fn aside_parameters(request: Request) -> List<List<u8>> {
+  var values = List<List<u8>>()
+  for parameter in url.parse_query_bytes(request.target().cut('?').1 else "", :ampersand) {
+    name = parameter.name.utf8_lossy()
+    match name {
+      "site" | "variable" => {}
+      "aside" => values.push(parameter.value)
+      else => fail error.with_field(error.bad_request("isn't a parameter of the pool"), name)
     }
   }
+
+  values
 }
 
 fn check_selection(state: State, viewer: Viewer, selection: Selection) {
@@ -82,28 +91,49 @@ fn check_selection(state: State, viewer: Viewer, selection: Selection) {
 }
 
 // It has the variable as it's saved, and the codes of each of these sites that has any.
-spec fn is_saved(selected: Selected, state: State, survey: Str, sites: [Key]) -> Bool {
+spec fn is_saved(
+  selected: Selected,
+  state: State,
+  survey: Str,
+  sites: [Key],
+  named: Asides,
+) -> Bool {
   state.saved_variable(survey, selected.key) is some(variable)
     and identical(selected.variable, variable)
     and every site: Key {
       if sites.has(site) and state.saved_codes(survey, site, selected.key) is some(saved) {
-        selected.codes.get(site) is some(own) and are_marked(own, saved)
+        selected.codes.get(site) is some(own) and are_marked(own, saved, site, selected.key, named)
       } else {
         not selected.codes.has(site)
       }
     }
 }
 
-// They're the saved codes, in their order.
-spec fn are_marked(own: SelectedCodes, saved: Codes) -> Bool {
+// They're the saved codes, in their order, and just those that the analyst named are marked.
+spec fn are_marked(
+  own: SelectedCodes,
+  saved: Codes,
+  site: Key,
+  variable: Key,
+  named: Asides,
+) -> Bool {
   own.keys() == saved.keys() and every name: CodeName {
-    own.get(name)?.means == saved.get(name)?.means and own.get(name)?.is_named != true
+    own.get(name)?.means == saved.get(name)?.means
+      and if own.get(name) is some(code) {
+        code.is_named == asides.are_naming(named, site, variable, name)
+      }
   }
 }
 
-spec fn are_selected(all: [Selected], state: State, survey: Str, selection: Selection) -> Bool {
+spec fn are_selected(
+  all: [Selected],
+  state: State,
+  survey: Str,
+  selection: Selection,
+  named: Asides,
+) -> Bool {
   all.size == selection.variable.size and every at, each in all {
-    each.key == selection.variable[at] and is_saved(each, state, survey, selection.site)
+    each.key == selection.variable[at] and is_saved(each, state, survey, selection.site, named)
   }
 }
 
@@ -120,31 +150,38 @@ spec fn are_their_rows(
   }
 }
 
-fn select_all(state: State, viewer: Viewer, selection: Selection) -> List<Selected> {
-  claim if succeeds { are_selected(result, state, viewer.survey_id(), selection) }
+fn select_all(state: State, viewer: Viewer, selection: Selection, named: Asides) -> List<Selected> {
+  claim if succeeds {
+    are_selected(result, state, viewer.survey_id(), selection, named)
+  }
 
-  selection.variable.map(key => select(state, viewer, key, selection.site))
+  selection.variable.map(key => select(state, viewer, key, selection.site, named))
 }
 
-fn select(state: State, viewer: Viewer, key: Key, sites: [Key]) -> Selected {
+fn select(state: State, viewer: Viewer, key: Key, sites: [Key], named: Asides) -> Selected {
   claim if succeeds {
-    result.key == key and is_saved(result, state, viewer.survey_id(), sites)
+    result.key == key and is_saved(result, state, viewer.survey_id(), sites, named)
   }
 
   var codes = SiteCodes()
   for site in sites {
-    if access.codes(state, viewer, site, key) is some(own) { codes[site] = mark(own) }
+    if access.codes(state, viewer, site, key) is some(own) {
+      codes[site] = mark(own, site, key, named)
+    }
   }
 
   Selected { key, variable: access.variable(state, viewer, key), codes }
 }
 
-fn mark(saved: Codes) -> SelectedCodes {
-  claim are_marked(result, saved)
+fn mark(saved: Codes, site: Key, variable: Key, named: Asides) -> SelectedCodes {
+  claim are_marked(result, saved, site, variable, named)
 
   var own = SelectedCodes()
   for name, code in saved {
-    own[name] = SelectedCode { means: code.means, is_named: false }
+    own[name] = SelectedCode {
+      means: code.means,
+      is_named: asides.is_named(named, site, variable, name),
+    }
   }
 
   own
@@ -165,10 +202,11 @@ proof fn valid_data_is_meaningful(
   state: State,
   survey: Str,
   selection: Selection,
+  named: Asides,
   selected: [Selected],
   sites: Map<Key, List<Row>>,
 ) {
-  require are_selected(selected, state, survey, selection)
+  require are_selected(selected, state, survey, selection, named)
   require are_their_rows(sites, state, survey, selection)
 
   claim if state.is_valid() { pool.is_meaningful(selected, sites) }

@@ -657,9 +657,11 @@ test "each route keeps surveys apart" with scenarios {
 }
 
 // The requests that the access test can't make up, since their parts have to agree with each other:
-// a pool of two variables, each case of a code's meaning, and each kind of variable.
+// a pool of two variables or with codes set aside, each case of a code's meaning, and each kind of
+// variable.
 const intricate_requests: List<(Text, Text, Text)> = [
   ("GET", "/pool?site=fr&site=pl&variable=crop&variable=size", ""),
+  ("GET", "/pool?site=fr&site=pl&variable=crop&aside=pl:crop:2&aside=fr:size", ""),
   ("PUT", "/variables/land", crop),
   ("PUT", "/variables/herd", size),
   ("PUT", "/variables/crop", crop.replace("Main crop", "Crop")),
@@ -761,6 +763,10 @@ test "an outsider is answered as if there were no such survey, whatever they nam
       requests.push(("DELETE", "/sites/{site}/records/f3", ""))
       for variable in ["crop", "size", "herd"] {
         requests.push(("GET", "/pool?site={site}&variable={variable}", ""))
+        for code in ["", ":", ":1", ":8"] {
+          requests.push(("GET", "/pool?site=fr&variable=crop&aside={site}:{variable}{code}", ""))
+        }
+
         for method in ["GET", "PUT", "DELETE"] {
           requests.push((method, "/variables/{variable}", size))
           requests.push((method, "/sites/{site}/codes/{variable}", french_sizes))

@@ -1,0 +1,209 @@
+// These tests run the real server, on a survey of three sites whose codes clash.
+import server/scenarios { Reply, TestClient, anonymous, as_user }
+import ./main
+
+with scenarios
+
+const crop = `{"kind":"categorical","label":"Crop","categories":{"wheat":"wheat","barley":"barley","oats":"oats","potato":"potato"}}`
+const size = `{"kind":"numeric","label":"Size","unit":"ha"}`
+
+const codebooks: List<(Text, Text)> = [
+  (
+    "fr/codes/crop",
+    `{"W":{"means":{"categories":["wheat"]}},"B":{"means":{"categories":["barley"]}},"O":{"means":{"categories":["oats"]}},"P":{"means":{"categories":["potato"]}},"-9":{"means":{"missing":"refused"}}}`,
+  ),
+  (
+    "fr/codes/size",
+    `{"S":{"means":{"band":{"below":20}}},"M":{"means":{"band":{"from":20,"below":50}}},"L":{"means":{"band":{"from":50}}}}`,
+  ),
+  (
+    "pl/codes/crop",
+    `{"1":{"means":{"categories":["wheat"]}},"2":{"means":{"categories":["barley"]}},"9":{"means":{"categories":["oats","potato"]}}}`,
+  ),
+  (
+    "uk/codes/crop",
+    `{"w":{"means":{"categories":["wheat"]}},"z: other":{"means":{"categories":["barley","oats","potato"]}}}`,
+  ),
+  (
+    "uk/codes/size",
+    `{"1":{"means":{"band":{"below":20.2}}},"2":{"means":{"band":{"from":20.2}}},"dk":{"means":{"missing":"dont_know"}}}`,
+  ),
+]
+
+const records: List<(Text, Text)> = [
+  (
+    "fr",
+    `{"a":{"crop":"W","size":"S"},"b":{"crop":"B","size":"M"},"c":{"crop":"O","size":"L"},"d":{"crop":"P","size":"S"},"e":{"crop":"-9"}}`,
+  ),
+  ("pl", `{"a":{"crop":"1"},"b":{"crop":"2"},"c":{"crop":"9"},"d":{"crop":"9"}}`),
+  (
+    "uk",
+    `{"a":{"crop":"w","size":"1"},"b":{"crop":"w","size":"2"},"c":{"crop":"z: other","size":"dk"}}`,
+  ),
+]
+
+fn sign_up(name: Str) -> TestClient {
+  as_user(name).with_login(anonymous().post("/join", "name={name}&password={name}+password", :form))
+}
+
+data Farms { path: Text, coordinator: TestClient, analyst: TestClient }
+
+fn with_farms(scene: fn(Farms)) {
+  scenarios.run(main.main, () => {
+    (ann, analyst) = (sign_up("ann"), sign_up("bo"))
+    path = "/surveys/{ann.post("/surveys", `{"title":"Farms"}`).text_at("id")}"
+    expect ann.put("{path}/people/bo", `{"role":"analyst"}`).status() == 204
+    expect ann.put("{path}/variables/crop", crop).status() == 204
+    expect ann.put("{path}/variables/size", size).status() == 204
+    for (site, _) in records {
+      expect ann.put("{path}/sites/{site}", `{"label":"A site"}`).status() == 204
+    }
+
+    for (place, codes) in codebooks {
+      expect ann.put("{path}/sites/{place}", "\{\"codes\":{codes}}").status() == 204
+    }
+
+    for (site, batch) in records {
+      expect ann.post("{path}/sites/{site}/records", "\{\"records\":{batch}}").status() == 200
+    }
+
+    scene(Farms { path, coordinator: ann, analyst })
+  })
+}
+
+fn Farms.pool(self, query: Str, sites: Str = "site=fr&site=pl&site=uk") -> Reply {
+  @analyst.get("{@path}/pool?{sites}&{query}")
+}
+
+// These read the reply's first variable.
+fn shown(reply: Reply, field: Str) -> Text { reply.json_at("variables.0.{field}") }
+
+fn labels(reply: Reply) -> List<Text> {
+  count = Size(reply.int_at("variables.0.categories.size"))
+  List.filled_by(count, at => reply.text_at("variables.0.categories.{at}.label"))
+}
+
+const other_crops = "aside=uk:crop:z:%20other"
+const coarse_crops = other_crops + "&aside=pl:crop:9&aside=pl:crop:9&aside=fr:crop:-9"
+
+test "with no aside, nothing is set aside" {
+  with_farms(farms => {
+    reply = farms.pool("variable=crop")
+    expect labels(reply) == ["wheat", "barley + oats + potato"]
+    expect shown(reply, "counts") == "[4,7]"
+    expect shown(reply, "missing.set_aside") == "0"
+    expect reply.json_at("costliest") == `["uk"]`
+  })
+}
+
+test "setting a code aside gives a finer table, in that reply alone" {
+  with_farms(farms => {
+    before = farms.pool("variable=crop")
+    reply = farms.pool("variable=crop&{other_crops}")
+    expect labels(reply) == ["wheat", "barley", "oats + potato"]
+    expect shown(reply, "counts") == "[4,2,4]"
+    expect shown(reply, "missing")
+      == `{"refused":1,"dont_know":0,"not_applicable":0,"not_answered":0,"not_collected":0,"set_aside":1}`
+    expect reply.json_at("costliest") == `["pl"]`
+    expect farms.pool("variable=crop").body == before.body
+  })
+}
+
+test "a code may be named twice, and one that's missing already keeps its kind" {
+  with_farms(farms => {
+    reply = farms.pool("variable=crop&{coarse_crops}")
+    expect labels(reply) == ["wheat", "barley", "oats", "potato"]
+    expect shown(reply, "counts") == "[4,2,1,1]"
+    expect shown(reply, "missing.refused") == "1" and shown(reply, "missing.set_aside") == "3"
+    expect reply.json_at("table.{reply.int_at("table.size") - 1}")
+      == `{"answers":["set_aside"],"records":3,"by_site":{"pl":2,"uk":1}}`
+    expect reply.json_at("costliest") == "[]"
+  })
+}
+
+test "an aside for a site or a variable that isn't selected changes nothing" {
+  with_farms(farms => {
+    sites = "site=fr&site=pl"
+    reply = farms.pool("variable=crop&{coarse_crops}", sites)
+    expect reply.int_at("records") == 9
+    expect shown(reply, "counts") == "[2,2,1,1]"
+    expect farms.pool("variable=crop&aside=pl:crop:9&aside=fr:size", sites).body == reply.body
+  })
+}
+
+test "setting a band aside gives finer bands" {
+  with_farms(farms => {
+    all = farms.pool("variable=size")
+    expect labels(all) == ["any number of ha"] and shown(all, "counts") == "[6]"
+
+    reply = farms.pool("variable=size&aside=uk:size:1")
+    expect labels(reply) == ["under 20 ha", "20 ha or more"]
+    expect shown(reply, "counts") == "[2,3]"
+  })
+}
+
+test "all of a site's codes for one variable can be set aside, and its other answers stay" {
+  with_farms(farms => {
+    reply = farms.pool("variable=crop&variable=size&aside=uk:size&aside=pl:size")
+    expect reply.json_at("variables.0") == farms.pool("variable=crop").json_at("variables.0")
+    expect reply.json_at("variables.1.categories")
+      == farms.pool("variable=size", "site=fr").json_at("variables.0.categories")
+    expect reply.json_at("variables.1.counts") == "[2,1,1]"
+    expect reply.json_at("variables.1.missing")
+      == `{"refused":0,"dont_know":1,"not_applicable":0,"not_answered":1,"not_collected":4,"set_aside":2}`
+    expect reply.json_at("table.2") == `{"answers":[0,"set_aside"],"records":2,"by_site":{"uk":2}}`
+  })
+}
+
+test "with every band set aside, there are no categories" {
+  with_farms(farms => {
+    reply = farms.pool("variable=size&aside=uk:size", "site=uk")
+    expect reply.int_at("records") == 3 and labels(reply) == []
+    expect shown(reply, "counts") == "[]"
+    expect shown(reply, "missing.dont_know") == "1" and shown(reply, "missing.set_aside") == "2"
+  })
+}
+
+test "an aside that's malformed or names nothing is refused, whether or not it's selected" {
+  with_farms(farms => {
+    for sites in ["site=fr&site=pl&site=uk", "site=fr"] {
+      for (aside, status) in [
+        ("pl", 400),
+        ("", 400),
+        ("pl:crop:", 400),
+        ("de:crop:9", 404),
+        ("pl:soil", 404),
+        ("pl:crop:8", 404),
+        ("pl:size:1", 404),
+        ("uk:crop:W", 404),
+      ] {
+        refused = farms.pool("variable=crop&aside=uk:size&aside={aside}&aside=fr:size", sites)
+        expect refused.status() == status and refused.text_at("field") == "aside"
+        expect refused.text_at("message").ends_with("(aside={aside})")
+      }
+    }
+
+    expect farms.pool("variable=crop&aside=pl:crop:8").body
+      == `{"error":"not_found","message":"aside: there's no such code (aside=pl:crop:8)","field":"aside"}`
+    expect farms.pool("variable=crop&aside=pl:crop:%FF").body
+      == `{"error":"bad_request","message":"aside: must be SITE:VARIABLE or SITE:VARIABLE:CODE (aside=pl:crop:�)","field":"aside"}`
+  })
+}
+
+test "an outsider can't tell from an aside which codes there are" {
+  with_farms(farms => {
+    (eve, pool) = (sign_up("eve"), "{farms.path}/pool?site=pl&variable=crop")
+    (real, unreal) = (eve.get("{pool}&aside=pl:crop:9"), eve.get("{pool}&aside=pl:crop:8"))
+    expect real.status() == 404 and unreal.status() == 404 and real.body == unreal.body
+  })
+}
+
+test "a code can be named whatever text it has" {
+  with_farms(farms => {
+    name = `a+b & c=%41;#?/é:{aside}"`
+    codes = "\{\"codes\":\{{json.quote(name)}:\{\"means\":\{\"band\":\{}}}}}"
+    expect farms.coordinator.put("{farms.path}/sites/pl/codes/size", codes).status() == 204
+    reply = farms.pool("variable=size&aside={"pl:size:{name}".percent_encode()}", "site=fr&site=pl")
+    expect shown(reply, "counts") == "[2,1,1]"
+  })
+}
