@@ -91,7 +91,7 @@ test "with no aside, nothing is set aside" {
     reply = farms.pool("variable=crop")
     expect labels(reply) == ["wheat", "barley + oats + potato"]
     expect shown(reply, "counts") == "[4,7]"
-    expect shown(reply, "missing.set_aside") == "0"
+    expect shown(reply, "missing.set_aside") == "0" and shown(reply, "set_aside") == "\{}"
     expect reply.json_at("costliest") == `["uk"]`
   })
 }
@@ -104,6 +104,7 @@ test "setting a code aside gives a finer table, in that reply alone" {
     expect shown(reply, "counts") == "[4,2,4]"
     expect shown(reply, "missing")
       == `{"refused":1,"dont_know":0,"not_applicable":0,"not_answered":0,"not_collected":0,"set_aside":1}`
+    expect shown(reply, "set_aside") == `{"uk":{"z: other":1}}`
     expect reply.json_at("costliest") == `["pl"]`
     expect farms.pool("variable=crop").body == before.body
   })
@@ -115,6 +116,7 @@ test "a code may be named twice, and one that's missing already keeps its kind" 
     expect labels(reply) == ["wheat", "barley", "oats", "potato"]
     expect shown(reply, "counts") == "[4,2,1,1]"
     expect shown(reply, "missing.refused") == "1" and shown(reply, "missing.set_aside") == "3"
+    expect shown(reply, "set_aside") == `{"pl":{"9":2},"uk":{"z: other":1}}`
     expect reply.json_at("table.{reply.int_at("table.size") - 1}")
       == `{"answers":["set_aside"],"records":3,"by_site":{"pl":2,"uk":1}}`
     expect reply.json_at("costliest") == "[]"
@@ -127,6 +129,7 @@ test "an aside for a site or a variable that isn't selected changes nothing" {
     reply = farms.pool("variable=crop&{coarse_crops}", sites)
     expect reply.int_at("records") == 9
     expect shown(reply, "counts") == "[2,2,1,1]"
+    expect shown(reply, "set_aside") == `{"pl":{"9":2}}`
     expect farms.pool("variable=crop&aside=pl:crop:9&aside=fr:size", sites).body == reply.body
   })
 }
@@ -151,6 +154,7 @@ test "all of a site's codes for one variable can be set aside, and its other ans
     expect reply.json_at("variables.1.counts") == "[2,1,1]"
     expect reply.json_at("variables.1.missing")
       == `{"refused":0,"dont_know":1,"not_applicable":0,"not_answered":1,"not_collected":4,"set_aside":2}`
+    expect reply.json_at("variables.1.set_aside") == `{"uk":{"1":1,"2":1}}`
     expect reply.json_at("table.2") == `{"answers":[0,"set_aside"],"records":2,"by_site":{"uk":2}}`
   })
 }
@@ -198,12 +202,13 @@ test "an outsider can't tell from an aside which codes there are" {
   })
 }
 
-test "a code can be named whatever text it has" {
+test "a code can be named whatever text it has, and is listed even if no record uses it" {
   with_farms(farms => {
     name = `a+b & c=%41;#?/é:{aside}"`
     codes = "\{\"codes\":\{{json.quote(name)}:\{\"means\":\{\"band\":\{}}}}}"
     expect farms.coordinator.put("{farms.path}/sites/pl/codes/size", codes).status() == 204
     reply = farms.pool("variable=size&aside={"pl:size:{name}".percent_encode()}", "site=fr&site=pl")
     expect shown(reply, "counts") == "[2,1,1]"
+    expect shown(reply, "set_aside") == "\{\"pl\":\{{json.quote(name)}:0}}"
   })
 }

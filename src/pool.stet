@@ -10,6 +10,7 @@ import ./grouping { Category, Grouping, Missing, Place, SiteCodes }
 import ./merging
 import ./names { Key }
 import ./promises { divides_no_code, extents, is_finest, list_their_codes }
+import ./usage { ByCode, Usage }
 
 pub data Selected { key: Key, variable: Variable, codes: SiteCodes }
 
@@ -29,6 +30,7 @@ pub data Summary is Json {
   categories: List<Category>,
   counts: List<Int>,
   missing: Map<Text, Int>,
+  set_aside: ByCode,
   costs: List<Cost>,
 }
 
@@ -80,6 +82,13 @@ pub fn report(selected: [Selected], sites: Map<Key, List<Row>>) -> Report {
     has_counts(summary, selected[at].codes, sites.entry_list(), at)
   }
 
+  // Each variable lists just the codes that are set aside, each with its number of records.
+  claim result.variables.size == selected.size and every at, summary in result.variables {
+    any used: Usage {
+      used.is_of(sites, at) and usage.lists_set_aside(summary.set_aside, selected[at].codes, used)
+    }
+  }
+
   // Each site's cost for a variable is exact, for the grouping that the reply shows.
   claim result.variables.size == selected.size and every at, summary in result.variables {
     any grouping: Grouping { has_costs(summary, selected[at], grouping) }
@@ -99,7 +108,7 @@ pub fn report(selected: [Selected], sites: Map<Key, List<Row>>) -> Report {
   (cells, shares) = place_records(groupings, proof_only(selected), sites)
   variables = List.filled_by(
     selected.size,
-    at => summarize(selected[at], groupings[at], cells.map(cell => cell[at])),
+    at => summarize(selected[at], groupings[at], cells.map(cell => cell[at]), Usage(sites, at)),
   )
   prove identical(pooled_in(variables), pooled)
   prove every at, summary in variables { has_costs(summary, selected[at], groupings[at]) }
@@ -193,9 +202,10 @@ fn is_before(a: Cell, b: Cell) -> Bool {
   false
 }
 
-fn summarize(selected: Selected, grouping: Grouping, places: [Place]) -> Summary {
+fn summarize(selected: Selected, grouping: Grouping, places: [Place], used: Usage) -> Summary {
   claim result.variable == selected.key and identical(result.categories, grouping.categories)
   claim costs.are_exact(result.costs, grouping, selected.codes.keys())
+  claim usage.lists_set_aside(result.set_aside, selected.codes, used)
   claim result.counts.size == grouping.categories.size
   claim every position, count in result.counts {
     count == places.count(place => place == :category(position))
@@ -213,6 +223,7 @@ fn summarize(selected: Selected, grouping: Grouping, places: [Place]) -> Summary
     categories: grouping.categories,
     counts: List.filled_by(grouping.categories.size, at => counts.get(:category(at)) else 0),
     missing: Map.of(Missing.all, kind => (copy kind.name, counts.get(:missing(kind)) else 0)),
+    set_aside: used.set_aside(selected.codes),
     costs: costs.of_sites(grouping, selected.codes.keys()),
   }
 }

@@ -1,6 +1,7 @@
 import ./codebook { CodeName }
 import ./samples {
-  CropCode, SizeCode, code_name, crop_codes, crop_variable, site_key, size_codes, size_variable,
+  CropCode, Pick, SizeCode, code_name, naming, crop_codes, crop_variable, site_key, size_codes,
+  size_variable,
 }
 
 type Choice = Int where 0 <= it <= 2
@@ -21,6 +22,7 @@ fn belongs(
   answer: CodeName?,
   is_collected: Bool,
   is_refusal: Bool,
+  is_named: Bool,
   summary: Summary,
   place: Place,
 ) -> Bool {
@@ -30,7 +32,8 @@ fn belongs(
     :missing(:refused) => is_refusal
     :missing(:not_answered) => is_collected and answer is none
     :missing(:not_collected) => not is_collected
-    :missing(:dont_know | :not_applicable | :set_aside) => false
+    :missing(:set_aside) => is_named and answer is not none and not is_refusal
+    :missing(:dont_know | :not_applicable) => false
   }
 }
 
@@ -38,6 +41,7 @@ test "every record is in exactly one line of the table, and every total agrees" 
   crops: [[CropCode; 2]; 3],
   sizes: [[SizeCode; 2]; 2],
   farms: List<Farm>,
+  picks: [List<Pick>; 2],
 ) {
   var sites = Map<Key, List<Row>>()
   for site in 0..3 {
@@ -49,12 +53,12 @@ test "every record is in exactly one line of the table, and every total agrees" 
       Selected {
         key: "crop",
         variable: crop_variable(),
-        codes: crop_codes(crops.map(codes => copy codes[..])),
+        codes: naming(crop_codes(crops.map(codes => copy codes[..])), picks[0]),
       },
       Selected {
         key: "size",
         variable: size_variable(),
-        codes: size_codes(sizes.map(codes => copy codes[..])),
+        codes: naming(size_codes(sizes.map(codes => copy codes[..])), picks[1]),
       },
     ],
     sites,
@@ -64,10 +68,13 @@ test "every record is in exactly one line of the table, and every total agrees" 
   for farm in farms {
     (site, row) = (site_key(farm.site), farm.row())
     is_refusal = farm.crop < 2 and crops[farm.site][farm.crop] is :refusal
+    is_crop_named = picks[0].has(Pick { site: farm.site, code: farm.crop })
+    is_size_named = picks[1].has(Pick { site: farm.site, code: farm.size })
+    [crop, size] = pooled.variables else panic("two variables are selected")
     var found = 0
     for at, line in pooled.table {
-      if belongs(site, row[0], true, is_refusal, pooled.variables[0], line.answers[0])
-          and belongs(site, row[1], farm.site < 2, false, pooled.variables[1], line.answers[1]) {
+      if belongs(site, row[0], true, is_refusal, is_crop_named, crop, line.answers[0])
+          and belongs(site, row[1], farm.site < 2, false, is_size_named, size, line.answers[1]) {
         members[at].push(site)
         found += 1
       }
@@ -87,6 +94,8 @@ test "every record is in exactly one line of the table, and every total agrees" 
 
   for at, summary in pooled.variables {
     expect summary.counts.sum() + summary.missing.values().sum() == farms.size
+    expect summary.missing.get("set_aside")
+      == summary.set_aside.values().sum(own => own.values().sum())
     for position, count in summary.counts { expect count == pooled.total(at, :category(position)) }
     for kind in Missing.all {
       expect summary.missing.get(kind.name) == pooled.total(at, :missing(kind))
