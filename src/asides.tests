@@ -90,7 +90,7 @@ test "with no aside, nothing is set aside" {
   with_farms(farms => {
     reply = farms.pool("variable=crop")
     expect labels(reply) == ["wheat", "barley + oats + potato"]
-    expect shown(reply, "counts") == "[4,7]"
+    expect shown(reply, "counts") == "[4,7]" and shown(reply, "counts_at_most") == "[4,7]"
     expect shown(reply, "missing.set_aside") == "0" and shown(reply, "set_aside") == "\{}"
     expect reply.json_at("costliest") == `["uk"]`
   })
@@ -101,7 +101,7 @@ test "setting a code aside gives a finer table, in that reply alone" {
     before = farms.pool("variable=crop")
     reply = farms.pool("variable=crop&{other_crops}")
     expect labels(reply) == ["wheat", "barley", "oats + potato"]
-    expect shown(reply, "counts") == "[4,2,4]"
+    expect shown(reply, "counts") == "[4,2,4]" and shown(reply, "counts_at_most") == "[4,3,5]"
     expect shown(reply, "missing")
       == `{"refused":1,"dont_know":0,"not_applicable":0,"not_answered":0,"not_collected":0,"set_aside":1}`
     expect shown(reply, "set_aside") == `{"uk":{"z: other":1}}`
@@ -114,7 +114,7 @@ test "a code may be named twice, and one that's missing already keeps its kind" 
   with_farms(farms => {
     reply = farms.pool("variable=crop&{coarse_crops}")
     expect labels(reply) == ["wheat", "barley", "oats", "potato"]
-    expect shown(reply, "counts") == "[4,2,1,1]"
+    expect shown(reply, "counts") == "[4,2,1,1]" and shown(reply, "counts_at_most") == "[4,3,4,4]"
     expect shown(reply, "missing.refused") == "1" and shown(reply, "missing.set_aside") == "3"
     expect shown(reply, "set_aside") == `{"pl":{"9":2},"uk":{"z: other":1}}`
     expect reply.json_at("table.{reply.int_at("table.size") - 1}")
@@ -128,7 +128,7 @@ test "an aside for a site or a variable that isn't selected changes nothing" {
     sites = "site=fr&site=pl"
     reply = farms.pool("variable=crop&{coarse_crops}", sites)
     expect reply.int_at("records") == 9
-    expect shown(reply, "counts") == "[2,2,1,1]"
+    expect shown(reply, "counts") == "[2,2,1,1]" and shown(reply, "counts_at_most") == "[2,2,3,3]"
     expect shown(reply, "set_aside") == `{"pl":{"9":2}}`
     expect farms.pool("variable=crop&aside=pl:crop:9&aside=fr:size", sites).body == reply.body
   })
@@ -141,7 +141,7 @@ test "setting a band aside gives finer bands" {
 
     reply = farms.pool("variable=size&aside=uk:size:1")
     expect labels(reply) == ["under 20 ha", "20 ha or more"]
-    expect shown(reply, "counts") == "[2,3]"
+    expect shown(reply, "counts") == "[2,3]" and shown(reply, "counts_at_most") == "[3,4]"
   })
 }
 
@@ -152,6 +152,7 @@ test "all of a site's codes for one variable can be set aside, and its other ans
     expect reply.json_at("variables.1.categories")
       == farms.pool("variable=size", "site=fr").json_at("variables.0.categories")
     expect reply.json_at("variables.1.counts") == "[2,1,1]"
+    expect reply.json_at("variables.1.counts_at_most") == "[3,3,2]"
     expect reply.json_at("variables.1.missing")
       == `{"refused":0,"dont_know":1,"not_applicable":0,"not_answered":1,"not_collected":4,"set_aside":2}`
     expect reply.json_at("variables.1.set_aside") == `{"uk":{"1":1,"2":1}}`
@@ -163,7 +164,7 @@ test "with every band set aside, there are no categories" {
   with_farms(farms => {
     reply = farms.pool("variable=size&aside=uk:size", "site=uk")
     expect reply.int_at("records") == 3 and labels(reply) == []
-    expect shown(reply, "counts") == "[]"
+    expect shown(reply, "counts") == "[]" and shown(reply, "counts_at_most") == "[]"
     expect shown(reply, "missing.dont_know") == "1" and shown(reply, "missing.set_aside") == "2"
   })
 }

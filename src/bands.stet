@@ -67,6 +67,20 @@ pub fn position(merged: [Span], code: Span) -> Size {
   merged.partition_point(span => span.high <= code.low)
 }
 
+// The ends of some spans, in order, for counting those that reach a range without visiting each.
+pub type Ends { lows: List<Int>, highs: List<Int> }
+
+pub fn Ends.new(spans: [Span]) -> Ends {
+  Ends { lows: spans.map(span => span.low).sorted(), highs: spans.map(span => span.high).sorted() }
+}
+
+// Counts the spans that begin before `high` and end after `low`.
+pub fn Ends.reaching(self, low: Int, high: Int) -> Int {
+  require low <= high
+
+  @lows.partition_point(end => end < high) - @highs.partition_point(end => end <= low)
+}
+
 // Dropping a site drops its codes, and then each band lies within one of those from before.
 pub proof fn dropping_codes_never_coarsens(all: [Span], kept: [Span]) {
   require every code in kept { all.has(code) }

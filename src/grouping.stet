@@ -55,11 +55,13 @@ pub data Placed { site: Key, name: CodeName, category: Size }
 // `placed` and `shapes` have the same codes, in the same order.
 pub type Grouping {
   pub readonly categories: List<Category>,
+  pub readonly pooled: List<Meaning>,  // What each of the categories covers.
   pub readonly placed: List<Placed>,
   pub readonly shapes: Shapes,
   pub readonly sites: ProofOnly<SiteCodes>,
   places: Places,
 }
+  claim @pooled == extents(@categories) and promises.are_apart(@pooled)
   claim has_every_place(@places, extents(@categories), @sites)
   claim has_every_code(@places, @sites)
 
@@ -128,6 +130,7 @@ pub fn Grouping.new(variable: Variable, sites: SiteCodes) -> Grouping {
   Grouping {
     categories,
     places: places_of(proof_only(merged.pooled), sites, placed),
+    pooled: merged.pooled,
     placed,
     shapes: merged.shapes,
     sites: proof_only(sites),

@@ -229,7 +229,7 @@ spec fn is_span_of(span: Span, meaning: Meaning) -> Bool {
   meaning is :band(band) and span.low == low_of(band) and span.high == high_of(band)
 }
 
-fn as_span(code: Meaning) -> Span {
+pub fn as_span(code: Meaning) -> Span {
   claim is_span_of(result, code)
 
   :band(band) = code else misfit()

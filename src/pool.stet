@@ -1,5 +1,6 @@
 // Pools the selected sites' records into one table.
 import json { Json }
+import ./bounds
 import ./codebook { Meaning, Variable }
 import ./counting {
   Cell, Row, Shares, belongs_on, count_on_line, place_records, share, tally, total_at,
@@ -23,12 +24,14 @@ pub data Report is Json {
   costliest: List<Key>,
 }
 
-// `counts` has the number of records in each of `categories`.
+// `counts` has the number of records in each of `categories`, and `counts_at_most` adds those set
+// aside that could belong there.
 pub data Summary is Json {
   variable: Key,
   label: Text,
   categories: List<Category>,
   counts: List<Int>,
+  counts_at_most: List<Int>,
   missing: Map<Text, Int>,
   set_aside: ByCode,
   costs: List<Cost>,
@@ -216,13 +219,16 @@ fn summarize(selected: Selected, grouping: Grouping, places: [Place], used: Usag
       and count == places.count(place => place == :missing(kind))
   }
 
-  counts = tally(places)
+  tallied = tally(places)
+  counts = List.filled_by(grouping.categories.size, at => tallied.get(:category(at)) else 0)
+  room = bounds.room(grouping, selected.codes, used)
   Summary {
     variable: selected.key,
     label: selected.variable.label(),
     categories: grouping.categories,
-    counts: List.filled_by(grouping.categories.size, at => counts.get(:category(at)) else 0),
-    missing: Map.of(Missing.all, kind => (copy kind.name, counts.get(:missing(kind)) else 0)),
+    counts_at_most: List.filled_by(counts.size, at => counts[at] + room[at]),
+    counts,
+    missing: Map.of(Missing.all, kind => (copy kind.name, tallied.get(:missing(kind)) else 0)),
     set_aside: used.set_aside(selected.codes),
     costs: costs.of_sites(grouping, selected.codes.keys()),
   }
