@@ -161,7 +161,7 @@ fn count_inside(spans: [Span], edges: [Int]) -> Int {
   count
 }
 
-fn count_within(span: Span, edges: [Int]) -> Int {
+pub fn count_within(span: Span, edges: [Int]) -> Int {
   proved require edges.is_sorted()
 
   claim result == edges.count(edge => straddles(span, edge))
