@@ -1,5 +1,5 @@
 // These tests run the real server, on a survey of three sites whose codes clash.
-import server/scenarios { Reply, TestClient, anonymous, as_user }
+import server/scenarios { Reply, TestClient, anonymous, as_user, kill, start }
 import ./main
 
 with scenarios
@@ -83,15 +83,25 @@ fn labels(reply: Reply) -> List<Text> {
   List.filled_by(count, at => reply.text_at("variables.0.categories.{at}.label"))
 }
 
+// Each is written as its site, code, category, records, gained_without and merged_alone.
+fn code_costs(reply: Reply) -> List<Text> {
+  List.filled_by(Size(reply.int_at("variables.0.code_costs.size")), at => {
+    fields = ["site", "code", "category", "records", "gained_without", "merged_alone"]
+    fields.map(field => shown(reply, "code_costs.{at}.{field}").replace(`"`, "")).join(", ")
+  })
+}
+
 const other_crops = "aside=uk:crop:z:%20other"
 const coarse_crops = other_crops + "&aside=pl:crop:9&aside=pl:crop:9&aside=fr:crop:-9"
 
-test "with no aside, nothing is set aside" {
+test "with no aside, an analyst sees which codes cost the detail" {
   with_farms(farms => {
     reply = farms.pool("variable=crop")
     expect labels(reply) == ["wheat", "barley + oats + potato"]
     expect shown(reply, "counts") == "[4,7]" and shown(reply, "counts_at_most") == "[4,7]"
     expect shown(reply, "missing.set_aside") == "0" and shown(reply, "set_aside") == "\{}"
+    expect code_costs(reply) == ["uk, z: other, 1, 1, 1, 2", "pl, 9, 1, 2, 0, 1"]
+    expect shown(reply, "merging_codes") == "2"
     expect reply.json_at("costliest") == `["uk"]`
   })
 }
@@ -105,6 +115,8 @@ test "setting a code aside gives a finer table, in that reply alone" {
     expect shown(reply, "missing")
       == `{"refused":1,"dont_know":0,"not_applicable":0,"not_answered":0,"not_collected":0,"set_aside":1}`
     expect shown(reply, "set_aside") == `{"uk":{"z: other":1}}`
+    expect shown(reply, "code_costs")
+      == `[{"site":"pl","code":"9","category":2,"records":2,"gained_without":1,"merged_alone":1}]`
     expect reply.json_at("costliest") == `["pl"]`
     expect farms.pool("variable=crop").body == before.body
   })
@@ -119,7 +131,7 @@ test "a code may be named twice, and one that's missing already keeps its kind" 
     expect shown(reply, "set_aside") == `{"pl":{"9":2},"uk":{"z: other":1}}`
     expect reply.json_at("table.{reply.int_at("table.size") - 1}")
       == `{"answers":["set_aside"],"records":3,"by_site":{"pl":2,"uk":1}}`
-    expect reply.json_at("costliest") == "[]"
+    expect code_costs(reply) == [] and reply.json_at("costliest") == "[]"
   })
 }
 
@@ -138,10 +150,45 @@ test "setting a band aside gives finer bands" {
   with_farms(farms => {
     all = farms.pool("variable=size")
     expect labels(all) == ["any number of ha"] and shown(all, "counts") == "[6]"
+    expect code_costs(all) == ["fr, M, 0, 1, 1, 1", "uk, 1, 0, 1, 1, 1", "uk, 2, 0, 1, 1, 1"]
 
     reply = farms.pool("variable=size&aside=uk:size:1")
     expect labels(reply) == ["under 20 ha", "20 ha or more"]
     expect shown(reply, "counts") == "[2,3]" and shown(reply, "counts_at_most") == "[3,4]"
+    expect code_costs(reply) == ["uk, 2, 1, 1, 1, 1", "fr, M, 1, 1, 0, 1"]
+  })
+}
+
+test "codes that tie follow the selection's order of sites, and the site's latest order of codes" {
+  with_farms(farms => {
+    reordered = `{"codes":{"2":{"means":{"band":{"from":20.2}}},"1":{"means":{"band":{"below":20.2}}},"dk":{"means":{"missing":"dont_know"}}}}`
+    expect farms.coordinator.put("{farms.path}/sites/uk/codes/size", reordered).status() == 204
+
+    kill()
+    start([])
+    expect code_costs(farms.pool("variable=size", "site=uk&site=fr"))
+      == ["uk, 2, 0, 1, 1, 1", "uk, 1, 0, 1, 1, 1", "fr, M, 0, 1, 1, 1"]
+  })
+}
+
+test "only the 500 costliest codes are listed, and all of them are counted" {
+  with_farms(farms => {
+    count = each(499, 500, 501)
+    codes = List.filled_by(count, at => {
+      covered = if at == count - 1 { `"wheat","oats","potato"` } else { `"wheat","oats"` }
+      "\"{at + 1}\":\{\"means\":\{\"categories\":[{covered}]}}"
+    })
+
+    body = "\{\"codes\":\{{codes.join(",")}}}"
+    expect farms.coordinator.put("{farms.path}/sites/pl/codes/crop", body).status() == 204
+    reply = farms.pool("variable=crop", "site=pl")
+    expect reply.int_at("variables.0.merging_codes") == count
+    expect reply.int_at("variables.0.code_costs.size") == min(count, 500)
+    expect reply.text_at("variables.0.code_costs.0.code") == "{count}"
+
+    // Records use the codes 1, 2 and 9, and 9 has the most.
+    last = reply.text_at("variables.0.code_costs.{min(count, 500) - 1}.code")
+    expect last == if count <= 500 { "9" } else { "2" }
   })
 }
 

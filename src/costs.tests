@@ -1,9 +1,12 @@
+import ./code_costs { CodeCost }
 import ./codebook { Variable }
+import ./counting { Row }
 import ./grouping { SiteCodes }
 import ./samples {
-  Crop, CropCode, code_name, site_key, SizeCode, crop_codes, crop_variable, size_codes,
-  size_variable,
+  Crop, CropCode, Pick, code_name, naming, site_key, SizeCode, crop_codes, crop_variable,
+  size_codes, size_variable,
 }
+import ./usage { Usage }
 
 fn costs_for(variable: Variable, sites: SiteCodes) -> List<Cost> {
   of_sites(Grouping(variable, sites), sites.keys())
@@ -180,4 +183,82 @@ test "the costs of bands agree with a model" (a: [SizeCode; 4], b: [SizeCode; 2]
     own = codes.filter(code => code.site == site)
     edges.count(n => own.any(code => code.covers.has(n - 1) and code.covers.has(n)))
   })
+}
+
+// ### The same model, for each code's cost
+
+fn Plain.is_picked(self, pick: Pick) -> Bool {
+  @site == site_key(pick.site) and @name == code_name(pick.code)
+}
+
+// `codes` are those that remain, and there's a record for each of `answers`.
+fn expect_code_costs(
+  grouping: Grouping,
+  codes: [Plain],
+  answers: [Pick],
+  merged_by: fn(Plain) -> Int,
+) {
+  var model = List<(Int, CodeCost)>()
+  for at, code in codes {
+    if merged_by(code) == 0 { continue }
+    others = codes.filter(other => other != code)
+    model.push(
+      (
+        at,
+        CodeCost {
+          site: code.site,
+          code: code.name,
+          category: grouping.categories.find_where(
+            each => each.codes.get(code.site)?.has(code.name) == true
+          ) else panic("every remaining code is listed"),
+          records: answers.count(answer => code.is_picked(answer)),
+          gained_without: max(joined(others).size - joined(codes).size, 0),
+          merged_alone: merged_by(code),
+        },
+      )
+    )
+  }
+
+  model.sort_by(((at, cost)) => (-cost.gained_without, -cost.merged_alone, cost.records, at))
+  var sites = Map<Key, List<Row>>()
+  for answer in answers {
+    sites.get_or_insert(site_key(answer.site), []).push([code_name(answer.code)])
+  }
+
+  expect code_costs.of_merging_codes(grouping, Usage(sites, 0)) == model.map(((_, cost)) => cost)
+}
+
+test "the cost of each set agrees with a model" (
+  a: [CropCode; 4],
+  b: [CropCode; 2],
+  c: CropCode,
+  named: [Pick; 3],
+  answers: List<Pick>,
+) {
+  sites: List<List<CropCode>> = [copy a[..], copy b[..], [c]]
+  codes = plain_codes(sites, code => code.crops().map(crop => Int(crop)))
+    .filter(code => not named.any(pick => code.is_picked(pick)))
+  grouping = Grouping(crop_variable(), naming(crop_codes(sites), named))
+  expect_code_costs(grouping, codes, answers, code => code.covers.size - 1)
+}
+
+test "the cost of each band agrees with a model" (
+  a: [SizeCode; 4],
+  b: [SizeCode; 2],
+  c: SizeCode,
+  named: [Pick; 3],
+  answers: List<Pick>,
+) {
+  sites: List<List<SizeCode>> = [copy a[..], copy b[..], [c]]
+  numbers = List.filled_by(8, n => Int(n))
+  codes = plain_codes(sites, code => numbers.filter(n => code.has(n)))
+    .filter(code => not named.any(pick => code.is_picked(pick)))
+  edges = numbers[1..].filter(n => codes.any(code => code.covers.has(n - 1) != code.covers.has(n)))
+  grouping = Grouping(size_variable(), naming(size_codes(sites), named))
+  expect_code_costs(
+    grouping,
+    codes,
+    answers,
+    code => edges.count(n => code.covers.has(n - 1) and code.covers.has(n)),
+  )
 }

@@ -1,6 +1,7 @@
 // Pools the selected sites' records into one table.
 import json { Json }
 import ./bounds
+import ./code_costs { CodeCost }
 import ./codebook { Meaning, Variable }
 import ./counting {
   Cell, Row, Shares, belongs_on, count_on_line, place_records, share, tally, total_at,
@@ -35,6 +36,8 @@ pub data Summary is Json {
   missing: Map<Text, Int>,
   set_aside: ByCode,
   costs: List<Cost>,
+  code_costs: List<CodeCost>,
+  merging_codes: Int,
 }
 
 // The table has a line for each combination of answers that some record gives.
@@ -222,6 +225,7 @@ fn summarize(selected: Selected, grouping: Grouping, places: [Place], used: Usag
   tallied = tally(places)
   counts = List.filled_by(grouping.categories.size, at => tallied.get(:category(at)) else 0)
   room = bounds.room(grouping, selected.codes, used)
+  merging_codes = code_costs.of_merging_codes(grouping, used)
   Summary {
     variable: selected.key,
     label: selected.variable.label(),
@@ -231,5 +235,7 @@ fn summarize(selected: Selected, grouping: Grouping, places: [Place], used: Usag
     missing: Map.of(Missing.all, kind => (copy kind.name, tallied.get(:missing(kind)) else 0)),
     set_aside: used.set_aside(selected.codes),
     costs: costs.of_sites(grouping, selected.codes.keys()),
+    code_costs: copy merging_codes.first_items(code_costs.max_listed),
+    merging_codes: merging_codes.size,
   }
 }
