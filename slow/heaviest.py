@@ -31,6 +31,12 @@ def chained_sets(site, n):
     return {"categories": [key("k", first + k) for k in range(10)]}
 
 
+def wide_sets(site, n):
+    """A few codes are as wide as can be, and each of the others links two categories in a ring."""
+    covered = range(CODES - site - n) if n < 8 else [n, (n + site + 1) % CODES]
+    return {"categories": [key("k", k) for k in covered]}
+
+
 def band(low, high):
     return {"band": {"from": f"{10**11 + low}.000001", "below": f"{10**11 + high}.000001"}}
 
@@ -47,7 +53,14 @@ def chained_bands(site, n):
     return band(low, low + 3)
 
 
-def check(variable, meaning, categories):
+def spanning_bands(site, n):
+    """Every band that's set aside below reaches each of the 25,000 categories that are left."""
+    if site % 2:
+        return band(-1 - n * SITES - site, 2 * CODES * SITES + n * SITES + site)
+    return separate_bands(site, n)
+
+
+def check(variable, meaning, categories, merging):
     survey = new_survey()
     sites = [key("s", site) for site in range(SITES)]
     variables = [key("v", v) for v in range(POOLED)]
@@ -70,13 +83,27 @@ def check(variable, meaning, categories):
     report = call(meaning.__name__, "GET", f"{survey}/pool?{'&'.join(query)}")
     assert report["records"] == sum(line["records"] for line in report["table"]) == RECORDS
     assert [len(each["categories"]) for each in report["variables"]] == [categories] * POOLED
+    assert [each["merging_codes"] for each in report["variables"]] == [merging] * POOLED
+
+    # With keys this long, an address has room to set aside half of the sites for 7 variables.
+    query += [f"aside={site}:{v}" for site in sites[1::2] for v in variables[:7]]
+    report = call(f"{meaning.__name__} with asides", "GET", f"{survey}/pool?{'&'.join(query)}")
+    assert report["records"] == sum(line["records"] for line in report["table"]) == RECORDS
+    for each in report["variables"][:7]:
+        assert each["missing"]["set_aside"] == RECORDS // 2
+        assert sum(map(len, each["set_aside"].values())) == CODES * SITES // 2
+        if meaning is spanning_bands:
+            assert len(each["counts"]) == CODES * SITES // 2
+            assert each["counts_at_most"] == [count + RECORDS // 2 for count in each["counts"]]
 
 
 for shape in [
-    (CATEGORICAL, blocks, CODES // 10),
-    (CATEGORICAL, chained_sets, CODES - 9 * SITES),
-    (NUMERIC, separate_bands, CODES * SITES),
-    (NUMERIC, chained_bands, 1),
+    (CATEGORICAL, blocks, CODES // 10, CODES * SITES),
+    (CATEGORICAL, chained_sets, CODES - 9 * SITES, CODES * SITES),
+    (CATEGORICAL, wide_sets, 1, CODES * SITES),
+    (NUMERIC, separate_bands, CODES * SITES, 0),
+    (NUMERIC, chained_bands, 1, CODES * SITES),
+    (NUMERIC, spanning_bands, 1, CODES * SITES // 2),
 ]:
     with tempfile.TemporaryDirectory(dir=".") as data:
         os.environ["DATA"] = data

@@ -94,14 +94,41 @@ def fill(survey):
     call("records", "POST", f"{survey}/sites/s1/records", {"records": {"extra": {}}}, 409)
 
 
-def pool(survey):
+def pool_address(survey, asides=()):
     query = [f"site=s{site}" for site in range(SITES)] + [f"variable=v{v}" for v in range(POOLED)]
-    report = call("pool", "GET", f"{survey}/pool?{'&'.join(query)}")
+    return f"{survey}/pool?" + "&".join(query + [f"aside={aside}" for aside in asides])
+
+
+def pool(survey):
+    report = call("pool", "GET", pool_address(survey))
     assert report["records"] == sum(line["records"] for line in report["table"]) == RECORDS
     assert [len(each["categories"]) for each in report["variables"]] == [99, 999] * (POOLED // 2)
     assert report["costliest"] == [f"s{SITES - 1}"]
     assert report["costs"][0]["gained_without"] == POOLED
+
+    # One set of the first variable has been removed, and the narrowest bands merge nothing.
+    merging = [each["merging_codes"] for each in report["variables"]]
+    assert merging == [49_999, 49_000] + [50_000, 49_000] * (POOLED // 2 - 1)
+    for each in report["variables"]:
+        assert [cost["gained_without"] for cost in each["code_costs"]] == [1] + [0] * 499
     return report
+
+
+def pool_with_asides(survey, before):
+    """Sets aside each costliest code and every record, in an address as long as README.md allows."""
+    asides = []
+    for each in before["variables"]:
+        worst = each["code_costs"][0]
+        asides += [f"{worst['site']}:{each['variable']}:{worst['code']}", f"s0:{each['variable']}"]
+    while len(pool_address(survey, asides)) < 32_000:
+        asides.append(f"s0:v0:{key('c', len(asides))}")
+
+    report = call("pool with asides", "GET", pool_address(survey, asides))
+    assert [len(each["categories"]) for each in report["variables"]] == [100, 1000] * (POOLED // 2)
+    for each in report["variables"]:
+        assert each["missing"]["set_aside"] == sum(each["set_aside"]["s0"].values()) == RECORDS
+        assert sum(each["counts"]) == 0 and sum(each["counts_at_most"]) == RECORDS
+    call("too long an address", "GET", pool_address(survey, asides + asides[-10:]), status=414)
 
 
 def main():
@@ -117,6 +144,7 @@ def main():
         assert len(call("variables", "GET", f"{survey}/variables")["variables"]) == VARIABLES
         assert call("list", "GET", f"{survey}/sites/s0/records")["total"] == RECORDS
         before = pool(survey)
+        pool_with_asides(survey, before)
 
         server.kill()
         server.wait()
