@@ -68,17 +68,39 @@ pub fn position(merged: [Span], code: Span) -> Size {
 }
 
 // The ends of some spans, in order, for counting those that reach a range without visiting each.
-pub type Ends { lows: List<Int>, highs: List<Int> }
+pub type Ends { lows: List<Int>, highs: List<Int>, pub readonly spans: ProofOnly<List<Span>> }
+  claim @lows.is_sorted() and is_permutation(@lows, @spans.map(span => span.low))
+  claim @highs.is_sorted() and is_permutation(@highs, @spans.map(span => span.high))
+
+pub spec fn reaches(span: Span, low: Int, high: Int) -> Bool { span.low < high and low < span.high }
 
 pub fn Ends.new(spans: [Span]) -> Ends {
-  Ends { lows: spans.map(span => span.low).sorted(), highs: spans.map(span => span.high).sorted() }
+  claim result.spans == spans
+
+  Ends {
+    lows: spans.map(span => span.low).sorted(),
+    highs: spans.map(span => span.high).sorted(),
+    spans: proof_only(spans),
+  }
 }
 
 // Counts the spans that begin before `high` and end after `low`.
 pub fn Ends.reaching(self, low: Int, high: Int) -> Int {
   require low <= high
 
-  @lows.partition_point(end => end < high) - @highs.partition_point(end => end <= low)
+  claim result == @spans.count(span => reaches(span, low, high))
+
+  begun = @lows.partition_point(end => end < high)
+  ended = @highs.partition_point(end => end <= low)
+  prove @lows[..begun].count(end => end < high) == begun
+  prove @lows[begun..].count(end => end < high) == 0
+  prove @lows.count(end => end < high) == begun
+  prove @highs[..ended].count(end => end <= low) == ended
+  prove @highs[ended..].count(end => end <= low) == 0
+  prove @highs.count(end => end <= low) == ended
+  prove @spans.count(span => span.low < high) == begun
+  prove @spans.count(span => span.high <= low) == ended
+  begun - ended
 }
 
 // Dropping a site drops its codes, and then each band lies within one of those from before.

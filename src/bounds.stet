@@ -1,23 +1,177 @@
 // Works out how far the answers that were set aside could raise each category's count.
-import ./bands { Ends, Span }
-import ./codebook { Meaning }
-import ./grouping { Grouping, SiteCodes }
-import ./merging
+import ./bands { Ends, Span, reaches }
+import ./codebook { CodeName, Meaning }
+import ./counting { Row }
+import ./grouping { Grouping, SelectedCodes, SiteCodes }
+import ./merging { is_span_of }
 import ./names { Key }
+import ./promises { are_apart, given_up, has_key, holds, overlap }
 import ./usage { Usage }
+
+// ### Terms for the claims
+
+// What the record's code covers, if its answer to the variable at `at` was set aside.
+spec fn answer_given_up(codes: SiteCodes, site: Key, row: Row, at: Int) -> Meaning? {
+  given_up(codes, site, try (try row.get(at)))
+}
+
+spec fn could_join(category: Meaning, codes: SiteCodes, site: Key, row: Row, at: Int) -> Bool {
+  answer_given_up(codes, site, row, at) is some(means) and overlap(means, category)
+}
+
+spec fn count_could_join(
+  category: Meaning,
+  codes: SiteCodes,
+  site: Key,
+  rows: [Row],
+  at: Int,
+) -> Int {
+  rows.count(row => could_join(category, codes, site, row, at))
+}
+
+// The number of records set aside whose code has something in common with the category.
+pub spec fn total_could_join(
+  category: Meaning,
+  codes: SiteCodes,
+  sites: Map<Key, List<Row>>,
+  at: Int,
+) -> Int {
+  codes.entry_list()
+    .sum(site => count_could_join(category, codes, site.key, sites.get(site.key) else [], at))
+}
+
+// What each record's answer really was, by its site and its position there. A number is given as a
+// band that's as narrow as can be.
+pub type Truth = Map<(Key, Int), Meaning>
+
+// The record's answer was set aside, and really lay both within its code and in the category.
+spec fn really_joins(
+  truth: Truth,
+  category: Meaning,
+  codes: SiteCodes,
+  site: Key,
+  rows: [Row],
+  i: Int,
+  at: Int,
+) -> Bool {
+  rows.get(i) is some(row)
+    and answer_given_up(codes, site, row, at) is some(means)
+    and truth.get((site, i)) is some(real)
+    and holds(means, real)
+    and holds(category, real)
+}
+
+spec fn count_really_joining(
+  truth: Truth,
+  category: Meaning,
+  codes: SiteCodes,
+  site: Key,
+  rows: [Row],
+  at: Int,
+) -> Int {
+  range_list(0, rows.size).count(i => really_joins(truth, category, codes, site, rows, i, at))
+}
+
+// Whatever the answers set aside really were, no more than `room` of them were in the category.
+pub spec fn is_room_enough(
+  room: Int,
+  category: Meaning,
+  codes: SiteCodes,
+  sites: Map<Key, List<Row>>,
+  at: Int,
+) -> Bool {
+  every truth: Truth {
+    codes.entry_list().sum(
+      site => count_really_joining(
+        truth,
+        category,
+        codes,
+        site.key,
+        sites.get(site.key) else [],
+        at,
+      )
+    ) <= room
+  }
+}
+
+pub proof fn overlaps_are_room_enough(
+  category: Meaning,
+  codes: SiteCodes,
+  sites: Map<Key, List<Row>>,
+  at: Int,
+) {
+  claim is_room_enough(total_could_join(category, codes, sites, at), category, codes, sites, at)
+
+  prove every truth: Truth {
+    codes.entry_list().sum(
+      site => count_really_joining(
+        truth,
+        category,
+        codes,
+        site.key,
+        sites.get(site.key) else [],
+        at,
+      )
+    ) <= total_could_join(category, codes, sites, at)
+  } by {
+    prove every site in codes.entry_list() {
+      count_really_joining(truth, category, codes, site.key, sites.get(site.key) else [], at)
+        <= count_could_join(category, codes, site.key, sites.get(site.key) else [], at)
+    } by {
+      real_answers_overlap(
+        truth,
+        category,
+        codes,
+        site.key,
+        sites.get(site.key) else [],
+        at,
+        (sites.get(site.key) else []).size,
+      )
+    }
+  }
+}
+
+proof fn real_answers_overlap(
+  truth: Truth,
+  category: Meaning,
+  codes: SiteCodes,
+  site: Key,
+  rows: [Row],
+  at: Int,
+  done: Int,
+) {
+  require 0 <= done <= rows.size
+
+  claim range_list(0, done).count(i => really_joins(truth, category, codes, site, rows, i, at))
+    <= count_could_join(category, codes, site, rows[..done], at)
+
+  if done > 0 {
+    real_answers_overlap(truth, category, codes, site, rows, at, done - 1)
+    if truth.get((site, done - 1)) is some(real)
+        and answer_given_up(codes, site, rows[done - 1], at) is some(means) {
+      promises.holders_overlap(means, category, real)
+    }
+  }
+}
 
 // A code that's set aside.
 data GivenUp { means: Meaning, records: Size }
 
+spec fn overlapping(all: [GivenUp], category: Meaning) -> Int {
+  all.sum(code => if overlap(code.means, category) { code.records } else { 0 })
+}
+
+// ### Counting
+
 // Returns how many of the records set aside could belong in each category.
 pub fn room(grouping: Grouping, codes: SiteCodes, used: Usage) -> List<Int> {
-  var all = List<GivenUp>()
-  for site, own in used.set_aside(codes) {
-    for name, records in own {
-      all.push(GivenUp { means: codes[site][name].means, records })
-    }
+  claim result.size == grouping.pooled.size and every at, category in grouping.pooled {
+    result[at] == total_could_join(category, codes, used.sites, used.at)
   }
 
+  claim merging.misfit never called
+
+  all = given_up_codes(codes, used)
   (by_key, ends) = (sharing_a_key(grouping.pooled, all), Ends(spans_of(all)))
   List.filled_by(grouping.pooled.size, at => match grouping.pooled[at] {
     :band(_) => {
@@ -28,24 +182,184 @@ pub fn room(grouping: Grouping, codes: SiteCodes, used: Usage) -> List<Int> {
   })
 }
 
+fn given_up_codes(codes: SiteCodes, used: Usage) -> List<GivenUp> {
+  claim every category: Meaning {
+    overlapping(result, category) == total_could_join(category, codes, used.sites, used.at)
+  }
+
+  var all = List<GivenUp>()
+  for site, own in codes {
+    spec done = codes.entry_list()[..codes.size - _rest.size()]
+
+    invariant every category: Meaning {
+      overlapping(all, category) == done.sum(
+        each => count_could_join(
+          category,
+          codes,
+          each.key,
+          used.sites.get(each.key) else [],
+          used.at,
+        )
+      )
+    }
+
+    all.append(given_up_at(proof_only(codes), site, own, used))
+  }
+
+  all
+}
+
+fn given_up_at(
+  codes: ProofOnly<SiteCodes>,
+  site: Key,
+  own: SelectedCodes,
+  used: Usage,
+) -> List<GivenUp> {
+  proved require codes.get(site) is some(same) and identical(same, own)
+
+  claim every category: Meaning {
+    overlapping(result, category)
+      == count_could_join(category, codes, site, used.sites.get(site) else [], used.at)
+  }
+
+  spec rows = used.sites.get(site) else []
+  spec var seen = List<CodeName>()
+  var all = List<GivenUp>()
+  for name, code in own {
+    invariant every each: CodeName { seen.has(each) == (own.has(each) and not _rest.has(each)) }
+    invariant every category: Meaning {
+      overlapping(all, category) == joining_by(seen, category, codes, site, rows, used.at)
+    }
+
+    prove every category: Meaning {
+      joining_by(seen + [name], category, codes, site, rows, used.at)
+        == joining_by(seen, category, codes, site, rows, used.at)
+          + if given_up(codes, site, name) is some(means) and overlap(means, category) {
+            rows.count(row => usage.has_answer(row, used.at, name))
+          } else {
+            0
+          }
+    } by {
+      one_more_code(seen, name, category, codes, site, rows, used.at)
+    }
+
+    spec seen = seen + [name]
+    if code.missing() == :set_aside {
+      all.push(GivenUp { means: code.means, records: used.records(site, name) })
+    }
+  }
+
+  all
+}
+
+// Counts the records that could join the category, among those that have one of these codes.
+spec fn joining_by(
+  names: [CodeName],
+  category: Meaning,
+  codes: SiteCodes,
+  site: Key,
+  rows: [Row],
+  at: Int,
+) -> Int {
+  rows.count(
+    row => could_join(category, codes, site, row, at)
+      and row.get(at) is some(some(name))
+      and names.has(name)
+  )
+}
+
+proof fn one_more_code(
+  names: [CodeName],
+  name: CodeName,
+  category: Meaning,
+  codes: SiteCodes,
+  site: Key,
+  rows: [Row],
+  at: Int,
+) {
+  require not names.has(name)
+
+  claim joining_by(names + [name], category, codes, site, rows, at)
+    == joining_by(names, category, codes, site, rows, at)
+      + if given_up(codes, site, name) is some(means) and overlap(means, category) {
+        rows.count(row => usage.has_answer(row, at, name))
+      } else {
+        0
+      }
+
+  if rows.size > 0 {
+    one_more_code(names, name, category, codes, site, rows[..rows.size - 1], at)
+  }
+}
+
 // Counts the records whose code has one of each category's reference categories.
 fn sharing_a_key(pooled: [Meaning], all: [GivenUp]) -> List<Int> {
+  proved require are_apart(pooled)
+
+  claim result.size == pooled.size and every at, category in pooled {
+    category is :band(_) or result[at] == overlapping(all, category)
+  }
+
   homes = homes_of(pooled)
   var counts = List.filled(pooled.size, 0)
-  for code in all {
+  for done, code in all {
+    invariant counts.size == pooled.size and every at, category in pooled {
+      category is :band(_) or counts[at] == overlapping(all[..done], category)
+    }
+
     :categories(keys) = code.means else continue
-    for at in Set.of(keys.filter_map(key => copy homes.get(key))) { counts[at] += code.records }
+    touched = Set.of(keys.filter_map(key => copy homes.get(key)))
+    prove every at, category in pooled { touched.has(at) == overlap(code.means, category) }
+    add_to_each(edit counts, touched, code.records)
   }
 
   counts
 }
 
+fn add_to_each(edit counts: List<Int>, positions: Set<Size>, records: Int) {
+  claim counts.size == (old counts).size and every at, count in counts {
+    count == (old counts)[at] + if positions.has(at) { records } else { 0 }
+  }
+
+  for position in positions {
+    invariant counts.size == (old counts).size and every at, count in counts {
+      count == (old counts)[at] + if positions.has(at) and not _rest.has(at) { records } else { 0 }
+    }
+
+    counts[position] += records
+  }
+}
+
 // Returns the position of the category that has each reference category.
 fn homes_of(pooled: [Meaning]) -> Map<Key, Size> {
+  proved require are_apart(pooled)
+
+  claim every at, category in pooled {
+    every key: Key { (result.get(key) == at) == has_key(category, key) }
+  }
+
   var homes = Map<Key, Size>()
   for at, category in pooled {
+    invariant every key, home in homes { home < at and has_key(pooled[home], key) }
+    invariant every earlier in pooled[..at] {
+      every key: Key {
+        if has_key(earlier, key) { homes.has(key) }
+      }
+    }
+
     :categories(keys) = category else continue
-    for key in keys { homes[key] = at }
+    for done, key in keys {
+      invariant every each, home in homes { home <= at and has_key(pooled[home], each) }
+      invariant every earlier in pooled[..at] {
+        every each: Key {
+          if has_key(earlier, each) { homes.has(each) }
+        }
+      }
+
+      invariant every each in keys[..done] { homes.has(each) }
+
+      homes[key] = at
+    }
   }
 
   homes
@@ -53,8 +367,27 @@ fn homes_of(pooled: [Meaning]) -> Map<Key, Size> {
 
 // Returns a span for each record whose code is a band.
 fn spans_of(all: [GivenUp]) -> List<Span> {
+  claim every category: Meaning {
+    every band: Span {
+      if is_span_of(band, category) {
+        result.count(span => reaches(span, band.low, band.high)) == overlapping(all, category)
+      }
+    }
+  }
+
+  claim merging.misfit never called
+
   var spans = List<Span>()
-  for code in all {
+  for done, code in all {
+    invariant every category: Meaning {
+      every band: Span {
+        if is_span_of(band, category) {
+          spans.count(span => reaches(span, band.low, band.high))
+            == overlapping(all[..done], category)
+        }
+      }
+    }
+
     if code.means is :band(_) { spans.grow_by(code.records, merging.as_span(code.means)) }
   }
 

@@ -28,7 +28,10 @@ fn changes_without_sets(all: Sets) -> List<Int> {
 
 // Returns how many groups each code's categories are in, once the other codes have been added to
 // `groups`. Each half is solved with the other half added, so a code is added only log n times.
+// allow(deep-input): each call has half the codes, so 50,000 take 17 levels.
 fn groups_without_each(codes: [List<Size>], take groups: UnionFind) -> List<Int> {
+  claim terminates
+
   if codes.size <= 1 {
     return codes.map(code => Int(Set.of(code.map(category => groups.find(category))).size))
   }

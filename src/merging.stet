@@ -225,7 +225,7 @@ spec fn high_of(band: Band) -> Int {
   if band.below is some(below) { below.units } else { no_high }
 }
 
-spec fn is_span_of(span: Span, meaning: Meaning) -> Bool {
+pub spec fn is_span_of(span: Span, meaning: Meaning) -> Bool {
   meaning is :band(band) and span.low == low_of(band) and span.high == high_of(band)
 }
 

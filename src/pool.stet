@@ -90,10 +90,12 @@ pub fn report(selected: [Selected], sites: Map<Key, List<Row>>) -> Report {
 
   // Each variable lists just the codes that are set aside, each with its number of records.
   claim result.variables.size == selected.size and every at, summary in result.variables {
-    any used: Usage {
-      used.is_of(sites, at) and usage.lists_set_aside(summary.set_aside, selected[at].codes, used)
-    }
+    usage.lists_set_aside(summary.set_aside, selected[at].codes, sites, at)
   }
+
+  // A category's bound adds just the records set aside whose codes overlap it.
+  claim result.variables.size == selected.size
+    and every at, summary in result.variables { has_bounds(summary, selected[at].codes, sites, at) }
 
   // Each site's cost for a variable is exact, for the grouping that the reply shows.
   claim result.variables.size == selected.size and every at, summary in result.variables {
@@ -164,6 +166,21 @@ spec fn has_counts(
     }
 }
 
+spec fn has_bounds(
+  summary: Summary,
+  codes: SiteCodes,
+  sites: Map<Key, List<Row>>,
+  at: Int,
+) -> Bool {
+  summary.counts.size == summary.categories.size
+    and summary.counts_at_most.size == summary.categories.size
+    and every position, most in summary.counts_at_most {
+      most
+        == summary.counts[position]
+          + bounds.total_could_join(extents(summary.categories)[position], codes, sites, at)
+    }
+}
+
 spec fn has_costs(summary: Summary, selected: Selected, grouping: Grouping) -> Bool {
   identical(summary.categories, grouping.categories)
     and grouping.has_codes_of(selected.variable, selected.codes)
@@ -211,7 +228,8 @@ fn is_before(a: Cell, b: Cell) -> Bool {
 fn summarize(selected: Selected, grouping: Grouping, places: [Place], used: Usage) -> Summary {
   claim result.variable == selected.key and identical(result.categories, grouping.categories)
   claim costs.are_exact(result.costs, grouping, selected.codes.keys())
-  claim usage.lists_set_aside(result.set_aside, selected.codes, used)
+  claim usage.lists_set_aside(result.set_aside, selected.codes, used.sites, used.at)
+  claim has_bounds(result, selected.codes, used.sites, used.at)
   claim result.counts.size == grouping.categories.size
   claim every position, count in result.counts {
     count == places.count(place => place == :category(position))
@@ -237,5 +255,28 @@ fn summarize(selected: Selected, grouping: Grouping, places: [Place], used: Usag
     costs: costs.of_sites(grouping, selected.codes.keys()),
     code_costs: copy merging_codes.first_items(code_costs.max_listed),
     merging_codes: merging_codes.size,
+  }
+}
+
+// Whatever the answers set aside really were, no category would count more than its bound. `report`
+// claims `has_bounds` of each of its summaries.
+pub proof fn bounds_are_never_exceeded(
+  summary: Summary,
+  codes: SiteCodes,
+  sites: Map<Key, List<Row>>,
+  at: Int,
+) {
+  require has_bounds(summary, codes, sites, at)
+
+  claim every position, category in extents(summary.categories) {
+    bounds.is_room_enough(
+      summary.counts_at_most[position] - summary.counts[position],
+      category,
+      codes,
+      sites,
+      at,
+    )
+  } by {
+    bounds.overlaps_are_room_enough(category, codes, sites, at)
   }
 }

@@ -168,6 +168,12 @@ pub proof fn only_one_holds(pooled: [Meaning], at: Int, means: Meaning) {
   claim pooled.find_where(category => holds(category, means)) == at
 }
 
+pub proof fn holders_overlap(a: Meaning, b: Meaning, inner: Meaning) {
+  claim if holds(a, inner) and holds(b, inner) { overlap(a, b) }
+
+  if inner is :categories(keys) { prove keys.has(keys[0]) }
+}
+
 // Each code that remains in `kept` also remains in `all`, with the same meaning.
 pub spec fn are_among(kept: SiteCodes, all: SiteCodes) -> Bool {
   every site: Key {

@@ -1,7 +1,7 @@
 // Counts how many records use each code of one variable.
 import ./codebook { CodeName }
 import ./counting { Row, tally }
-import ./grouping { SiteCodes }
+import ./grouping { SelectedCodes, SiteCodes }
 import ./names { Key }
 import ./promises { given_up }
 
@@ -17,47 +17,105 @@ pub spec fn users_of(sites: Map<Key, List<Row>>, at: Int, site: Key, name: CodeN
   (sites.get(site) else []).count(row => has_answer(row, at, name))
 }
 
-// By site and answer.
-pub type Usage { counts: Map<Key, Map<CodeName?, Int>> }
-
-pub spec fn Usage.is_of(self, sites: Map<Key, List<Row>>, at: Int) -> Bool {
-  every site: Key {
-    every name: CodeName { @records(site, name) == users_of(sites, at, site, name) }
-  }
+// How often each site gives each answer to the variable at `at`.
+pub type Usage {
+  counts: Map<Key, Map<CodeName?, Int>>,
+  pub readonly sites: ProofOnly<Map<Key, List<Row>>>,
+  pub readonly at: ProofOnly<Size>,
 }
+  claim every site: Key {
+    every name: CodeName {
+      (@counts.get(site)?.get(name) else 0) == users_of(@sites, @at, site, name)
+    }
+  }
 
 pub fn Usage.new(sites: Map<Key, List<Row>>, at: Size) -> Usage {
-  claim result.is_of(sites, at)
+  claim identical(result.sites, sites) and result.at == at
 
   var counts = Map<Key, Map<CodeName?, Int>>()
-  for site, rows in sites { counts[site] = tally(rows.map(row => row[at])) }
-  Usage { counts }
+  for site, rows in sites {
+    invariant every key: Key {
+      every name: CodeName {
+        (counts.get(key)?.get(name) else 0)
+          == if _rest.has(key) { 0 } else { users_of(sites, at, key, name) }
+      }
+    }
+
+    counts[site] = tally_answers(rows, at)
+  }
+
+  Usage { counts, sites: proof_only(sites), at: proof_only(at) }
 }
 
-pub fn Usage.records(self, site: Key, name: CodeName) -> Int { @counts.get(site)?.get(name) else 0 }
+fn tally_answers(rows: [Row], at: Size) -> Map<CodeName?, Int> {
+  claim every name: CodeName {
+    (result.get(name) else 0) == rows.count(row => has_answer(row, at, name))
+  }
+
+  tally(rows.map(row => row[at]))
+}
+
+pub fn Usage.records(self, site: Key, name: CodeName) -> Int {
+  claim result == users_of(@sites, @at, site, name)
+
+  @counts.get(site)?.get(name) else 0
+}
 
 // It has just the codes that are set aside, each with its number of records.
-pub spec fn lists_set_aside(listed: ByCode, codes: SiteCodes, usage: Usage) -> Bool {
-  (every _, own in listed { not own.is_empty() }) and every site: Key {
+pub spec fn lists_set_aside(
+  listed: ByCode,
+  codes: SiteCodes,
+  sites: Map<Key, List<Row>>,
+  at: Int,
+) -> Bool {
+  every site: Key {
     every name: CodeName {
-      listed.get(site)?.get(name)
-        == if given_up(codes, site, name) is none { none } else { usage.records(site, name) }
+      if given_up(codes, site, name) is none {
+        listed.get(site)?.get(name) is none
+      } else {
+        listed.get(site)?.get(name) is some(count) and count == users_of(sites, at, site, name)
+      }
     }
   }
 }
 
 pub fn Usage.set_aside(self, codes: SiteCodes) -> ByCode {
-  claim lists_set_aside(result, codes, self)
+  claim lists_set_aside(result, codes, @sites, @at)
 
   var listed = ByCode()
   for site, own in codes {
-    var counts = Map<CodeName, Int>()
-    for name, code in own {
-      if code.missing() == :set_aside { counts[name] = @records(site, name) }
+    invariant every key: Key {
+      every name: CodeName {
+        listed.get(key)?.get(name)
+          == if _rest.has(key) or given_up(codes, key, name) is none {
+            none
+          } else {
+            @records(key, name)
+          }
+      }
     }
 
+    counts = @set_aside_at(site, own)
     if not counts.is_empty() { listed[site] = counts }
   }
 
   listed
+}
+
+fn Usage.set_aside_at(self, site: Key, own: SelectedCodes) -> Map<CodeName, Int> {
+  claim every name: CodeName {
+    result.get(name)
+      == if own.get(name) is some(code) and code.missing() == :set_aside {
+        @records(site, name)
+      } else {
+        none
+      }
+  }
+
+  var counts = Map<CodeName, Int>()
+  for name, code in own {
+    if code.missing() == :set_aside { counts[name] = @records(site, name) }
+  }
+
+  counts
 }
