@@ -349,7 +349,6 @@ fn homes_of(pooled: [Meaning]) -> Map<Key, Size> {
 
     :categories(keys) = category else continue
     for done, key in keys {
-      invariant every each, home in homes { home <= at and has_key(pooled[home], each) }
       invariant every earlier in pooled[..at] {
         every each: Key {
           if has_key(earlier, each) { homes.has(each) }

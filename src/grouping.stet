@@ -276,16 +276,11 @@ proof fn placed_codes_are_listed(categories: [Category], placed: [Placed], sites
 
   claim list_their_codes(categories, sites)
 
-  spec pooled = extents(categories)
   prove every code in placed {
     if meaning_of(sites, code.site, code.name) is some(means) {
       every at, category in categories {
         promises.holds(extent(category), means) == (at == code.category)
       }
-    }
-  } by {
-    if meaning_of(sites, code.site, code.name) is some(means) {
-      promises.only_one_holds(pooled, code.category, means)
     }
   }
 

@@ -170,8 +170,6 @@ pub proof fn only_one_holds(pooled: [Meaning], at: Int, means: Meaning) {
 
 pub proof fn holders_overlap(a: Meaning, b: Meaning, inner: Meaning) {
   claim if holds(a, inner) and holds(b, inner) { overlap(a, b) }
-
-  if inner is :categories(keys) { prove keys.has(keys[0]) }
 }
 
 // Each code that remains in `kept` also remains in `all`, with the same meaning.
