@@ -114,6 +114,12 @@ pub fn report(selected: [Selected], sites: Map<Key, List<Row>>) -> Report {
   groupings = selected.map(each => Grouping(each.variable, each.codes))
   spec pooled = groupings.map(grouping => extents(grouping.categories))
   (cells, shares) = place_records(groupings, proof_only(selected), sites)
+
+  // This step keeps the search for the counts short.
+  prove every at, grouping in groupings {
+    are_places_of(cells.map(cell => cell[at]), grouping, selected[at].codes, sites.entry_list(), at)
+  }
+
   variables = List.filled_by(
     selected.size,
     at => summarize(selected[at], groupings[at], cells.map(cell => cell[at]), Usage(sites, at)),
@@ -225,19 +231,27 @@ fn is_before(a: Cell, b: Cell) -> Bool {
   false
 }
 
+// `places` has each place as often as the records land there.
+spec fn are_places_of(
+  places: [Place],
+  grouping: Grouping,
+  codes: SiteCodes,
+  sites: [MapEntry<Key, List<Row>>],
+  at: Int,
+) -> Bool {
+  every place: Place {
+    places.count(each => each == place)
+      == total_at(extents(grouping.categories), codes, sites, at, place)
+  }
+}
+
 fn summarize(selected: Selected, grouping: Grouping, places: [Place], used: Usage) -> Summary {
   claim result.variable == selected.key and identical(result.categories, grouping.categories)
   claim costs.are_exact(result.costs, grouping, selected.codes.keys())
   claim usage.lists_set_aside(result.set_aside, selected.codes, used.sites, used.at)
   claim has_bounds(result, selected.codes, used.sites, used.at)
-  claim result.counts.size == grouping.categories.size
-  claim every position, count in result.counts {
-    count == places.count(place => place == :category(position))
-  }
-
-  claim every kind: Missing {
-    result.missing.get(kind.name) is some(count)
-      and count == places.count(place => place == :missing(kind))
+  claim if are_places_of(places, grouping, selected.codes, used.sites.entry_list(), used.at) {
+    has_counts(result, selected.codes, used.sites.entry_list(), used.at)
   }
 
   tallied = tally(places)

@@ -1,0 +1,116 @@
+// Why a bound holds whatever the answers that were set aside really were.
+part of bounds
+
+// What each record's answer really was, by its site and its position there. A number is given as a
+// band that's as narrow as can be.
+pub type Truth = Map<(Key, Int), Meaning>
+
+// The record's answer was set aside, and really lay both within its code and in the category.
+spec fn really_joins(
+  truth: Truth,
+  category: Meaning,
+  codes: SiteCodes,
+  site: Key,
+  rows: [Row],
+  i: Int,
+  at: Int,
+) -> Bool {
+  rows.get(i) is some(row)
+    and answer_given_up(codes, site, row, at) is some(means)
+    and truth.get((site, i)) is some(real)
+    and holds(means, real)
+    and holds(category, real)
+}
+
+spec fn count_really_joining(
+  truth: Truth,
+  category: Meaning,
+  codes: SiteCodes,
+  site: Key,
+  rows: [Row],
+  at: Int,
+) -> Int {
+  range_list(0, rows.size).count(i => really_joins(truth, category, codes, site, rows, i, at))
+}
+
+// Whatever the answers set aside really were, no more than `room` of them were in the category.
+pub spec fn is_room_enough(
+  room: Int,
+  category: Meaning,
+  codes: SiteCodes,
+  sites: Map<Key, List<Row>>,
+  at: Int,
+) -> Bool {
+  every truth: Truth {
+    codes.entry_list().sum(
+      site => count_really_joining(
+        truth,
+        category,
+        codes,
+        site.key,
+        sites.get(site.key) else [],
+        at,
+      )
+    ) <= room
+  }
+}
+
+pub proof fn overlaps_are_room_enough(
+  category: Meaning,
+  codes: SiteCodes,
+  sites: Map<Key, List<Row>>,
+  at: Int,
+) {
+  claim is_room_enough(total_could_join(category, codes, sites, at), category, codes, sites, at)
+
+  prove every truth: Truth {
+    codes.entry_list().sum(
+      site => count_really_joining(
+        truth,
+        category,
+        codes,
+        site.key,
+        sites.get(site.key) else [],
+        at,
+      )
+    ) <= total_could_join(category, codes, sites, at)
+  } by {
+    prove every site in codes.entry_list() {
+      count_really_joining(truth, category, codes, site.key, sites.get(site.key) else [], at)
+        <= count_could_join(category, codes, site.key, sites.get(site.key) else [], at)
+    } by {
+      real_answers_overlap(
+        truth,
+        category,
+        codes,
+        site.key,
+        sites.get(site.key) else [],
+        at,
+        (sites.get(site.key) else []).size,
+      )
+    }
+  }
+}
+
+proof fn real_answers_overlap(
+  truth: Truth,
+  category: Meaning,
+  codes: SiteCodes,
+  site: Key,
+  rows: [Row],
+  at: Int,
+  done: Int,
+) {
+  require 0 <= done <= rows.size
+
+  claim range_list(0, done).count(i => really_joins(truth, category, codes, site, rows, i, at))
+    <= count_could_join(category, codes, site, rows[..done], at)
+
+  if done > 0 {
+    real_answers_overlap(truth, category, codes, site, rows, at, done - 1)
+    if truth.get((site, done - 1)) is some(real)
+        and answer_given_up(codes, site, rows[done - 1], at) is some(means) {
+      promises.holders_overlap(means, category, real)
+    }
+  }
+}
