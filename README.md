@@ -1,6 +1,6 @@
 # Shared Survey Codebook
 
-An HTTP service for research partners who each code their survey answers differently. A coordinator defines fine reference categories, each site describes its own codes as sets of those or as numeric bands, and submits records. For any choice of sites and variables, the service finds the finest categories that they all share, returns the pooled table, and says which site's codes cost the most detail.
+An HTTP service for research partners who each code their survey answers differently. A coordinator defines fine reference categories, each site describes its own codes as sets of those or as numeric bands, and submits records. For any choice of sites and variables, the service finds the finest categories that they all share, returns the pooled table, and says which sites and codes cost the most detail. An analyst can set those codes aside for a finer table, and see how far that could move each count.
 
 ## Running it
     stet build
@@ -66,11 +66,17 @@ The reply, without the entry for `size` in `variables`:
       {"label": "Barley + Oats", "reference": ["barley", "oats"], "codes": {"fr": ["O", "A"], "pl": ["2"]}}
     ],
     "counts": [1, 3],
-    "missing": {"refused": 1, "dont_know": 0, "not_applicable": 0, "not_answered": 0, "not_collected": 0},
+    "counts_at_most": [1, 3],
+    "missing": {"refused": 1, "dont_know": 0, "not_applicable": 0, "not_answered": 0, "not_collected": 0, "set_aside": 0},
+    "set_aside": {},
     "costs": [
       {"site": "pl", "gained_without": 1, "merged_alone": 1, "splits": [{"category": 1, "into": 2, "codes": ["2"]}]},
       {"site": "fr", "gained_without": 0, "merged_alone": 0, "splits": []}
-    ]
+    ],
+    "code_costs": [
+      {"site": "pl", "code": "2", "category": 1, "records": 1, "gained_without": 1, "merged_alone": 1}
+    ],
+    "merging_codes": 1
   }],
   "table": [
     {"answers": [0, "not_collected"], "records": 1, "by_site": {"pl": 1}},
@@ -86,15 +92,51 @@ The reply, without the entry for `size` in `variables`:
 }
 ```
 
+### From `code_costs` to a finer table
+The first of `code_costs` says that Poland's code `2` costs a category, and that only one record uses it. So give up that answer, and keep the rest of Poland's:
+
+```sh
+api GET "$survey/pool?site=fr&site=pl&variable=crop&aside=pl:crop:2"
+```
+
+The categories are now Wheat, Barley and Oats, and the variable has these:
+
+```json
+{
+  "counts": [1, 1, 1],
+  "counts_at_most": [1, 2, 2],
+  "missing": {"refused": 1, "dont_know": 0, "not_applicable": 0, "not_answered": 0, "not_collected": 0, "set_aside": 1},
+  "set_aside": {"pl": {"2": 1}},
+  "code_costs": [],
+  "merging_codes": 0
+}
+```
+
+So one or two farms grow barley, and one or two grow oats. If `code_costs` still had a code that's worth giving up, you'd add another `aside` and pool again.
+
+## Setting codes aside
+`aside=SITE:VARIABLE:CODE` names one code, which is everything after the second colon. Percent-encode it, as in `aside=uk:crop:z:%20other`, and write `%2B` for a `+`. `aside=SITE:VARIABLE` names all that site's codes for the variable, if it has any. Anyone who may pool may send any number of them, and nothing is saved.
+
+In that reply, a named code counts as the missing answer `set_aside`. It merges nothing and costs nothing, and its records stay in the table with their other answers. A code that already means a missing answer keeps its own kind.
+
+An `aside` for a site or variable that isn't selected changes nothing, so one list serves many selections. But each is checked: a malformed one gets 400, and one whose site, variable or code doesn't exist gets 404. Both have the `field` `aside`, and quote it in their message. Any parameter but `site`, `variable` and `aside` gets 400.
+
+**An address has to fit in 32 KiB** (32,768 bytes), together with the rest of the request's first line and its headers, or it gets 414 or 431. With ordinary headers that leaves about 32,000 bytes, or some 1,800 parameters like `aside=pl:crop:99`. A proxy may allow less.
+
 ## Reading the reply
 - **`table`** has a line for each combination of answers that occurs. `answers` follows the order of `variables`, and each is a position in that variable's `categories`, from 0, or a kind of missing answer.
 - **A category** has its `reference` categories or its `band`, and each site's `codes` in it. A site that isn't in `codes` has no way to report that category, so its lack of records there isn't a finding.
-- **Missing answers** are `refused`, `dont_know` or `not_applicable` if the site's code says so, `not_answered` if the record leaves the variable out, and `not_collected` if the site has no codes for it.
+- **Missing answers** are `refused`, `dont_know` or `not_applicable` if the site's code says so, `not_answered` if the record leaves the variable out, `not_collected` if the site has no codes for it, and `set_aside` if you named its code.
+- **`set_aside`** has each code that's set aside, by site, with its number of records, even if that's 0.
+- **`counts_at_most`** is each category's count, plus the records set aside whose code shares a reference category or a number with it. One record can raise several of these, so they aren't to be added up. Other missing answers add nothing.
 - **`gained_without`** is how many more categories the other sites' codes would fall into if this site were dropped. `splits` says which categories would come apart, and this site's codes in them.
 - **`merged_alone`** is how many distinctions the site's codes erase by themselves, among the reference categories or the edges of the selected sites' bands.
 - **`costliest`** goes by `gained_without` and then `merged_alone`, each added up over the variables. It has every site that ties, and is empty if no site costs anything.
+- **`code_costs`** has the remaining codes that merge something, each with the position of its `category` and the number of `records` that use it. Its `merged_alone` is the number of different reference categories that it covers less one, or of the remaining bands' edges strictly inside it. Its `gained_without` is how many more categories the other codes would fall into if it were set aside too. The order is highest `gained_without`, highest `merged_alone`, fewest `records`, and then your order of sites and each site's order of codes. Only the first 500 are given, and `merging_codes` counts them all.
 
 **Sites with the same coarse code hide each other.** Dropping one of them gains nothing while another still merges the same categories, so `costliest` can name a site that merges far less. To spot that, look in a variable's `costs` for two or more sites whose `merged_alone` is well above their `gained_without`, and in its `categories` for a wide one that each of them covers with a single code. Then pool again with only one of those sites. If they were hiding each other, its `gained_without` goes up.
+
+Codes hide each other in the same way. If twelve sites each have an "other crops" code, each may have a `gained_without` of 0, and the table only gets finer once all twelve are set aside. Look in `code_costs` for those with a high `merged_alone` and few `records`.
 
 ## Routes
 `POST /join` and `POST /login` take a `name` and a `password`, and return a `token` to send as a bearer token. Joining also takes the `join_key`, if the server has one. `POST /logout` ends it. `POST /surveys` starts a survey with you as its coordinator, and `GET /surveys` lists yours. The rest are under `/surveys/ID`:
@@ -110,26 +152,28 @@ The reply, without the entry for `size` in `variables`:
 | `GET /sites/SITE/codes/VARIABLE` | The same | Anyone in the survey |
 | `POST`, `GET /sites/SITE/records` | A batch of records by id, or a page of them | Its partners, and coordinators |
 | `DELETE /sites/SITE/records/RECORD` | One record | Its partners, and coordinators |
-| `GET /pool?site=…&variable=…` | The pooled table | Anyone in the survey |
+| `GET /pool?site=…&variable=…&aside=…` | The pooled table | Anyone in the survey |
 
 A band includes its `from` and not its `below`, is in the variable's unit, and is open at an end that's left out. A record replaces the one with the same id at its site. A batch is saved whole or not at all. If a list has a `next`, pass it as `?from=` to get the rest. An error has an `error` code, a `message`, and often the `field` at fault.
 
 A survey may have 50 sites, 100 variables, 500 people and 200,000 records. A variable may have 1,000 categories, and a site 1,000 codes for it, which name at most 10,000 categories between them. A batch may have 1,000 records in 16 MiB of JSON, and a table 10 variables.
 
-All data is kept in memory, and 200,000 records of 100 answers each need up to about 5 GB. A table at the limits takes 4 to 12 seconds, and up to about 3 GB more while it's made. If the server hasn't that much to spare, or too many are asked for at once, it answers 507, 503 or 504. Removing a code reads all of the site's records, and at the limits other changes wait about a second for it.
+All data is kept in memory, and 200,000 records of 100 answers each need up to about 5 GB. A table at the limits takes 5 to 13 seconds, and up to about 3 GB more while it's made. If the server hasn't that much to spare, or too many are asked for at once, it answers 507, 503 or 504. Removing a code reads all of the site's records, and at the limits other changes wait about a second for it.
 
 ## What's proved, and what's tested
 The proofs trust sign-in and the store. Those about a result cover the calls that return one.
 
 ### Proved, for every input
-**The pooled table** (src/analysis.stet, src/pool.stet)
+**The pooled table** (src/analysis.stet, src/pool.stet, src/grouping.stet)
 - It's made from the saved variables, and from the codes and records of just the selected sites, with each record read once.
-- No selected site's code is divided between two categories. The categories don't overlap, leave out no reference category, and each lists just the codes that lie in it.
-- No other grouping that divides no code has a boundary inside one of them. After sites are dropped, each category lies within one from before.
-- Every record belongs on exactly one line, going by what its codes mean. Each line counts just those records, in all and for each site. So does each category and each kind of missing answer, and the totals add up.
-- A site's `splits` are just the categories that would come apart without it, each with its number of pieces and the site's codes in it. `gained_without` and `merged_alone` are exact, the totals add them up, and `costliest` has just the sites that cost something and that no other exceeds.
+- A code is set aside just when an `aside` names it and it isn't a missing answer already. The other codes that give an answer are the remaining ones.
+- No remaining code is divided between two categories. The categories don't overlap, leave out no reference category, and each lists just the remaining codes that lie in it.
+- No other grouping that divides none of them has a boundary inside one of the categories. After one more code is set aside, or sites are dropped with the same codes named, each category lies within one from before.
+- Every record belongs on exactly one line, going by what its codes mean and which are set aside. Each line counts just those records, in all and for each site. So does each category and each kind of missing answer, and the totals add up.
+- `set_aside` has just the codes that are set aside, each with its number of records. `counts_at_most` is exact, and whatever the answers set aside really were, within their codes, no category would count more.
+- A site's `splits` are just the categories that would come apart without it, each with its number of pieces and the site's codes in it. Its `gained_without` and `merged_alone` are exact, the totals add them up, and `costliest` has just the sites that cost something and that no other exceeds.
 
-These stop at the report, before it's written as JSON.
+These begin once the `aside` parameters have been read, and stop at the report, before it's written as JSON. They don't cover `code_costs` or `merging_codes`.
 
 **Saved data** (src/validity.stet, src/record_table.stet)
 - After any change that's saved, by any route, every code still fits its variable, every answer is still one of its site's codes, and every row still belongs to the survey in its key. The first two hold because of the checks below. What's proved is that those checks, which look only at what changed, are enough.
@@ -154,6 +198,8 @@ A change isn't saved if it breaks one of these: who may change what, that new co
 
 ### Only tested
 - That a good request is accepted, and a bad one gets the right status and not a 500. Generated changes to codes and records are compared with a plain model, and a search sends thousands of other requests.
+- `code_costs` and `merging_codes`. On generated codebooks they're compared with a slow model, and each gain with really setting that code aside.
+- Reading and checking each `aside`, refusing other parameters, and that `set_aside` leaves out a site with none.
 - Reading requests and writing JSON, the categories' labels, and the order of the categories, the lines and each variable's costs.
 - That no reply or refusal to an analyst or another site's partner depends on a site's record ids, and that the pooled table doesn't depend on the order that the ids put the records in.
 - That an outsider can't tell what a survey has. The access test tries every route as another survey's people. It notes three kinds of request that it can't make up, which the test after it sends by hand. Another sends each route an outsider's guesses at the names in a survey.
@@ -163,4 +209,4 @@ A change isn't saved if it breaks one of these: who may change what, that new co
 - That a table at the limits fits in the time and memory that it's allowed (test/largest.py, slow/heaviest.py).
 - That an accepted batch survives a crash, a power loss or a disk fault, and that a retry counts nothing twice.
 
-The groupings, the counts and the costs are also compared with slow models, on generated codebooks.
+The groupings, the counts, their bounds and the costs are also compared with slow models, on generated codebooks.
