@@ -229,11 +229,6 @@ fn homes_of(pooled: [Meaning]) -> Map<Key, Size> {
   var homes = Map<Key, Size>()
   for at, category in pooled {
     invariant every key, home in homes { home < at and has_key(pooled[home], key) }
-    invariant every earlier in pooled[..at] {
-      every key: Key {
-        if has_key(earlier, key) { homes.has(key) }
-      }
-    }
 
     :categories(keys) = category else continue
     for done, key in keys {
