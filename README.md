@@ -158,7 +158,7 @@ A band includes its `from` and not its `below`, is in the variable's unit, and i
 
 A survey may have 50 sites, 100 variables, 500 people and 200,000 records. A variable may have 1,000 categories, and a site 1,000 codes for it, which name at most 10,000 categories between them. A batch may have 1,000 records in 16 MiB of JSON, and a table 10 variables.
 
-All data is kept in memory, and 200,000 records of 100 answers each need up to about 5 GB. A table at the limits takes 5 to 13 seconds, and up to about 3 GB more while it's made. If the server hasn't that much to spare, or too many are asked for at once, it answers 507, 503 or 504. Removing a code reads all of the site's records, and at the limits other changes wait about a second for it.
+All data is kept in memory, and 200,000 records of 100 answers each need up to about 5 GB. A table at the limits takes 5 to 14 seconds, and up to about 3 GB more while it's made. If the server hasn't that much to spare, or too many are asked for at once, it answers 507, 503 or 504. Removing a code reads all of the site's records, and at the limits other changes wait about a second for it.
 
 ## What's proved, and what's tested
 The proofs trust sign-in and the store. Those about a result cover the calls that return one.
