@@ -1,19 +1,22 @@
 # Notes
 
 ## Open questions
-None.
+**May dropping a site make the grouping coarser when `rare` is used?** The request for `rare` measured a code against all the selected records. But a code that 1 of 200 records use is rare at `rare=1`, and stops being so when only its own site's 40 are selected, so it would come back and merge categories. SPEC.md and rule 3 forbid that. Until the owner says otherwise the rule wins, and such a code stays in the larger selection too (see the other rules). The price is a higher `rare`: twelve sites of 1,000 records, each with an "other crops" code that 15 use, need `rare=2` and not `rare=0.2`.
 
 ## What must always hold
 1. None of my site's codes is ever divided between two pooled categories. One that's set aside is in none of them.
 2. The grouping is the finest there is: nothing is merged unless the selected sites' remaining codes force it.
-3. Setting one more code aside never makes the grouping coarser, and neither does dropping a site while my `aside` list stays the same.
-4. Every record that I selected is counted exactly once, under one category or one stated kind of missing answer for each variable. It's `set_aside` only where I named its code.
+3. Setting one more code aside never makes the grouping coarser, and neither does dropping a site while my `aside` list and my `rare` stay the same.
+4. Every record that I selected is counted exactly once, under one category or one stated kind of missing answer for each variable. It's `set_aside` only where I named its code, or that code is rare.
 5. A record that was accepted is never lost, counted twice or left with a code that means nothing.
 6. Only my site's partners and the survey's coordinators can list my site's records or learn their ids, or change them or its codes. Others in the survey see their answers only through the pool, and nobody outside it sees any of it.
 7. A coordinator can always take someone else's access away.
 8. While a join key is set, nobody gets an account without it, by any route.
 9. The join key never shows in a reply, a log or the saved data.
 10. Whatever the answers set aside really were, within their codes, no category would count more than its `counts_at_most`.
+11. With `rare`, my reply is just what I'd get without it, by naming each code in its `set_aside`.
+12. Raising `rare` never brings a code back.
+13. A band, or a code for a single reference category, is set aside only where I named it.
 
 ## Other rules
 - `JOIN_KEY` is 16 to 200 bytes. Any other value, even an empty one, stops the server before it opens its data.
@@ -22,7 +25,10 @@ None.
 - The key gives no role. Setting, changing or removing it leaves accounts, tokens and roles working.
 - Invited people are trusted with space, so a founder or a site has no quota of bytes, and one site may use all of a survey's 200,000 records.
 - Everyone in a survey may pool, and small counts aren't hidden, so a line of the table can show one farm's answers, without its id.
-- A code that no record uses still merges categories, so the grouping depends on the codebooks and the `aside` list alone.
+- Without `rare`, a code that no record uses still merges categories, so the grouping depends on the codebooks and the `aside` list alone.
+- A code is rare if it covers two or more different reference categories, and less than `rare` percent of the selected records use it. One that no record uses is rare for any `rare` above 0.
+- A rare code is set aside unless that would break rule 3, at this `rare` or (by rule 12) a higher one. So it stays if it isn't rare among its own site's records, unless it's hidden. It's hidden if all that it covers is merged anyway by codes that aren't named, and whose shares of the selected records are each at least its share of its own site's. Those shares are rounded down to 0.01%.
+- `rare` may have leading zeros. It's checked before any `aside`, and before the selection's sites and variables are looked up.
 - Cost goes by `gained_without`, and then `merged_alone`, even though sites with the same coarse code hide each other.
 - A site's codes may overlap each other, and needn't cover every category or number.
 - A reference category that no remaining code covers is listed by itself, with no codes. A range of numbers that none covers is in no band, so dropping a site or setting a code aside can remove or narrow a band, though it never widens one. An answer that's set aside and lies in no band is in no `counts_at_most`.
@@ -34,7 +40,7 @@ None.
 - An unknown code or a repeated id refuses the whole batch (400). A record with no answers is accepted, and counted as missing.
 - A selection has to name at least one site and one variable, and none twice (400).
 - An `aside` is malformed (400) if its site or variable couldn't be a key, or its code couldn't be a code, as when it's empty, over 64 bytes or not UTF-8. The first malformed one is reported, or else the first that names something which doesn't exist (404).
-- The pool refuses any parameter but `site`, `variable` and `aside` (400), with its name as the `field`. That and the checks of `aside` come after an outsider's 404.
+- The pool refuses any parameter but `site`, `variable`, `aside` and `rare` (400), with its name as the `field`. That and the checks of `aside` and `rare` come after an outsider's 404.
 - A code that's set aside is a missing answer in that reply alone. One that already means a missing answer keeps its kind.
 - A name can't be an email address (400), since the server can't check whose it is. An older account that has one can be given another role or removed where it already belongs, but can't be added to a survey (404).
 - A person has one role in each survey, and a partner has one site. A survey always keeps a coordinator (409). Someone who leaves loses all access, and their site's data stays.
