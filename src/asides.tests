@@ -1,11 +1,8 @@
 // These tests run the real server, on a survey of three sites whose codes clash.
-import server/scenarios { Reply, TestClient, anonymous, as_user, kill, start }
-import ./main
+import server/scenarios { Reply, kill, start }
+import ./farm_survey { Farms, labels, shown, sign_up, with_survey }
 
 with scenarios
-
-const crop = `{"kind":"categorical","label":"Crop","categories":{"wheat":"wheat","barley":"barley","oats":"oats","potato":"potato"}}`
-const size = `{"kind":"numeric","label":"Size","unit":"ha"}`
 
 const codebooks: List<(Text, Text)> = [
   (
@@ -42,46 +39,7 @@ const records: List<(Text, Text)> = [
   ),
 ]
 
-fn sign_up(name: Str) -> TestClient {
-  as_user(name).with_login(anonymous().post("/join", "name={name}&password={name}+password", :form))
-}
-
-data Farms { path: Text, coordinator: TestClient, analyst: TestClient }
-
-fn with_farms(scene: fn(Farms)) {
-  scenarios.run(main.main, () => {
-    (ann, analyst) = (sign_up("ann"), sign_up("bo"))
-    path = "/surveys/{ann.post("/surveys", `{"title":"Farms"}`).text_at("id")}"
-    expect ann.put("{path}/people/bo", `{"role":"analyst"}`).status() == 204
-    expect ann.put("{path}/variables/crop", crop).status() == 204
-    expect ann.put("{path}/variables/size", size).status() == 204
-    for (site, _) in records {
-      expect ann.put("{path}/sites/{site}", `{"label":"A site"}`).status() == 204
-    }
-
-    for (place, codes) in codebooks {
-      expect ann.put("{path}/sites/{place}", "\{\"codes\":{codes}}").status() == 204
-    }
-
-    for (site, batch) in records {
-      expect ann.post("{path}/sites/{site}/records", "\{\"records\":{batch}}").status() == 200
-    }
-
-    scene(Farms { path, coordinator: ann, analyst })
-  })
-}
-
-fn Farms.pool(self, query: Str, sites: Str = "site=fr&site=pl&site=uk") -> Reply {
-  @analyst.get("{@path}/pool?{sites}&{query}")
-}
-
-// These read the reply's first variable.
-fn shown(reply: Reply, field: Str) -> Text { reply.json_at("variables.0.{field}") }
-
-fn labels(reply: Reply) -> List<Text> {
-  count = Size(reply.int_at("variables.0.categories.size"))
-  List.filled_by(count, at => reply.text_at("variables.0.categories.{at}.label"))
-}
+fn with_farms(scene: fn(Farms)) { with_survey(codebooks, records, scene) }
 
 // Each is written as its site, code, category, records, gained_without and merged_alone.
 fn code_costs(reply: Reply) -> List<Text> {

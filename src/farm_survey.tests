@@ -1,0 +1,48 @@
+// Runs the real server on a survey of crops and sizes, for tests of the pool's parameters.
+import server/scenarios { Reply, TestClient, anonymous, as_user }
+import ./main
+
+const crop = `{"kind":"categorical","label":"Crop","categories":{"wheat":"wheat","barley":"barley","oats":"oats","potato":"potato"}}`
+const size = `{"kind":"numeric","label":"Size","unit":"ha"}`
+
+pub fn sign_up(name: Str) -> TestClient {
+  as_user(name).with_login(anonymous().post("/join", "name={name}&password={name}+password", :form))
+}
+
+pub data Farms { path: Text, coordinator: TestClient, analyst: TestClient }
+
+// `codebooks` has each path under /sites with its codes, and `records` has each site with its batch.
+pub fn with_survey(codebooks: [(Text, Text)], records: [(Text, Text)], scene: fn(Farms)) {
+  scenarios.run(main.main, () => {
+    (ann, analyst) = (sign_up("ann"), sign_up("bo"))
+    path = "/surveys/{ann.post("/surveys", `{"title":"Farms"}`).text_at("id")}"
+    expect ann.put("{path}/people/bo", `{"role":"analyst"}`).status() == 204
+    expect ann.put("{path}/variables/crop", crop).status() == 204
+    expect ann.put("{path}/variables/size", size).status() == 204
+    for (site, _) in records {
+      expect ann.put("{path}/sites/{site}", `{"label":"A site"}`).status() == 204
+    }
+
+    for (place, codes) in codebooks {
+      expect ann.put("{path}/sites/{place}", "\{\"codes\":{codes}}").status() == 204
+    }
+
+    for (site, batch) in records {
+      expect ann.post("{path}/sites/{site}/records", "\{\"records\":{batch}}").status() == 200
+    }
+
+    scene(Farms { path, coordinator: ann, analyst })
+  })
+}
+
+pub fn Farms.pool(self, query: Str, sites: Str = "site=fr&site=pl&site=uk") -> Reply {
+  @analyst.get("{@path}/pool?{sites}&{query}")
+}
+
+// These read the reply's first variable.
+pub fn shown(reply: Reply, field: Str) -> Text { reply.json_at("variables.0.{field}") }
+
+pub fn labels(reply: Reply) -> List<Text> {
+  count = Size(reply.int_at("variables.0.categories.size"))
+  List.filled_by(count, at => reply.text_at("variables.0.categories.{at}.label"))
+}
