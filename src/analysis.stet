@@ -11,6 +11,7 @@ import ./grouping { SelectedCode, SelectedCodes, SiteCodes }
 import ./merging
 import ./names { Key }
 import ./pool { Report, Selected }
+import ./rarity { Share }
 import ./state { database, State }
 
 pub fn add_routes(edit router: http.Router<Text>) {
@@ -28,16 +29,24 @@ data Selection is http.Query { site: List<Key>, variable: List<Key> }
 fn show(caller: SignedIn<Text>, request: Request, survey: Str, selection: Selection) -> Response {
   database.read(request, state => {
     viewer = access.viewer_for(state, caller, survey)
-    named = asides.parse_all(aside_parameters(request))
+    given = parameters(request)
+    rare = rarity.parse_all(given.rare)
+    named = asides.parse_all(given.aside)
     check_selection(state, viewer, selection)
     asides.check_all_exist(state, viewer, named)
 
     // A large table is encoded here too, where it doesn't hold up other requests.
-    http.json_of(200, pooled(state, viewer, selection, named))
+    http.json_of(200, pooled(state, viewer, selection, named, rare))
   })
 }
 
-fn pooled(state: State, viewer: Viewer, selection: Selection, named: Asides) -> Report {
+fn pooled(
+  state: State,
+  viewer: Viewer,
+  selection: Selection,
+  named: Asides,
+  rare: Share,
+) -> Report {
   // The report is made from the saved codes and records of just the selected sites.
   claim before pool.report(selected, sites) {
     are_selected(selected, state, viewer.survey_id(), selection, named)
@@ -51,26 +60,31 @@ fn pooled(state: State, viewer: Viewer, selection: Selection, named: Asides) -> 
     merging.misfit never called and grouping.unknown_answer never called
   }
 
-  selected = select_all(state, viewer, selection, named)
+  var selected = select_all(state, viewer, selection, named)
   sites = rows_by_site(state, viewer, selection)
   proof valid_data_is_meaningful(state, viewer.survey_id(), selection, named, selected, sites)
+  rarity.mark_all(edit selected, sites, rare)
   pool.report(selected, sites)
 }
 
+// The values that each was given, in their order.
+data Parameters { aside: List<List<u8>> = [], rare: List<List<u8>> = [] }
+
 // This reads the query by hand, since `Selection` would ignore a mistyped name and so give the
 // wrong table, and couldn't quote an `aside` that isn't UTF-8.
-fn aside_parameters(request: Request) -> List<List<u8>> {
-  var values = List<List<u8>>()
+fn parameters(request: Request) -> Parameters {
+  var given = Parameters {}
   for parameter in url.parse_query_bytes(request.target().cut('?').1 else "", :ampersand) {
     name = parameter.name.utf8_lossy()
     match name {
       "site" | "variable" => {}
-      "aside" => values.push(parameter.value)
+      "aside" => given.aside.push(parameter.value)
+      "rare" => given.rare.push(parameter.value)
       else => fail error.with_field(error.bad_request("isn't a parameter of the pool"), name)
     }
   }
 
-  values
+  given
 }
 
 fn check_selection(state: State, viewer: Viewer, selection: Selection) {

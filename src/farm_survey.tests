@@ -11,7 +11,8 @@ pub fn sign_up(name: Str) -> TestClient {
 
 pub data Farms { path: Text, coordinator: TestClient, analyst: TestClient }
 
-// `codebooks` has each path under /sites with its codes, and `records` has each site with its batch.
+// `codebooks` has each path under /sites with its codes, and `records` has each site with its
+// batch.
 pub fn with_survey(codebooks: [(Text, Text)], records: [(Text, Text)], scene: fn(Farms)) {
   scenarios.run(main.main, () => {
     (ann, analyst) = (sign_up("ann"), sign_up("bo"))
@@ -28,6 +29,7 @@ pub fn with_survey(codebooks: [(Text, Text)], records: [(Text, Text)], scene: fn
     }
 
     for (site, batch) in records {
+      if batch == `{}` { continue }  // A site may have no records, but a batch may not.
       expect ann.post("{path}/sites/{site}/records", "\{\"records\":{batch}}").status() == 200
     }
 

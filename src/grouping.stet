@@ -37,7 +37,7 @@ pub data Category is Json {
   codes: Map<Key, List<CodeName>> = Map(),
 }
 
-// What a code means, and whether the analyst named it in an `aside`.
+// What a code means, and whether the analyst named it in an `aside` or gave it up by `rare`.
 pub data SelectedCode { means: Meaning, is_named: Bool }
 pub type SelectedCodes = Map<CodeName, SelectedCode>
 

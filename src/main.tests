@@ -662,6 +662,7 @@ test "each route keeps surveys apart" with scenarios {
 const intricate_requests: List<(Text, Text, Text)> = [
   ("GET", "/pool?site=fr&site=pl&variable=crop&variable=size", ""),
   ("GET", "/pool?site=fr&site=pl&variable=crop&aside=pl:crop:2&aside=fr:size", ""),
+  ("GET", "/pool?site=fr&site=pl&variable=crop&rare=100", ""),
   ("PUT", "/variables/land", crop),
   ("PUT", "/variables/herd", size),
   ("PUT", "/variables/crop", crop.replace("Main crop", "Crop")),
@@ -763,6 +764,10 @@ test "an outsider is answered as if there were no such survey, whatever they nam
       requests.push(("DELETE", "/sites/{site}/records/f3", ""))
       for variable in ["crop", "size", "herd"] {
         requests.push(("GET", "/pool?site={site}&variable={variable}", ""))
+        for rare in ["3", "-1"] {
+          requests.push(("GET", "/pool?site={site}&variable={variable}&rare={rare}", ""))
+        }
+
         for code in ["", ":", ":1", ":8"] {
           requests.push(("GET", "/pool?site=fr&variable=crop&aside={site}:{variable}{code}", ""))
         }

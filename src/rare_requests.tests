@@ -1,0 +1,156 @@
+// These tests run the real server, on a survey whose coarse codes are used by few records.
+import server/scenarios { Reply }
+import ./farm_survey { Farms, labels, shown, sign_up, with_survey }
+
+with scenarios
+
+const codebooks: List<(Text, Text)> = [
+  (
+    "fr/codes/crop",
+    `{"W":{"means":{"categories":["wheat"]}},"B":{"means":{"categories":["barley"]}},"O":{"means":{"categories":["oats"]}},"P":{"means":{"categories":["potato"]}},"X":{"means":{"categories":["wheat","potato"]}},"-9":{"means":{"missing":"refused"}}}`,
+  ),
+  ("fr/codes/size", `{"S":{"means":{"band":{"below":20}}},"L":{"means":{"band":{"from":20}}}}`),
+  (
+    "pl/codes/crop",
+    `{"1":{"means":{"categories":["wheat"]}},"2":{"means":{"categories":["barley"]}},"9":{"means":{"categories":["oats","potato"]}}}`,
+  ),
+  (
+    "uk/codes/crop",
+    `{"w":{"means":{"categories":["wheat"]}},"z":{"means":{"categories":["barley","oats","potato"]}}}`,
+  ),
+  ("uk/codes/size", `{"1":{"means":{"band":{"from":10,"below":30}}}}`),
+]
+
+// Has that many records with each code for `crop`.
+fn batch(uses: [(Str, Int)]) -> Text {
+  records = uses.flat_map(((code, count)) => {
+    List.filled_by(Size(count), n => "\"{code}{n}\":\{\"crop\":\"{code}\"}")
+  })
+
+  "\{{records.join(",")}}"
+}
+
+fn with_farms(scene: fn(Farms)) {
+  records: List<(Text, Text)> = [
+    ("fr", batch([("W", 50), ("B", 30), ("O", 18), ("P", 1), ("-9", 1)])),
+    ("pl", batch([("1", 35), ("2", 15), ("9", 10)])),
+    ("uk", batch([("w", 39), ("z", 1)])),
+  ]
+
+  with_survey(codebooks, records, scene)
+}
+
+fn expect_table(reply: Reply, counts: Str, counts_at_most: Str, set_aside: Str) {
+  expect shown(reply, "counts") == counts and shown(reply, "counts_at_most") == counts_at_most
+  expect shown(reply, "set_aside") == set_aside and shown(reply, "missing.refused") == "1"
+}
+
+test "rare=0 sets nothing aside, not even a code that no record uses" {
+  with_farms(farms => {
+    reply = farms.pool("variable=crop")
+    expect labels(reply) == ["wheat + barley + oats + potato"]
+    expect_table(reply, "[199]", "[199]", `{}`)
+    expect farms.pool("variable=crop&rare=0").body == reply.body
+  })
+}
+
+test "a code that no record uses is rare, and one at just the percentage isn't" {
+  with_farms(farms => {
+    reply = farms.pool("variable=crop&rare={each("0.01", "0.5")}")
+    expect labels(reply) == ["wheat", "barley + oats + potato"]
+    expect_table(reply, "[124,75]", "[124,75]", `{"fr":{"X":0}}`)
+  })
+}
+
+test "a rare code is set aside as if it were named" {
+  with_farms(farms => {
+    reply = farms.pool("variable=crop&rare={each("3", "5")}")
+    expect labels(reply) == ["wheat", "barley", "oats + potato"]
+    expect_table(reply, "[124,45,29]", "[124,46,30]", `{"fr":{"X":0},"uk":{"z":1}}`)
+    expect shown(reply, "code_costs")
+      == `[{"site":"pl","code":"9","category":2,"records":10,"gained_without":1,"merged_alone":1}]`
+    expect reply.body == farms.pool("variable=crop&aside=fr:crop:X&aside=uk:crop:z").body
+  })
+}
+
+test "rare and aside work together, in that reply alone" {
+  with_farms(farms => {
+    before = farms.pool("variable=crop")
+    reply = farms.pool("variable=crop&{each("rare=20", "rare=3&aside=pl:crop:9&aside=uk:crop:z")}")
+    expect labels(reply) == ["wheat", "barley", "oats", "potato"]
+    expect_table(
+      reply,
+      "[124,45,18,1]",
+      "[124,46,29,12]",
+      `{"fr":{"X":0},"pl":{"9":10},"uk":{"z":1}}`,
+    )
+    expect shown(reply, "missing.set_aside") == "11"
+    expect farms.pool("variable=crop").body == before.body
+  })
+}
+
+test "only the selected sites' codes are rare" {
+  with_farms(farms => {
+    reply = farms.pool("variable=crop&rare=3", "site=fr&site=pl")
+    expect reply.int_at("records") == 160 and labels(reply) == ["wheat", "barley", "oats + potato"]
+    expect_table(reply, "[85,45,29]", "[85,45,29]", `{"fr":{"X":0}}`)
+  })
+}
+
+test "a band is never rare, wherever its variable comes in the selection" {
+  with_farms(farms => {
+    (crop, size) = each((0, 1), (1, 0))
+    order = if crop == 0 { "variable=crop&variable=size" } else { "variable=size&variable=crop" }
+    reply = farms.pool("{order}&rare=100")
+    expect reply.json_at("variables.{crop}")
+      == farms.pool("variable=crop&rare=20").json_at("variables.0")
+    expect reply.int_at("variables.{size}.categories.size") == 1
+    expect reply.text_at("variables.{size}.categories.0.label") == "any number of ha"
+    expect reply.json_at("variables.{size}.set_aside") == `{}`
+  })
+}
+
+// At rare=1, uk's z is rare among all 200 records, but not among uk's own 40.
+test "a rare code stays if dropping a site would bring it back and merge categories" {
+  with_farms(farms => {
+    for sites in ["site=fr&site=pl&site=uk", "site=fr&site=uk", "site=uk"] {
+      for rare in ["0.51", "1", "2.5"] {
+        reply = farms.pool("variable=crop&rare={rare}", sites)
+        expect labels(reply) == ["wheat", "barley + oats + potato"]
+      }
+
+      expect farms.pool("variable=crop&rare=2.51", sites).json_at("variables.0.set_aside.uk")
+        == `{"z":1}`
+    }
+  })
+}
+
+test "with no records, every code for several categories is rare" {
+  with_survey(codebooks, [("fr", `{}`), ("pl", `{}`), ("uk", `{}`)], farms => {
+    expect shown(farms.pool("variable=crop&rare=0"), "set_aside") == `{}`
+    expect shown(farms.pool("variable=crop&rare=0.01"), "set_aside")
+      == `{"fr":{"X":0},"pl":{"9":0},"uk":{"z":0}}`
+  })
+}
+
+test "a code that lists one category twice is never rare" {
+  with_farms(farms => {
+    codes = `{"codes":{"w":{"means":{"categories":["wheat"]}},"z":{"means":{"categories":["oats","oats"]}}}}`
+    expect farms.coordinator.put("{farms.path}/sites/uk/codes/crop", codes).status() == 204
+    expect shown(farms.pool("variable=crop&rare=100", "site=uk"), "set_aside") == `{}`
+  })
+}
+
+test "any other value is refused, and so is a second rare, but an outsider gets 404" {
+  with_farms(farms => {
+    for value in ["", "-1", "100.01", "0.125", ".5", "1e0", "1%25", "%FF", "1&rare=1"] {
+      refused = farms.pool("variable=crop&rare={value}")
+      expect refused.status() == 400 and refused.text_at("field") == "rare"
+    }
+
+    eve = sign_up("eve")
+    for value in ["3", "-1"] {
+      expect eve.get("{farms.path}/pool?site=fr&variable=crop&rare={value}").status() == 404
+    }
+  })
+}
