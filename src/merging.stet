@@ -100,7 +100,7 @@ spec fn is_numbered(code: Meaning, keys: [Key], numbers: [Size]) -> Bool {
     and every at, number in numbers { number < keys.size and keys[number] == covered[at] }
 }
 
-fn as_set(reference: Reference, code: Meaning) -> List<Size> {
+pub fn as_set(reference: Reference, code: Meaning) -> List<Size> {
   claim is_numbered(code, reference.keys(), result)
 
   :categories(covered) = code else misfit()

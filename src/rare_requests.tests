@@ -125,6 +125,20 @@ test "a rare code stays if dropping a site would bring it back and merge categor
   })
 }
 
+test "a rare code goes if a commoner one merges the same categories" {
+  with_farms(farms => {
+    codes = `{"codes":{"1":{"means":{"categories":["wheat"]}},"2":{"means":{"categories":["barley","oats"]}},"9":{"means":{"categories":["oats","potato"]}}}}`
+    expect farms.coordinator.put("{farms.path}/sites/pl/codes/crop", codes).status() == 204
+    expect shown(farms.pool("variable=crop&rare=0.5"), "set_aside") == `{"fr":{"X":0}}`
+    expect shown(farms.pool("variable=crop&rare=0.51"), "set_aside")
+      == `{"fr":{"X":0},"uk":{"z":1}}`
+
+    // A code that's named hides nothing.
+    expect shown(farms.pool("variable=crop&rare=0.51&aside=pl:crop:2"), "set_aside")
+      == `{"fr":{"X":0},"pl":{"2":15}}`
+  })
+}
+
 test "with no records, every code for several categories is rare" {
   with_survey(codebooks, [("fr", `{}`), ("pl", `{}`), ("uk", `{}`)], farms => {
     expect shown(farms.pool("variable=crop&rare=0"), "set_aside") == `{}`

@@ -2,10 +2,13 @@
 //
 // A code is rare by its share of the selected records. That share grows when other sites are
 // dropped, and if the code came back then, the grouping would get coarser. So a rare code stays
-// if its own site, selected alone, would keep it.
+// if its own site, selected alone, would keep it, unless other codes merge its categories anyway.
 import error
-import ./codebook { CodeName, Meaning }
+import ./codebook { CodeName, Meaning, Reference }
 import ./counting { Row }
+import ./grouping { SiteCodes }
+import ./hiding { WideCode }
+import ./merging
 import ./names { Key }
 import ./pool { Selected }
 import ./usage { Usage }
@@ -67,23 +70,39 @@ pub fn mark_all(edit selected: List<Selected>, sites: Map<Key, List<Row>>, rare:
 }
 
 fn mark(edit selected: Selected, sites: Map<Key, List<Row>>, at: Size, rare: Share) {
-  for (site, name), limit in limits(selected, sites, at) {
-    if rare > limit { selected.codes[site][name].is_named = true }
+  :categorical(variable) = selected.variable else return
+  codes = wide_codes(variable.categories, selected.codes, sites, at)
+  hidden = hiding.are_hidden(codes)
+  for position, code in codes {
+    share = if hidden[position] { code.of_selection } else { code.of_site }
+    if share < rare { selected.codes[code.site][code.name].is_named = true }
   }
 }
 
-// Returns the highest `rare` at which each code stays, for those that can be rare.
-fn limits(selected: Selected, sites: Map<Key, List<Row>>, at: Size) -> Map<(Key, CodeName), Share> {
-  used = Usage(sites, at)
-  var all = Map<(Key, CodeName), Share>()
-  for site, own in selected.codes {
+// Returns the codes that can be rare, and that the analyst didn't name.
+fn wide_codes(
+  reference: Reference,
+  codes: SiteCodes,
+  sites: Map<Key, List<Row>>,
+  at: Size,
+) -> List<WideCode> {
+  (used, records) = (Usage(sites, at), sites.map((_, rows) => Int(rows.size)).sum())
+  var wide = List<WideCode>()
+  for site, own in codes {
     for name, code in own {
       if code.is_named or not covers_several(code.means) { continue }
-      all[(site, name)] = share(used.records(site, name), sites[site].size)
+      users = used.records(site, name)
+      wide.push(WideCode {
+        site,
+        name,
+        covered: merging.as_set(reference, code.means),
+        of_selection: share_of(users, records),
+        of_site: share_of(users, sites[site].size),
+      })
     }
   }
 
-  all
+  wide
 }
 
 fn covers_several(means: Meaning) -> Bool {
@@ -91,6 +110,6 @@ fn covers_several(means: Meaning) -> Bool {
 }
 
 // Rounding down keeps a comparison with `rare` exact, since that's a whole number of hundredths.
-fn share(users: Int, records: Int) -> Share {
+fn share_of(users: Int, records: Int) -> Share {
   if users == 0 { 0 } else { users * whole / records }
 }

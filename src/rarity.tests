@@ -1,0 +1,159 @@
+import json
+import ./pool { Report }
+import ./samples { CropCode, Pick, code_name, crop_codes, crop_variable, naming, site_key }
+
+type Users = Int where 0 <= it <= 9
+type Percent = Int where 0 <= it <= 30
+data Counted { code: CropCode, users: Users }
+
+// A site with no codes doesn't collect the variable, and has only records that don't answer it.
+data Site { codes: [Counted; 3], unanswered: Users, collects: Bool }
+data Survey { sites: [Site; 4], named: [Pick; 2] }
+
+fn Site.own(self) -> List<Counted> {
+  if @collects or @unanswered > 2 { copy @codes[..] } else { [] }
+}
+
+fn Site.rows(self) -> List<Row> {
+  var rows = List<Row>()
+  rows.grow_by(@unanswered * @unanswered, [none])
+  for at, each in @own() { rows.grow_by(each.users, [code_name(at)]) }
+  rows
+}
+
+fn Survey.rows(self, chosen: [Int]) -> Map<Key, List<Row>> {
+  Map.of(chosen, site => (site_key(site), @sites[site].rows()))
+}
+
+fn Survey.codes(self, chosen: [Int]) -> SiteCodes {
+  all = crop_codes(@sites[..].map(site => site.own().map(each => each.code)))
+  naming(all, @named).filter((key, _) => chosen.any(site => site_key(site) == key))
+}
+
+fn report_of(codes: SiteCodes, sites: Map<Key, List<Row>>, rare: Share) -> Report {
+  var selected: List<Selected> = [Selected { key: "crop", variable: crop_variable(), codes }]
+  mark_all(edit selected, sites, rare)
+  pool.report(selected, sites)
+}
+
+fn Survey.pool(self, chosen: [Int], rare: Share) -> Report {
+  report_of(@codes(chosen), @rows(chosen), rare)
+}
+
+fn is_set_aside(report: Report, site: Key, name: CodeName) -> Bool {
+  report.variables[0].set_aside.get(site)?.has(name) == true
+}
+
+fn lies_in_one(keys: [Key], report: Report) -> Bool {
+  report.variables[0].categories.any(each => keys.all(key => each.reference?.has(key) == true))
+}
+
+const everyone: List<Int> = [0, 1, 2, 3]
+
+// ### A slow model, from the words in NOTES.md
+
+fn Survey.is_rare(self, chosen: [Int], site: Int, code: Int, rare: Int) -> Bool {
+  each = @sites[site].codes[code]
+  records = chosen.sum(other => Int(@sites[other].rows().size))
+  Set.of(each.code.crops()).size >= 2
+    and rare > 0
+    and (each.users == 0 or each.users * 100 * 100 < rare * records)
+}
+
+// What naming every rare code would give.
+fn Survey.naming_the_rare(self, rare: Int) -> Report {
+  all = List.filled_by(12, n => Pick { site: n / 3, code: n % 3 })
+  picks = all.filter(pick => @is_rare(everyone, pick.site, pick.code, rare))
+  report_of(naming(@codes(everyone), picks), @rows(everyone), 0)
+}
+
+// At this `rare` or a higher one, naming every rare code would divide one that its site alone
+// keeps.
+fn Survey.clashes(self, site: Int, code: Int, rare: Int) -> Bool {
+  :categories(keys) = @sites[site].codes[code].code.meaning() else return false
+
+  // The grouping only changes just after a share that some code has.
+  records = everyone.sum(each => Int(@sites[each].rows().size))
+  turns = List.filled_by(10, users => users * whole / max(records, 1) + 1)
+  ([rare] + turns.filter(higher => higher > rare)).any(tried => {
+    not @is_rare([site], site, code, tried) and not lies_in_one(keys, @naming_the_rare(tried))
+  })
+}
+
+test "just the rare codes are set aside, but for those that would clash with dropping a site" (
+  survey: Survey,
+  percent: Percent,
+  hundredths: Users,
+) {
+  rare = 50 * percent + hundredths
+  (report, plain) = (survey.pool(everyone, rare), survey.pool(everyone, 0))
+  for site, codes in survey.sites {
+    for code in 0..codes.own().size {
+      expect is_set_aside(report, site_key(site), code_name(code))
+        == (is_set_aside(plain, site_key(site), code_name(code))
+          or (survey.is_rare(everyone, site, code, rare) and not survey.clashes(site, code, rare)))
+    }
+  }
+}
+
+// ### What must always hold
+
+test "dropping sites never makes the grouping coarser" (
+  survey: Survey,
+  percent: Percent,
+  is_kept: [Bool; 4],
+) {
+  larger = survey.pool(everyone, 100 * percent)
+  smaller = survey.pool(everyone.filter(site => is_kept[site]), 100 * percent)
+  for category in smaller.variables[0].categories {
+    expect lies_in_one(category.reference else panic("crops have no bands"), larger)
+  }
+}
+
+test "raising rare never brings a code back" (survey: Survey, percent: Percent, more: Percent) {
+  higher = survey.pool(everyone, 100 * (percent + more))
+  for site, codes in survey.pool(everyone, 100 * percent).variables[0].set_aside {
+    for name, _ in codes { expect is_set_aside(higher, site, name) }
+  }
+}
+
+test "the reply is the one for naming each code in its set_aside" (
+  survey: Survey,
+  percent: Percent,
+) {
+  report = survey.pool(everyone, 100 * percent)
+  var codes = survey.codes(everyone)
+  for site, edit own in codes {
+    for name, edit code in own { code.is_named = is_set_aside(report, site, name) }
+  }
+
+  expect json.encode(report) == json.encode(report_of(codes, survey.rows(everyone), 0))
+}
+
+// The second site's code is rare at 3% and hidden then, so setting it aside would divide nothing.
+// But the first site's goes at 6%, and then it would have to come back.
+test "a code stays at every rare if it would have to come back at a higher one" {
+  pair = CropCode.two(:oats, :rye)
+  unused = Counted { code: :one(:wheat), users: 0 }
+  (large, small) = (
+    Site {
+      codes: [Counted { code: pair, users: 4 }, unused, unused],
+      unanswered: 9,
+      collects: true,
+    },
+    Site {
+      codes: [Counted { code: pair, users: 1 }, unused, unused],
+      unanswered: 2,
+      collects: true,
+    },
+  )
+
+  survey = Survey { sites: [large, small, small, small], named: [Pick { site: 3, code: 3 }; 2] }
+  for (rare, set_aside) in [
+    (300, `{}`),
+    (600, `{"s0":{"c0":4}}`),
+    (2_001, `{"s0":{"c0":4},"s1":{"c0":1}}`),
+  ] {
+    expect json.encode(survey.pool([0, 1], rare).variables[0].set_aside) == set_aside
+  }
+}
