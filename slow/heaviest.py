@@ -85,6 +85,21 @@ def check(variable, meaning, categories, merging):
     assert [len(each["categories"]) for each in report["variables"]] == [categories] * POOLED
     assert [each["merging_codes"] for each in report["variables"]] == [merging] * POOLED
 
+    # No code is used by 0.01% of all the records, and about half are by 0.1% of their own site's.
+    for rare in ["0.1", "100"]:
+        address = f"{survey}/pool?{'&'.join(query)}&rare={rare}"
+        report = call(f"{meaning.__name__} with rare={rare}", "GET", address)
+        assert report["records"] == sum(line["records"] for line in report["table"]) == RECORDS
+        for each in report["variables"]:
+            uses = [count for own in each["set_aside"].values() for count in own.values()]
+            assert each["missing"]["set_aside"] == sum(uses)
+            if variable is NUMERIC:
+                assert uses == []
+            elif rare == "100":
+                assert (len(uses), sum(uses), len(each["counts"])) == (merging, RECORDS, CODES)
+            else:
+                assert set(uses) == {0, 1, 2, 3} and len(uses) + each["merging_codes"] == merging
+
     # With keys this long, an address has room to set aside half of the sites for 7 variables.
     query += [f"aside={site}:{v}" for site in sites[1::2] for v in variables[:7]]
     report = call(f"{meaning.__name__} with asides", "GET", f"{survey}/pool?{'&'.join(query)}")
