@@ -47,10 +47,13 @@ fn pooled(
   named: Asides,
   rare: Share,
 ) -> Report {
-  // The report is made from the saved codes and records of just the selected sites.
+  // The report is made from the saved codes and records of just the selected sites, with only
+  // named and rare codes set aside.
   claim before pool.report(selected, sites) {
-    are_selected(selected, state, viewer.survey_id(), selection, named)
-      and are_their_rows(sites, state, viewer.survey_id(), selection)
+    are_their_rows(sites, state, viewer.survey_id(), selection) and any saved: [Selected] {
+      are_selected(saved, state, viewer.survey_id(), selection, named)
+        and rarity.have_rare_marked(selected, saved, sites, rare)
+    }
   }
 
   claim if succeeds { last pool.report returned made and identical(made, result) }
@@ -63,7 +66,10 @@ fn pooled(
   var selected = select_all(state, viewer, selection, named)
   sites = rows_by_site(state, viewer, selection)
   proof valid_data_is_meaningful(state, viewer.survey_id(), selection, named, selected, sites)
+  spec saved = selected
   rarity.mark_all(edit selected, sites, rare)
+  proof rarity.marking_keeps_meanings(selected, saved, sites, rare)
+  prove are_selected(saved, state, viewer.survey_id(), selection, named)
   pool.report(selected, sites)
 }
 

@@ -5,8 +5,10 @@
 //   aside merges some. The claims in grouping.stet rule those out, in the terms of promises.stet.
 // - A record is left out of the table, counted twice or put on the wrong line, or the wrong site is
 //   blamed for lost detail. See the claims in analysis.stet and pool.stet.
-// - An answer is set aside that the analyst didn't name, or the real answers could take a count
-//   past its `counts_at_most`. Those files rule that out too, with bounds.stet.
+// - An answer is set aside whose code is neither named nor rare, or the real answers could take a
+//   count past its `counts_at_most`. Those files rule that out too, with bounds.stet.
+// - With `rare`, dropping a site merges categories, or raising it brings a code back. See
+//   rarity_promises.stet.
 // - A saved answer or code loses its meaning, or the wrong person changes one. `State.rules`
 //   refuses that, whichever route tries, and validity.stet proves that no meaning is lost.
 // - Someone reads what isn't for them. Rows can only be opened through access.stet, and records can

@@ -73,7 +73,7 @@ pub spec fn meaning_of(sites: SiteCodes, site: Key, name: CodeName) -> Meaning? 
   codes.get(name)?.means
 }
 
-// What a code covers, unless it's a missing answer or the analyst named it.
+// What a code covers, unless it's a missing answer or is marked as named, as rare ones are too.
 pub spec fn remaining(sites: SiteCodes, site: Key, name: CodeName) -> Meaning? {
   codes = try sites.get(site)
   code = try codes.get(name)
