@@ -69,7 +69,6 @@ fn pooled(
   spec saved = selected
   rarity.mark_all(edit selected, sites, rare)
   proof rarity.marking_keeps_meanings(selected, saved, sites, rare)
-  prove are_selected(saved, state, viewer.survey_id(), selection, named)
   pool.report(selected, sites)
 }
 

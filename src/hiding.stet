@@ -40,33 +40,13 @@ pub fn are_hidden(codes: [WideCode]) -> List<Bool> {
   to_look_at = positions.group_by(at => Int(codes[at].of_site))
   var groups = UnionFind.new(), hidden = List.filled(codes.size, false)
   for share in reverse 0..whole + 1 {
-    invariant hidden.size == codes.size and every at, code in codes {
-      if hidden[at] { is_hidden(code, codes) }
-    }
-
     invariant every labels: [Size] {
       if keeps_the_common(labels, codes, share) { allows(labels, groups) }
     }
 
-    for at in to_add.get(share) else [] {
-      invariant every labels: [Size] {
-        if keeps_the_common(labels, codes, share) { allows(labels, groups) }
-      }
-
-      prove codes[at].of_selection == share
-      join(edit groups, codes[at].covered)
-    }
+    for at in to_add.get(share) else [] { join(edit groups, codes[at].covered) }
 
     for at in to_look_at.get(share) else [] {
-      invariant hidden.size == codes.size and every each, code in codes {
-        if hidden[each] { is_hidden(code, codes) }
-      }
-
-      invariant every labels: [Size] {
-        if keeps_the_common(labels, codes, share) { allows(labels, groups) }
-      }
-
-      prove codes[at].of_site == share
       hidden[at] = is_joined(edit groups, codes[at].covered)
     }
   }
@@ -79,13 +59,7 @@ fn join(edit groups: UnionFind, covered: [Size]) {
     if allows(labels, old groups) and keeps_whole(labels, covered) { allows(labels, groups) }
   }
 
-  for category in covered {
-    invariant every labels: [Size] {
-      if allows(labels, old groups) and keeps_whole(labels, covered) { allows(labels, groups) }
-    }
-
-    _ = groups.union(covered[0], category)
-  }
+  for category in covered { _ = groups.union(covered[0], category) }
 }
 
 fn is_joined(edit groups: UnionFind, covered: [Size]) -> Bool {
@@ -95,15 +69,7 @@ fn is_joined(edit groups: UnionFind, covered: [Size]) -> Bool {
     }
   }
 
-  for done, category in covered {
-    invariant every each: Int {
-      groups.smallest_in_set(each) == (old groups).smallest_in_set(each)
-    }
-
-    invariant every each in covered[..done] {
-      groups.smallest_in_set(each) == groups.smallest_in_set(covered[0])
-    }
-
+  for category in covered {
     if groups.find(category) != groups.find(covered[0]) { return false }
   }
 

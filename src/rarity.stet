@@ -79,17 +79,7 @@ pub fn mark_all(edit selected: List<Selected>, sites: Rows, rare: Share) {
     merging.misfit never called
   }
 
-  for at in 0..selected.size {
-    invariant selected.size == (old selected).size and every done, each in selected {
-      if done < at {
-        has_rare_marked(each, (old selected)[done], sites, done, rare)
-      } else {
-        identical(each, (old selected)[done])
-      }
-    }
-
-    mark(edit selected[at], sites, at, rare)
-  }
+  for at in 0..selected.size { mark(edit selected[at], sites, at, rare) }
 }
 
 fn mark(edit selected: Selected, sites: Rows, at: Size, rare: Share) {

@@ -233,12 +233,6 @@ proof fn keeps_what_a_site_alone_would(
     }
   }
 
-  prove every site: Key {
-    every name: CodeName {
-      is_marked(after.codes, site, name) or is_whole(pooled, before, site, name)
-    }
-  }
-
   prove divides_only_the_rare(pooled, before, sites, at, rare)
 }
 
@@ -316,6 +310,4 @@ proof fn rare_alone_is_rare(users: Int, sites: Rows, site: Key) {
   claim every rare: Share {
     if are_few(users, records_at(sites, site), rare) { are_few(users, records_in(sites), rare) }
   }
-
-  prove records_at(sites, site) <= records_in(sites)
 }
