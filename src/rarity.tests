@@ -110,6 +110,14 @@ test "dropping sites never makes the grouping coarser" (
   }
 }
 
+test "nor does naming another code" (survey: Survey, percent: Percent, more: List<Pick>) {
+  before = survey.pool(everyone, 100 * percent)
+  after = report_of(naming(survey.codes(everyone), more), survey.rows(everyone), 100 * percent)
+  for category in after.variables[0].categories {
+    expect lies_in_one(category.reference else panic("crops have no bands"), before)
+  }
+}
+
 test "raising rare never brings a code back" (survey: Survey, percent: Percent, more: Percent) {
   higher = survey.pool(everyone, 100 * (percent + more))
   for site, codes in survey.pool(everyone, 100 * percent).variables[0].set_aside {

@@ -179,18 +179,22 @@ pub fn raising_rare_brings_no_code_back(
   )
 }
 
-// With the same `rare` and the same codes named, each category of a smaller selection lies within
-// one of the larger's.
-pub fn dropping_sites_never_coarsens(
+// With the same `rare`, after sites are dropped or more codes are named, each category lies within
+// one from before. `kept_codes` are those of the second request.
+pub fn giving_up_more_never_coarsens(
   selected: Selected,
   sites: Rows,
   at: Size,
   rare: Share,
   dropped: Set<Key>,
+  kept_codes: SiteCodes,
 ) -> ProofOnly<Bool> {
+  proved require promises.are_among(kept_codes, selected.codes)
+  proved require every site in dropped { not kept_codes.has(site) }
+
   claim result
 
-  kept = Selected { ..selected, codes: selected.codes.filter((site, _) => not dropped.has(site)) }
+  kept = Selected { ..selected, codes: kept_codes }
   kept_sites = sites.filter((site, _) => not dropped.has(site))
   var all = copy selected, fewer = copy kept
   mark(edit all, sites, at, rare)
