@@ -1,6 +1,6 @@
 # Shared Survey Codebook
 
-An HTTP service for research partners who each code their survey answers differently. A coordinator defines fine reference categories, each site describes its own codes as sets of those or as numeric bands, and submits records. For any choice of sites and variables, the service finds the finest categories that they all share, returns the pooled table, and says which sites and codes cost the most detail. An analyst can set those codes aside for a finer table, and see how far that could move each count.
+An HTTP service for research partners who each code their survey answers differently. A coordinator defines fine reference categories, each site describes its own codes as sets of those or as numeric bands, and submits records. For any choice of sites and variables, the service finds the finest categories that they all share, returns the pooled table, and says which sites and codes cost the most detail. An analyst can set those codes aside for a finer table, by name or all the rare ones at once, and see how far that could move each count.
 
 ## Running it
     stet build
@@ -114,19 +114,45 @@ The categories are now Wheat, Barley and Oats, and the variable has these:
 
 So one or two farms grow barley, and one or two grow oats. If `code_costs` still had a code that's worth giving up, you'd add another `aside` and pool again.
 
+### All the rare codes at once
+Say that Poland sends 48 more wheat farms, so that only 1 of its 50 records has the code `2`. `rare=3` gives up the codes for several categories that less than 3% of the records use, without your naming them:
+
+```sh
+more=$(seq -f '"w%g": {"crop": "1"}' -s , 48)
+api POST $survey/sites/pl/records "{\"records\": {$more}}"
+api GET "$survey/pool?site=fr&site=pl&variable=crop&rare=3"
+```
+
+The reply is the same as for `aside=pl:crop:2`:
+
+```json
+{
+  "counts": [49, 1, 1],
+  "counts_at_most": [49, 2, 2],
+  "set_aside": {"pl": {"2": 1}}
+}
+```
+
 ## Setting codes aside
 `aside=SITE:VARIABLE:CODE` names one code, which is everything after the second colon. Percent-encode it, as in `aside=uk:crop:z:%20other`, and write `%2B` for a `+`. `aside=SITE:VARIABLE` names all that site's codes for the variable, if it has any. Anyone who may pool may send any number of them, and nothing is saved.
 
 In that reply, a named code counts as the missing answer `set_aside`. It merges nothing and costs nothing, and its records stay in the table with their other answers. A code that already means a missing answer keeps its own kind.
 
-An `aside` for a site or variable that isn't selected changes nothing, so one list serves many selections. But each is checked: a malformed one gets 400, and one whose site, variable or code doesn't exist gets 404. Both have the `field` `aside`, and quote it in their message. Any parameter but `site`, `variable` and `aside` gets 400.
+An `aside` for a site or variable that isn't selected changes nothing, so one list serves many selections. But each is checked: a malformed one gets 400, and one whose site, variable or code doesn't exist gets 404. Both have the `field` `aside`, and quote it in their message. Any parameter but `site`, `variable`, `aside` and `rare` gets 400.
 
 **An address has to fit in 32 KiB** (32,768 bytes), together with the rest of the request's first line and its headers, or it gets 414 or 431. With ordinary headers that leaves about 32,000 bytes, or some 1,800 parameters like `aside=pl:crop:99`. A proxy may allow less.
+
+### Rare codes
+`rare=PERCENT` is from 0 to 100, with at most two decimal places, as in `3` or `0.25`. Any other value, or a second one, gets 400 with the `field` `rare`. A code is rare if it covers two or more different reference categories, and less than that percentage of the selected records use it, counting those with missing answers. One that no record uses is rare for any value but 0. Bands, codes for a single category and codes for missing answers never are. In each selected variable, a rare code is treated as if you'd named it, along with any that you did name.
+
+**Choose `rare` by a code's share of its own site's records.** A code that's rare among all the selected records, but not among its own site's, usually stays. It would come back if you dropped the other sites, and dropping a site must never make the grouping coarser. So if twelve sites of 1,000 records each have an "other crops" code that 15 use, `rare=2` sets all twelve aside, and `rare=0.2` sets none. A code that stays is still in `code_costs`, and you can name it.
+
+Such a code does go if much commoner ones merge its categories anyway (NOTES.md has the exact rule). It can come back when you name those or drop their site. The grouping is then no coarser, but may gain less than their `gained_without` said.
 
 ## Reading the reply
 - **`table`** has a line for each combination of answers that occurs. `answers` follows the order of `variables`, and each is a position in that variable's `categories`, from 0, or a kind of missing answer.
 - **A category** has its `reference` categories or its `band`, and each site's `codes` in it. A site that isn't in `codes` has no way to report that category, so its lack of records there isn't a finding.
-- **Missing answers** are `refused`, `dont_know` or `not_applicable` if the site's code says so, `not_answered` if the record leaves the variable out, `not_collected` if the site has no codes for it, and `set_aside` if you named its code.
+- **Missing answers** are `refused`, `dont_know` or `not_applicable` if the site's code says so, `not_answered` if the record leaves the variable out, `not_collected` if the site has no codes for it, and `set_aside` if you named its code or `rare` gave it up.
 - **`set_aside`** has each code that's set aside, by site, with its number of records, even if that's 0.
 - **`counts_at_most`** is each category's count, plus the records set aside whose code shares a reference category or a number with it. One record can raise several of these, so they aren't to be added up. Other missing answers add nothing.
 - **`gained_without`** is how many more categories the other sites' codes would fall into if this site were dropped. `splits` says which categories would come apart, and this site's codes in them.
@@ -136,7 +162,7 @@ An `aside` for a site or variable that isn't selected changes nothing, so one li
 
 **Sites with the same coarse code hide each other.** Dropping one of them gains nothing while another still merges the same categories, so `costliest` can name a site that merges far less. To spot that, look in a variable's `costs` for two or more sites whose `merged_alone` is well above their `gained_without`, and in its `categories` for a wide one that each of them covers with a single code. Then pool again with only one of those sites. If they were hiding each other, its `gained_without` goes up.
 
-Codes hide each other in the same way. If twelve sites each have an "other crops" code, each may have a `gained_without` of 0, and the table only gets finer once all twelve are set aside. Look in `code_costs` for those with a high `merged_alone` and few `records`.
+Codes hide each other in the same way. If twelve sites each have an "other crops" code, each may have a `gained_without` of 0, and the table only gets finer once all twelve are set aside. Look in `code_costs` for those with a high `merged_alone` and few `records`, or use `rare`.
 
 ## Routes
 `POST /join` and `POST /login` take a `name` and a `password`, and return a `token` to send as a bearer token. Joining also takes the `join_key`, if the server has one. `POST /logout` ends it. `POST /surveys` starts a survey with you as its coordinator, and `GET /surveys` lists yours. The rest are under `/surveys/ID`:
@@ -152,7 +178,7 @@ Codes hide each other in the same way. If twelve sites each have an "other crops
 | `GET /sites/SITE/codes/VARIABLE` | The same | Anyone in the survey |
 | `POST`, `GET /sites/SITE/records` | A batch of records by id, or a page of them | Its partners, and coordinators |
 | `DELETE /sites/SITE/records/RECORD` | One record | Its partners, and coordinators |
-| `GET /pool?site=…&variable=…&aside=…` | The pooled table | Anyone in the survey |
+| `GET /pool?site=…&variable=…&aside=…&rare=…` | The pooled table | Anyone in the survey |
 
 A band includes its `from` and not its `below`, is in the variable's unit, and is open at an end that's left out. A record replaces the one with the same id at its site. A batch is saved whole or not at all. If a list has a `next`, pass it as `?from=` to get the rest. An error has an `error` code, a `message`, and often the `field` at fault.
 
@@ -164,16 +190,17 @@ All data is kept in memory, and 200,000 records of 100 answers each need up to a
 The proofs trust sign-in and the store. Those about a result cover the calls that return one.
 
 ### Proved, for every input
-**The pooled table** (src/analysis.stet, src/pool.stet, src/grouping.stet)
+**The pooled table** (src/analysis.stet, src/pool.stet, src/grouping.stet, src/rarity_promises.stet)
 - It's made from the saved variables, and from the codes and records of just the selected sites, with each record read once.
-- A code is set aside just when an `aside` names it and it isn't a missing answer already. The other codes that give an answer are the remaining ones.
+- A code is set aside if an `aside` names it and it isn't a missing answer already, or if it's rare among its own site's records. Any other that's set aside is rare among the selected records, and the codes that aren't rare merge its categories anyway. So a band or a code for a single category only goes where it's named. The other codes that give an answer are the remaining ones.
+- Raising `rare` never brings a code back.
 - No remaining code is divided between two categories. The categories don't overlap, leave out no reference category, and each lists just the remaining codes that lie in it.
-- No other grouping that divides none of them has a boundary inside one of the categories. After one more code is set aside, or sites are dropped with the same codes named, each category lies within one from before.
+- No other grouping that divides none of them has a boundary inside one of the categories. With the same `rare`, after one more code is named, or sites are dropped with the same codes named, each category lies within one from before.
 - Every record belongs on exactly one line, going by what its codes mean and which are set aside. Each line counts just those records, in all and for each site. So does each category and each kind of missing answer, and the totals add up.
 - `set_aside` has just the codes that are set aside, each with its number of records. `counts_at_most` is exact, and whatever the answers set aside really were, within their codes, no category would count more.
 - A site's `splits` are just the categories that would come apart without it, each with its number of pieces and the site's codes in it. Its `gained_without` and `merged_alone` are exact, the totals add them up, and `costliest` has just the sites that cost something and that no other exceeds.
 
-These begin once the `aside` parameters have been read, and stop at the report, before it's written as JSON. They don't cover `code_costs` or `merging_codes`.
+These begin once the `aside` and `rare` parameters have been read, and stop at the report, before it's written as JSON. They don't cover `code_costs` or `merging_codes`.
 
 **Saved data** (src/validity.stet, src/record_table.stet)
 - After any change that's saved, by any route, every code still fits its variable, every answer is still one of its site's codes, and every row still belongs to the survey in its key. The first two hold because of the checks below. What's proved is that those checks, which look only at what changed, are enough.
@@ -199,7 +226,9 @@ A change isn't saved if it breaks one of these: who may change what, that new co
 ### Only tested
 - That a good request is accepted, and a bad one gets the right status and not a 500. Generated changes to codes and records are compared with a plain model, and a search sends thousands of other requests.
 - `code_costs` and `merging_codes`. On generated codebooks they're compared with a slow model, and each gain with really setting that code aside.
-- Reading and checking each `aside`, refusing other parameters, and that `set_aside` leaves out a site with none.
+- Just which codes are set aside, of those that are rare among the selected records but not among their own site's. On generated surveys, that's compared with a slow model.
+- That the reply with `rare` is the one for naming each code in its `set_aside`.
+- Reading and checking `rare` and each `aside`, refusing other parameters, and that `set_aside` leaves out a site with none.
 - Reading requests and writing JSON, the categories' labels, and the order of the categories, the lines and each variable's costs.
 - That no reply or refusal to an analyst or another site's partner depends on a site's record ids, and that the pooled table doesn't depend on the order that the ids put the records in.
 - That an outsider can't tell what a survey has. The access test tries every route as another survey's people. It notes three kinds of request that it can't make up, which the test after it sends by hand. Another sends each route an outsider's guesses at the names in a survey.
