@@ -187,20 +187,27 @@ A survey may have 50 sites, 100 variables, 500 people and 200,000 records. A var
 All data is kept in memory, and 200,000 records of 100 answers each need up to about 5 GB. A table at the limits takes 5 to 14 seconds, and up to about 3 GB more while it's made. If the server hasn't that much to spare, or too many are asked for at once, it answers 507, 503 or 504. Removing a code reads all of the site's records, and at the limits other changes wait about a second for it.
 
 ## What's proved, and what's tested
-The proofs trust sign-in and the store. Those about a result cover the calls that return one.
+The proofs trust sign-in and the store. They say that an answer is right if you get one, and not that you'll get one.
 
 ### Proved, for every input
 **The pooled table** (src/analysis.stet, src/pool.stet, src/grouping.stet, src/rarity_promises.stet)
 - It's made from the saved variables, and from the codes and records of just the selected sites, with each record read once.
-- A code is set aside if an `aside` names it and it isn't a missing answer already, or if it's rare among its own site's records. Any other that's set aside is rare among the selected records, and the codes that aren't rare merge its categories anyway. So a band or a code for a single category only goes where it's named. The other codes that give an answer are the remaining ones.
+- A code that you name is set aside, unless it already means a missing answer. So is a code that's rare among its own site's records.
+- Any other code is set aside only if it's rare among the selected records, and codes that aren't rare merge its categories anyway. So a band, or a code for a single category, is set aside only where you name it.
 - Raising `rare` never brings a code back.
-- No remaining code is divided between two categories. The categories don't overlap, leave out no reference category, and each lists just the remaining codes that lie in it.
-- No other grouping that divides none of them has a boundary inside one of the categories. With the same `rare`, after one more code is named, or sites are dropped with the same codes named, each category lies within one from before.
+- No remaining code is divided between two categories. A remaining code is one that isn't set aside and doesn't mean a missing answer.
+- The categories don't overlap, and leave out no reference category. Each lists just the remaining codes that lie in it.
+- Nothing is merged unless the remaining codes force it.
+- Naming another code or dropping a site never makes the grouping coarser, if the rest of the request stays the same.
 - Every record belongs on exactly one line, going by what its codes mean and which are set aside. Each line counts just those records, in all and for each site. So does each category and each kind of missing answer, and the totals add up.
-- `set_aside` has just the codes that are set aside, each with its number of records. `counts_at_most` is exact, and whatever the answers set aside really were, within their codes, no category would count more.
-- A site's `splits` are just the categories that would come apart without it, each with its number of pieces and the site's codes in it. Its `gained_without` and `merged_alone` are exact, the totals add them up, and `costliest` has just the sites that cost something and that no other exceeds.
+- `set_aside` has just the codes that are set aside, each with its number of records.
+- `counts_at_most` adds just the records set aside that could belong in each category. Whatever those answers really were, within their codes, no category would count more. It doesn't allow for refusals or other missing answers.
+- A site's `splits` are just the categories in which the other sites' codes would fall into two or more pieces without it. Each has its number of pieces, and the site's codes in it.
+- A site's `gained_without` and `merged_alone` are exact, and the totals add them up. `costliest` has just the sites that cost something and that no other exceeds.
 
-These begin once the `aside` and `rare` parameters have been read, and stop at the report, before it's written as JSON. They don't cover `code_costs` or `merging_codes`.
+**The costs are proved for this reply's remaining codes, and not for your next request.** With `rare`, dropping a site can bring back a code that was set aside. So the categories in a site's `splits` may stay merged, and dropping even the `costliest` site may gain nothing.
+
+These proofs begin once the request's parameters have been read, and stop before the reply is written as JSON. They don't cover `code_costs` or `merging_codes`.
 
 **Saved data** (src/validity.stet, src/record_table.stet)
 - After any change that's saved, by any route, every code still fits its variable, every answer is still one of its site's codes, and every row still belongs to the survey in its key. The first two hold because of the checks below. What's proved is that those checks, which look only at what changed, are enough.
@@ -225,8 +232,8 @@ A change isn't saved if it breaks one of these: who may change what, that new co
 
 ### Only tested
 - That a good request is accepted, and a bad one gets the right status and not a 500. Generated changes to codes and records are compared with a plain model, and a search sends thousands of other requests.
-- `code_costs` and `merging_codes`. On generated codebooks they're compared with a slow model, and each gain with really setting that code aside.
-- Just which codes are set aside, of those that are rare among the selected records but not among their own site's. On generated surveys, that's compared with a slow model.
+- `code_costs` and `merging_codes`. On generated codebooks they're compared with a slow model, and each gain with really setting that code aside, without `rare`.
+- Exactly when a code is set aside if it's rare among the selected records, but not among its own site's. On generated surveys, that's compared with a slow model.
 - That the reply with `rare` is the one for naming each code in its `set_aside`.
 - Reading and checking `rare` and each `aside`, refusing other parameters, and that `set_aside` leaves out a site with none.
 - Reading requests and writing JSON, the categories' labels, and the order of the categories, the lines and each variable's costs.
