@@ -1,0 +1,113 @@
+// These tests run the real server on a disk that a partner has filled. They limit its free bytes,
+// since `set_disk_fault(:full)` would also fail the writes that the store has kept room for.
+import json
+import server/scenarios { TestClient, kill, main_host, start }
+import ./farm_survey { sign_up }
+import ./main
+
+with scenarios
+
+const coordinator = `{"role":"coordinator"}`
+const analyst = `{"role":"analyst"}`
+const french = `{"role":"partner","site":"fr"}`
+const polish = `{"role":"partner","site":"pl"}`
+
+// A survey with the sites fr and pl. Ann coordinates it, and Bob is a partner at fr.
+data Team { path: Text, ann: TestClient, bob: TestClient }
+
+fn with_team(scene: fn(Team)) {
+  scenarios.run(main.main, autostart: false, () => {
+    set_free_bytes(24 << 20)
+    start([])
+    (ann, bob) = (sign_up("ann"), sign_up("bob"))
+    path = "/surveys/{ann.post("/surveys", `{"title":"Farms"}`).text_at("id")}"
+    for site in ["fr", "pl"] {
+      expect ann.put("{path}/sites/{site}", `{"label":"A site"}`).status() == 204
+    }
+
+    team = Team { path, ann, bob }
+    expect team.give_role("bob", french) == 204
+    scene(team)
+  })
+}
+
+fn set_free_bytes(bytes: Int) {
+  main_host().edit_disk(disk => { disk.free_bytes = bytes })
+}
+
+fn Team.person(self, name: Str) -> Text { "{@path}/people/{name}" }
+fn Team.records(self) -> Text { "{@path}/sites/fr/records" }
+fn Team.record(self, n: Int) -> Text { "{@records()}/{record_id(n)}" }
+fn Team.give_role(self, name: Str, role: Str) -> Int { @ann.put(@person(name), role).status() }
+
+fn Team.add_person(self, name: Str, role: Str) -> TestClient {
+  person = sign_up(name)
+  expect @give_role(name, role) == 204
+  person
+}
+
+fn record_id(n: Int) -> Text { "r{n.zero_pad(60)}" }
+
+fn batch(first: Int, count: Size) -> Text {
+  records = List.filled_by(count, n => "\"{record_id(first + n)}\":\{}")
+  "\{\"records\":\{{records.join(",")}}}"
+}
+
+// Bob sends records until even a batch of one is refused. Returns how many were accepted.
+fn Team.fill_disk(self) -> Int {
+  var accepted = 0
+  for count in [Size(1_000), 100, 1] {
+    loop {
+      status = @bob.post(@records(), batch(accepted, count)).status()
+      if status == 507 { break }
+      expect status == 200
+      accepted += count
+    }
+  }
+
+  accepted
+}
+
+test "on a full disk, people are demoted, leave and are removed, and that outlasts a kill" {
+  set_time_limit(5m)
+  with_team(team => {
+    Team { path, ann, bob } = team
+    (dee, cy) = (team.add_person("dee", coordinator), team.add_person("cy", analyst))
+    (eve, fay) = (team.add_person("eve", french), team.add_person("fay", french))
+    accepted = team.fill_disk()
+    expect accepted > 170_000
+
+    for (name, role) in [("eve", analyst), ("fay", polish), ("dee", analyst)] {
+      expect team.give_role(name, role) == 204
+    }
+
+    expect eve.get(team.records()).status() == 403 and fay.get(team.records()).status() == 403
+    expect dee.delete(team.person("bob")).status() == 403
+
+    expect cy.delete(team.person("cy")).status() == 204 and cy.get(path).status() == 404
+    expect ann.delete(team.person("ann")).status() == 409
+
+    for n in 0..100 { expect bob.delete(team.record(n)).status() == 204 }
+    expect ann.delete(team.person("bob")).status() == 204
+    expect bob.get(team.records()).status() == 404 and bob.delete(team.record(100)).status() == 404
+    expect ann.post(team.records(), batch(accepted, 1_000)).status() == 507
+
+    kill()
+    start([])
+    people = json.decode<Map<Text, json.RawJson>>(ann.get(path).json_at("people"))
+    expect Map.of_pairs(people.map((name, role) => (name, copy role.text())))
+      == Map.of_pairs([("ann", coordinator), ("dee", analyst), ("eve", analyst), ("fay", polish)])
+    expect team.record_ids() == List.filled_by(Size(accepted - 100), n => record_id(100 + n))
+  })
+}
+
+data Page is json.Json { records: Map<Text, json.RawJson>, next: Text? }
+
+fn Team.record_ids(self) -> List<Text> {
+  var ids = List<Text>(), from = ""
+  loop {
+    page = json.decode<Page>(@ann.get("{@records()}?from={from}").body)
+    ids.append(page.records.keys())
+    from = page.next else return ids
+  }
+}
