@@ -1,7 +1,7 @@
 // These tests run the real server on a disk that a partner has filled. They limit its free bytes,
 // since `set_disk_fault(:full)` would also fail the writes that the store has kept room for.
 import json
-import server/scenarios { TestClient, kill, main_host, start }
+import server/scenarios { TestClient, kill, main_host, power_loss, start }
 import ./farm_survey { sign_up }
 import ./main
 
@@ -110,4 +110,49 @@ fn Team.record_ids(self) -> List<Text> {
     ids.append(page.records.keys())
     from = page.next else return ids
   }
+}
+
+// Leaves only the room that the store has already taken, which is far quicker to fill.
+fn Team.fill_disk_early(self) {
+  set_free_bytes(0)
+  _ = @fill_disk()
+}
+
+type Right = see_survey | list_fr | list_pl | remove_others
+
+fn Team.rights_of(self, person: TestClient) -> List<Right> {
+  if person.get(@path).status() == 404 { return [] }
+  Right.all.filter(right => match right {
+    :see_survey => true
+    :list_fr => person.get(@records()).status() == 200
+    :list_pl => person.get("{@path}/sites/pl/records").status() == 200
+    :remove_others => person.delete(@person("nobody")).status() != 403
+  })
+}
+
+// Eve already stands where Dee is to, so the server itself shows whether Dee would lose anything.
+test "on a full disk, a change to someone's role is saved just if they lose a right by it" {
+  set_time_limit(2m)
+  roles: List<Text> = [coordinator, analyst, french, polish]
+  (before, after) = (each(roles), each(roles.map(role => some(role)) + [none]))
+  if after == before { return }
+  is_own_doing = (before == coordinator or after is none) and each(false, true)
+  with_team(team => {
+    dee = team.add_person("dee", before)
+    eve = if after is some(role) { team.add_person("eve", role) } else { sign_up("eve") }
+    (had, wanted) = (team.rights_of(dee), team.rights_of(eve))
+    loses_a_right = had.any(right => not wanted.has(right))
+    team.fill_disk_early()
+
+    (caller, place) = (if is_own_doing { dee } else { team.ann }, team.person("dee"))
+    reply = if after is some(role) { caller.put(place, role) } else { caller.delete(place) }
+    expect reply.status() == if loses_a_right { 204 } else { 507 }
+    rights = if loses_a_right { wanted } else { had }
+    expect team.rights_of(dee) == rights
+
+    power_loss()
+    set_free_bytes(24 << 20)  // The store takes no changes until it has copied its journal.
+    start([])
+    expect team.rights_of(dee) == rights
+  })
 }
