@@ -10,7 +10,7 @@
 4. Every record that I selected is counted exactly once, under one category or one stated kind of missing answer for each variable. It's `set_aside` only where I named its code, or that code is rare.
 5. A record that was accepted is never lost, counted twice or left with a code that means nothing.
 6. Only my site's partners and the survey's coordinators can list my site's records or learn their ids, or change them or its codes. Others in the survey see their answers only through the pool, and nobody outside it sees any of it.
-7. A coordinator can always take someone else's access away.
+7. A coordinator can always take someone else's access away, even on a full disk.
 8. While a join key is set, nobody gets an account without it, by any route.
 9. The join key never shows in a reply, a log or the saved data.
 10. Whatever the answers set aside really were, within their codes, no category would count more than its `counts_at_most`.
@@ -44,5 +44,6 @@
 - A code that's set aside is a missing answer in that reply alone. One that already means a missing answer keeps its kind.
 - A name can't be an email address (400), since the server can't check whose it is. An older account that has one can be given another role or removed where it already belongs, but can't be added to a survey (404).
 - A person has one role in each survey, and a partner has one site. A survey always keeps a coordinator (409). Someone who leaves loses all access, and their site's data stays.
+- On a full disk, removing someone and leaving still work, and so does a change from coordinator to any other role, or from partner to analyst or to another site. Any other change may get 507, and then saves nothing.
 - An outsider gets 404 for everything in a survey.
 - Surveys and accounts can't be deleted. A member may start 100 surveys.

@@ -25,6 +25,15 @@ pub fn Role.works_at(self, site: Str) -> Bool {
   }
 }
 
+// Whether this role may do something that `next` may not.
+pub fn Role.loses_access_as(self, next: Role) -> Bool {
+  match self {
+    :coordinator => next is not :coordinator
+    :analyst => false
+    :partner(partner) => not next.works_at(partner.site)
+  }
+}
+
 pub data Survey {
   title: Label,
   founder: Text,

@@ -106,6 +106,10 @@ fn put_person(
     access.writer_for(state, tx, survey).must_coordinate()
     member_id =
       id_for_name(state, tx, survey, name) else fail error.not_found("nobody has that name")
+    if state.role(survey, member_id) is some(was) and was.loses_access_as(role) {
+      tx.allow_when_full()
+    }
+
     _ = state.surveys.update(survey, row => { row.people[member_id] = role })
     http.empty(204)
   })
@@ -115,6 +119,7 @@ fn delete_person(caller: SignedIn<Text>, request: Request, survey: Str, name: St
   database.write(request, caller, (state, tx) => {
     member_id = id_for_name(state, tx, survey, name)
     access.writer_for(state, tx, survey).must_be_able_to_remove(member_id)
+    tx.allow_when_full()
     _ = state.surveys.update(survey, row => {
       _ = error.found(row.people.swap_remove(error.found(member_id)))
     })
