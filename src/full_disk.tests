@@ -1,7 +1,9 @@
 // These tests run the real server on a disk that a partner has filled. They limit its free bytes,
 // since `set_disk_fault(:full)` would also fail the writes that the store has kept room for.
 import json
-import server/scenarios { TestClient, kill, main_host, power_loss, start }
+import server/scenarios {
+  Reply, TestClient, anonymous, as_user, kill, main_host, power_loss, start,
+}
 import ./farm_survey { sign_up }
 import ./main
 
@@ -154,5 +156,33 @@ test "on a full disk, a change to someone's role is saved just if they lose a ri
     set_free_bytes(24 << 20)  // The store takes no changes until it has copied its journal.
     start([])
     expect team.rights_of(dee) == rights
+  })
+}
+
+fn log_in(name: Str) -> Reply {
+  anonymous().post("/login", "name={name}&password={name}+password", :form)
+}
+
+// Repeats a request until it's refused, and returns how many times it worked.
+fn times_until_full(send: fn(Int) -> Reply) -> Int {
+  var done = 0
+  loop {
+    status = send(done).status()
+    if status == 507 { return done }
+    expect status is 200 | 204
+    done += 1
+  }
+}
+
+test "a partner who deletes all the records that he can on a full disk can still be removed" {
+  set_time_limit(5m)
+  with_team(team => {
+    set_free_bytes(2 << 20)
+    _ = team.fill_disk()
+    expect times_until_full(n => team.bob.delete(team.record(n))) >= 1_000
+
+    ann = as_user("ann").with_login(log_in("ann"))
+    expect ann.delete(team.person("bob")).status() == 204
+    expect team.bob.delete(team.record(9_000)).status() == 404
   })
 }
