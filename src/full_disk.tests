@@ -1,8 +1,9 @@
 // These tests run the real server on a disk that a partner has filled. They limit its free bytes,
 // since `set_disk_fault(:full)` would also fail the writes that the store has kept room for.
 import json
+import tasks
 import server/scenarios {
-  Reply, TestClient, anonymous, as_user, kill, main_host, power_loss, start,
+  Reply, TestClient, anonymous, as_user, kill, main_host, power_loss, start, wait,
 }
 import ./farm_survey { sign_up }
 import ./main
@@ -184,5 +185,54 @@ test "a partner who deletes all the records that he can on a full disk can still
     ann = as_user("ann").with_login(log_in("ann"))
     expect ann.delete(team.person("bob")).status() == 204
     expect team.bob.delete(team.record(9_000)).status() == 404
+  })
+}
+
+// The ways to use the store's reserve that anyone could repeat without end.
+type Habit = deleting | deleting_many_at_once | logging_in | signing_up
+
+fn Team.indulge(self, habit: Habit, n: Int) -> Reply {
+  match habit {
+    :deleting => @bob.delete(@record(n))
+
+    // An idempotency key is saved with its change, and makes that larger.
+    :deleting_many_at_once => tasks.map_index(100, i => {
+      @bob.with_header("idempotency-key", record_id(100 * n + i)).delete(@record(100 * n + i))
+    })[0]
+    :logging_in => log_in("bob")
+    :signing_up => {
+      if n % 500 == 0 { wait(1h, jumps: 1) }  // An address may make 600 accounts an hour.
+      anonymous().post("/join", "name=m{n}&password=a+long+password", :form)
+    }
+  }
+}
+
+test "whatever uses up the room on a full disk, some is left for taking access away" {
+  set_time_limit(5m)
+  habit = each(Habit.all)
+  with_team(team => {
+    Team { path, ann, bob } = team
+    (unused, codes) = ("{path}/variables/herd", "{path}/sites/fr/codes/size")
+    for variable in [unused, "{path}/variables/size"] {
+      expect ann.put(variable, `{"kind":"numeric","label":"Size","unit":"ha"}`).status() == 204
+    }
+
+    expect bob.put(codes, `{"codes":{"x":{"means":{"missing":"refused"}}}}`).status() == 204
+    cy = team.add_person("cy", analyst)
+    set_free_bytes(2 << 20)
+    last = team.record(team.fill_disk() - 1)
+    expect times_until_full(n => team.indulge(habit, n)) > 0
+
+    // No other removal may use what's left, though one that isn't allowed is told so as usual.
+    for place in [last, codes, unused] {
+      expect cy.delete(place).status() == 403 and ann.delete(place).status() == 507
+    }
+
+    expect team.give_role("bob", polish) == 204 and ann.delete(team.person("bob")).status() == 204
+    expect cy.delete(team.person("cy")).status() == 204 and bob.post("/logout", "").status() == 204
+
+    set_free_bytes(24 << 20)
+    for place in [last, codes, unused] { expect ann.delete(place).status() == 204 }
+    expect log_in("ann").status() == 200
   })
 }
