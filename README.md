@@ -17,6 +17,14 @@ With no key, anyone who can reach the server may sign up if it listens on a loop
 
 The key only makes an account. A coordinator still has to give that account a role in their survey. To change or remove the key, restart the server. Existing accounts, tokens and roles go on working, so changing a key that has leaked doesn't shut out those who have already used it.
 
+### On a full disk
+Removing someone and leaving still work, and so does a change of role that takes something away: from coordinator to any other role, or from partner to analyst or to another site. Any other change may get 507, and then saves nothing.
+
+Those changes are saved in a reserve of about 1.3 MB. Deletions, sign-ups and logins use it too, but get 507 early enough to leave some: after about 1,200 deleted records, or 300 sign-ups, or 550 logins. Deleting records frees no space on a full disk, so give the disk more. Until you do, these limits remain:
+- **A small disk has no reserve.** It's only made once the disk has about 21 MB free. Without it, any change may get 507.
+- **The reserve can run out.** Each change of people saves its survey's sites and people again. So there's room for about 2,000 of them in a survey of a few people, but only about 9 at 500 people and 50 sites, and half as many after those logins. All surveys share that room. Logouts and keeping track of sessions use a little of it, and many hundreds of logins or deletions at the same instant can use all of it.
+- **Take access away before you restart.** What was saved outlasts a crash, but after a stop of any kind the store may need to copy its journal. Then every change gets 507 until there's as much free space as the data takes, and the log says how much that is.
+
 ## An example
 France tells barley from oats, and Poland doesn't. One coordinator does everything here.
 

@@ -6,6 +6,7 @@ import server/verbs { Verbs }
 import ./access
 import ./codebook { Codes }
 import ./names { Key }
+import ./reserve
 import ./state { database }
 
 pub fn add_routes(edit router: http.Router<Text>) {
@@ -68,10 +69,12 @@ fn delete(
   site: Key,
   variable: Key,
 ) -> Response {
+  room = reserve.measure()
   database.write(request, caller, (state, tx) => {
     viewer = access.writer_for(state, tx, survey)
     access.must_work_at(state, viewer, site)
     _ = error.found(access.codes(state, viewer, site, variable))
+    room.must_be_ample()
     state.codes.remove((survey, site, variable))
     http.empty(204)
   })

@@ -229,7 +229,7 @@ test "whatever uses up the room on a full disk, some is left for taking access a
     }
 
     expect team.give_role("bob", polish) == 204 and ann.delete(team.person("bob")).status() == 204
-    expect cy.delete(team.person("cy")).status() == 204 and bob.post("/logout", "").status() == 204
+    expect cy.delete(team.person("cy")).status() == 204 and cy.post("/logout", "").status() == 204
 
     set_free_bytes(24 << 20)
     for place in [last, codes, unused] { expect ann.delete(place).status() == 204 }

@@ -13,6 +13,9 @@
 //   refuses that, whichever route tries, and validity.stet proves that no meaning is lost.
 // - Someone reads what isn't for them. Rows can only be opened through access.stet, and records can
 //   only be reached through record_table.stet.
+// - A full disk keeps someone's access from being taken away. surveys.stet lets those changes use
+//   the store's reserve, reserve.stet stops others from using it up, and full_disk.tests tries
+//   both.
 // - A stranger gets an account. The claim below has every sign-up go through admission.stet.
 // - The join key is shown or saved. Only its hash outlasts the start, and accounts.tests looks for
 //   it in replies, the log and the disk.

@@ -6,6 +6,7 @@ import server/verbs { Verbs }
 import ./access { Viewer }
 import ./codebook { Codes }
 import ./names { Key }
+import ./reserve
 import ./state { Batch, database, RecordPage, State }
 
 pub fn add_routes(edit router: http.Router<Text>) {
@@ -75,6 +76,7 @@ fn delete(
   site: Key,
   record: Key,
 ) -> Response {
+  room = reserve.measure()
   database.write(request, caller, (state, tx) => {
     viewer = access.writer_for(state, tx, survey)
     access.must_work_at(state, viewer, site)
@@ -82,6 +84,7 @@ fn delete(
       fail error.not_found("there's no such record")
     }
 
+    room.must_be_ample()
     http.empty(204)
   })
 }
