@@ -40,9 +40,14 @@ fn with_farms(scene: fn(Farms)) {
   with_survey(codebooks, records, scene)
 }
 
-fn expect_table(reply: Reply, counts: Str, counts_at_most: Str, set_aside: Str) {
+fn expect_counts(reply: Reply, counts: Str, counts_at_most: Str, set_aside: Str) {
   expect shown(reply, "counts") == counts and shown(reply, "counts_at_most") == counts_at_most
-  expect shown(reply, "set_aside") == set_aside and shown(reply, "missing.refused") == "1"
+  expect shown(reply, "set_aside") == set_aside
+}
+
+fn expect_table(reply: Reply, counts: Str, counts_at_most: Str, set_aside: Str) {
+  expect_counts(reply, counts, counts_at_most, set_aside)
+  expect shown(reply, "missing.refused") == "1"
 }
 
 test "rare=0 sets nothing aside, not even a code that no record uses" {
@@ -166,5 +171,85 @@ test "any other value is refused, and so is a second rare, but an outsider gets 
     for value in ["3", "-1"] {
       expect eve.get("{farms.path}/pool?site=fr&variable=crop&rare={value}").status() == 404
     }
+  })
+}
+
+// ### A survey in which two sites merge the same categories
+
+// Here `crop` has no potato.
+fn with_twin_codes(scene: fn(Farms)) {
+  twin_codebooks: List<(Text, Text)> = [
+    (
+      "fr/codes/crop",
+      `{"W":{"means":{"categories":["wheat"]}},"B":{"means":{"categories":["barley"]}},"O":{"means":{"categories":["oats"]}}}`,
+    ),
+    (
+      "pl/codes/crop",
+      `{"1":{"means":{"categories":["wheat"]}},"2":{"means":{"categories":["barley","oats"]}}}`,
+    ),
+    (
+      "uk/codes/crop",
+      `{"w":{"means":{"categories":["wheat"]}},"z":{"means":{"categories":["barley","oats"]}}}`,
+    ),
+    ("de/codes/crop", `{"x":{"means":{"categories":["wheat","barley","oats"]}}}`),
+  ]
+
+  records: List<(Text, Text)> = [
+    ("fr", batch([("W", 50), ("B", 30), ("O", 20)])),
+    ("pl", batch([("1", 30), ("2", 30)])),
+    ("uk", batch([("w", 38), ("z", 2)])),
+    ("de", batch([("x", 1)])),
+  ]
+
+  with_survey(twin_codebooks, records, farms => {
+    crop = `{"kind":"categorical","label":"Crop","categories":{"wheat":"wheat","barley":"barley","oats":"oats"}}`
+    expect farms.coordinator.put("{farms.path}/variables/crop", crop).status() == 204
+    scene(farms)
+  })
+}
+
+const each_crop: List<Text> = ["wheat", "barley", "oats"]
+
+test "two sites that merge the same categories tie, while neither's code is rare at its site" {
+  with_twin_codes(farms => {
+    reply = farms.pool("variable=crop&rare={each("3", "5")}")
+    expect shown(reply, "set_aside") == `{}` and reply.body == farms.pool("variable=crop").body
+    expect labels(reply) == ["wheat", "barley + oats"] and shown(reply, "counts") == "[118,82]"
+    expect reply.json_at("costliest") == `["pl","uk"]`
+    expect reply.body.count(`"gained_without":`) == reply.body.count(`"gained_without":0,`)
+  })
+}
+
+test "once one of them is rare, the other is blamed, and giving it up gains what was promised" {
+  with_twin_codes(farms => {
+    reply = farms.pool("variable=crop&rare=5.01")
+    expect labels(reply) == ["wheat", "barley + oats"]
+    expect_counts(reply, "[118,80]", "[118,82]", `{"uk":{"z":2}}`)
+    expect reply.json_at("costliest") == `["pl"]`
+    expect reply.json_at("costs.0") == `{"site":"pl","gained_without":1,"merged_alone":1}`
+    expect shown(reply, "code_costs")
+      == `[{"site":"pl","code":"2","category":1,"records":30,"gained_without":1,"merged_alone":1}]`
+
+    dropped = farms.pool("variable=crop&rare=5.01", "site=fr&site=uk")
+    expect labels(dropped) == each_crop
+    expect_counts(dropped, "[88,30,20]", "[88,32,22]", `{"uk":{"z":2}}`)
+
+    named = farms.pool("variable=crop&rare=5.01&aside=pl:crop:2")
+    expect labels(named) == each_crop
+    expect_counts(named, "[118,30,20]", "[118,62,52]", `{"pl":{"2":30},"uk":{"z":2}}`)
+  })
+}
+
+test "a code that all of a small site's records use stays until it's named" {
+  with_twin_codes(farms => {
+    reply = farms.pool("variable=crop&rare=100", "site=fr&site=de")
+    expect labels(reply) == ["wheat + barley + oats"]
+    expect_counts(reply, "[101]", "[101]", `{}`)
+    expect shown(reply, "code_costs")
+      == `[{"site":"de","code":"x","category":0,"records":1,"gained_without":2,"merged_alone":2}]`
+
+    named = farms.pool("variable=crop&rare=100&aside=de:crop:x", "site=fr&site=de")
+    expect labels(named) == each_crop
+    expect_counts(named, "[50,30,20]", "[51,31,21]", `{"de":{"x":1}}`)
   })
 }
