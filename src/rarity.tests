@@ -118,6 +118,49 @@ test "nor does naming another code" (survey: Survey, percent: Percent, more: Lis
   }
 }
 
+// How many more categories the other codes fall into, once some are given up.
+fn gain(before: Report, after: Report, is_given_up: fn(Key, CodeName) -> Bool) -> Int {
+  after.variables[0].categories.count(each => not each.codes.is_empty())
+    - before.variables[0].categories.count(each => {
+      each.codes.any((site, names) => names.any(name => not is_given_up(site, name)))
+    })
+}
+
+test "dropping a site gains just what the reply said" (survey: Survey, percent: Percent) {
+  report = survey.pool(everyone, 100 * percent)
+  for cost in report.costs {
+    without = survey.pool(everyone.filter(site => site_key(site) != cost.site), 100 * percent)
+    expect gain(report, without, (site, _) => site == cost.site) == cost.gained_without
+  }
+}
+
+test "so does naming a code" (survey: Survey, percent: Percent) {
+  report = survey.pool(everyone, 100 * percent)
+  for cost in report.variables[0].code_costs {
+    var codes = survey.codes(everyone)
+    codes[cost.site][cost.code].is_named = true
+    without = report_of(codes, survey.rows(everyone), 100 * percent)
+    expect gain(report, without, (site, name) => site == cost.site and name == cost.code)
+      == cost.gained_without
+  }
+}
+
+test "whether a code is set aside depends on no other site, and on no other code that's named" (
+  survey: Survey,
+  percent: Percent,
+) {
+  report = survey.pool(everyone, 100 * percent)
+  unnamed = crop_codes(survey.sites[..].map(site => site.own().map(each => each.code)))
+  for site in everyone {
+    key = site_key(site)
+    alone = report_of(unnamed.filter((own, _) => own == key), survey.rows([site]), 100 * percent)
+    for name, code in survey.codes(everyone).get(key) else continue {
+      if code.is_named { continue }
+      expect is_set_aside(report, key, name) == is_set_aside(alone, key, name)
+    }
+  }
+}
+
 test "raising rare never brings a code back" (survey: Survey, percent: Percent, more: Percent) {
   higher = survey.pool(everyone, 100 * (percent + more))
   for site, codes in survey.pool(everyone, 100 * percent).variables[0].set_aside {
