@@ -1,7 +1,7 @@
 # Notes
 
 ## Open questions
-**May dropping a site make the grouping coarser when `rare` is used?** The request for `rare` measured a code against all the selected records. But a code that 1 of 200 records use is rare at `rare=1`, and stops being so when only its own site's 40 are selected, so it would come back and merge categories. SPEC.md and rule 3 forbid that. Until the owner says otherwise the rule wins, and such a code stays in the larger selection too (see the other rules). The price is a higher `rare`: twelve sites of 1,000 records, each with an "other crops" code that 15 use, need `rare=2` and not `rare=0.2`.
+**Is a reserve enough for rule 7?** The store saves every change by adding to a file, so on a full disk it can only take a limited number of them, and after a restart it may take none. README.md gives those limits, under "On a full disk". Until the owner says otherwise they're accepted, and whoever runs the server has to free space.
 
 ## What must always hold
 1. None of my site's codes is ever divided between two pooled categories. One that's set aside is in none of them.
@@ -17,6 +17,7 @@
 11. With `rare`, my reply is just what I'd get without it, by naming each code in its `set_aside`.
 12. Raising `rare` never brings a code back.
 13. A band, or a code for a single reference category, is set aside only where I named it.
+14. Whether a code is rare never depends on which other sites I select, or which other codes I name.
 
 ## Other rules
 - `JOIN_KEY` is 16 to 200 bytes. Any other value, even an empty one, stops the server before it opens its data.
@@ -26,8 +27,7 @@
 - Invited people are trusted with space, so a founder or a site has no quota of bytes, and one site may use all of a survey's 200,000 records.
 - Everyone in a survey may pool, and small counts aren't hidden, so a line of the table can show one farm's answers, without its id.
 - Without `rare`, a code that no record uses still merges categories, so the grouping depends on the codebooks and the `aside` list alone.
-- A code is rare if it covers two or more different reference categories, and less than `rare` percent of the selected records use it. One that no record uses is rare for any `rare` above 0.
-- A rare code is set aside unless that would break rule 3, at this `rare` or (by rule 12) a higher one. So it stays if it isn't rare among its own site's records, unless it's hidden. It's hidden if all that it covers is merged anyway by codes that aren't named, and whose shares of the selected records are each at least its share of its own site's. Those shares are rounded down to 0.01%.
+- A code is rare if it covers two or more different reference categories, and less than `rare` percent of its own site's records use it. One that no record uses is rare for any `rare` above 0, even at a site with no records. Every rare code is set aside.
 - `rare` may have leading zeros. It's checked before any `aside`, and before the selection's sites and variables are looked up.
 - Cost goes by `gained_without`, and then `merged_alone`, even though sites with the same coarse code hide each other.
 - A site's codes may overlap each other, and needn't cover every category or number.

@@ -94,13 +94,13 @@ fn merge_sets(reference: Reference, codes: [Meaning]) -> Merged {
 }
 
 // `numbers` has the position of each of the code's categories among `keys`.
-pub spec fn is_numbered(code: Meaning, keys: [Key], numbers: [Size]) -> Bool {
+spec fn is_numbered(code: Meaning, keys: [Key], numbers: [Size]) -> Bool {
   code is :categories(covered)
     and numbers.size == covered.size
     and every at, number in numbers { number < keys.size and keys[number] == covered[at] }
 }
 
-pub fn as_set(reference: Reference, code: Meaning) -> List<Size> {
+fn as_set(reference: Reference, code: Meaning) -> List<Size> {
   claim is_numbered(code, reference.keys(), result)
 
   :categories(covered) = code else misfit()
@@ -136,7 +136,7 @@ fn gather(keys: [Key], labels: [Size]) -> (List<Meaning>, List<Size>) {
 }
 
 // Labels each key with the position of the category that has it.
-pub spec fn labels_in(other: [Meaning], keys: [Key]) -> [Size] {
+spec fn labels_in(other: [Meaning], keys: [Key]) -> [Size] {
   require other.size <= 1 << 48
   claim result.size == keys.size
   claim every at, key in keys {
@@ -158,20 +158,6 @@ proof fn labels_divide_no_code(
   require every at, code in codes { is_numbered(code, keys, numbered[at]) }
 
   claim sets.divides_no_code(labels_in(other, keys), numbered)
-}
-
-pub proof fn whole_just_if_held(other: [Meaning], keys: [Key], code: Meaning, numbers: [Size]) {
-  require other.size <= 1 << 48, are_apart(other), is_numbered(code, keys, numbers)
-  require every key in keys {
-    any category in other { has_key(category, key) }
-  }
-
-  claim sets.keeps_whole(labels_in(other, keys), numbers)
-    == any outer in other { holds(outer, code) }
-
-  prove if sets.keeps_whole(labels_in(other, keys), numbers) {
-    holds(other[labels_in(other, keys)[numbers[0]]], code)
-  }
 }
 
 proof fn groups_fit(groups: [Meaning], keys: [Key], homes: [Size], other: [Meaning]) {

@@ -115,8 +115,8 @@ test "a band is never rare, wherever its variable comes in the selection" {
   })
 }
 
-// At rare=1, uk's z is rare among all 200 records, but not among uk's own 40.
-test "a rare code stays if dropping a site would bring it back and merge categories" {
+// uk's z is used by 0.5% of all 200 records, and by 2.5% of uk's own 40.
+test "a code is rare by its own site's records, whichever others are selected" {
   with_farms(farms => {
     for sites in ["site=fr&site=pl&site=uk", "site=fr&site=uk", "site=uk"] {
       for rare in ["0.51", "1", "2.5"] {
@@ -130,15 +130,17 @@ test "a rare code stays if dropping a site would bring it back and merge categor
   })
 }
 
-test "a rare code goes if a commoner one merges the same categories" {
+test "it makes no difference that a commoner code merges the same categories" {
   with_farms(farms => {
     codes = `{"codes":{"1":{"means":{"categories":["wheat"]}},"2":{"means":{"categories":["barley","oats"]}},"9":{"means":{"categories":["oats","potato"]}}}}`
     expect farms.coordinator.put("{farms.path}/sites/pl/codes/crop", codes).status() == 204
-    expect shown(farms.pool("variable=crop&rare=0.5"), "set_aside") == `{"fr":{"X":0}}`
-    expect shown(farms.pool("variable=crop&rare=0.51"), "set_aside")
+    for rare in ["0.5", "0.51", "2.5"] {
+      expect shown(farms.pool("variable=crop&rare={rare}"), "set_aside") == `{"fr":{"X":0}}`
+    }
+
+    expect shown(farms.pool("variable=crop&rare=2.51"), "set_aside")
       == `{"fr":{"X":0},"uk":{"z":1}}`
 
-    // A code that's named hides nothing.
     expect shown(farms.pool("variable=crop&rare=0.51&aside=pl:crop:2"), "set_aside")
       == `{"fr":{"X":0},"pl":{"2":15}}`
   })

@@ -52,46 +52,24 @@ const everyone: List<Int> = [0, 1, 2, 3]
 
 // ### A slow model, from the words in NOTES.md
 
-fn Survey.is_rare(self, chosen: [Int], site: Int, code: Int, rare: Int) -> Bool {
-  each = @sites[site].codes[code]
-  records = chosen.sum(other => Int(@sites[other].rows().size))
+fn Site.is_rare(self, code: Int, rare: Int) -> Bool {
+  each = @codes[code]
   Set.of(each.code.crops()).size >= 2
     and rare > 0
-    and (each.users == 0 or each.users * 100 * 100 < rare * records)
+    and (each.users == 0 or each.users * 100 * 100 < rare * @rows().size)
 }
 
-// What naming every rare code would give.
-fn Survey.naming_the_rare(self, rare: Int) -> Report {
-  all = List.filled_by(12, n => Pick { site: n / 3, code: n % 3 })
-  picks = all.filter(pick => @is_rare(everyone, pick.site, pick.code, rare))
-  report_of(naming(@codes(everyone), picks), @rows(everyone), 0)
-}
-
-// At this `rare` or a higher one, naming every rare code would divide one that its site alone
-// keeps.
-fn Survey.clashes(self, site: Int, code: Int, rare: Int) -> Bool {
-  :categories(keys) = @sites[site].codes[code].code.meaning() else return false
-
-  // The grouping only changes just after a share that some code has.
-  records = everyone.sum(each => Int(@sites[each].rows().size))
-  turns = List.filled_by(10, users => users * whole / max(records, 1) + 1)
-  ([rare] + turns.filter(higher => higher > rare)).any(tried => {
-    not @is_rare([site], site, code, tried) and not lies_in_one(keys, @naming_the_rare(tried))
-  })
-}
-
-test "just the rare codes are set aside, but for those that would clash with dropping a site" (
+test "just the named codes and the rare ones are set aside" (
   survey: Survey,
   percent: Percent,
   hundredths: Users,
 ) {
-  rare = 50 * percent + hundredths
+  rare = each(50, 330) * percent + hundredths
   (report, plain) = (survey.pool(everyone, rare), survey.pool(everyone, 0))
-  for site, codes in survey.sites {
-    for code in 0..codes.own().size {
-      expect is_set_aside(report, site_key(site), code_name(code))
-        == (is_set_aside(plain, site_key(site), code_name(code))
-          or (survey.is_rare(everyone, site, code, rare) and not survey.clashes(site, code, rare)))
+  for at, site in survey.sites {
+    for code in 0..site.own().size {
+      expect is_set_aside(report, site_key(at), code_name(code))
+        == (is_set_aside(plain, site_key(at), code_name(code)) or site.is_rare(code, rare))
     }
   }
 }
@@ -181,9 +159,8 @@ test "the reply is the one for naming each code in its set_aside" (
   expect json.encode(report) == json.encode(report_of(codes, survey.rows(everyone), 0))
 }
 
-// The second site's code is rare at 3% and hidden then, so setting it aside would divide nothing.
-// But the first site's goes at 6%, and then it would have to come back.
-test "a code stays at every rare if it would have to come back at a higher one" {
+// The two sites have the same code, which 4 of 85 records use at one, and 1 of 5 at the other.
+test "each site's code goes at its own share" {
   pair = CropCode.two(:oats, :rye)
   unused = Counted { code: :one(:wheat), users: 0 }
   (large, small) = (
@@ -202,7 +179,10 @@ test "a code stays at every rare if it would have to come back at a higher one" 
   survey = Survey { sites: [large, small, small, small], named: [Pick { site: 3, code: 3 }; 2] }
   for (rare, set_aside) in [
     (300, `{}`),
+    (470, `{}`),
+    (471, `{"s0":{"c0":4}}`),
     (600, `{"s0":{"c0":4}}`),
+    (2_000, `{"s0":{"c0":4}}`),
     (2_001, `{"s0":{"c0":4},"s1":{"c0":1}}`),
   ] {
     expect json.encode(survey.pool([0, 1], rare).variables[0].set_aside) == set_aside

@@ -36,7 +36,7 @@ spec fn is_joined(groups: graph.UnionFind, code: [Size]) -> Bool {
 }
 
 // `labels` has every merge that's been made in `groups`.
-pub spec fn allows(labels: [Size], groups: graph.UnionFind) -> Bool {
+spec fn allows(labels: [Size], groups: graph.UnionFind) -> Bool {
   every category: Int {
     labels.get(groups.smallest_in_set(category)) == labels.get(category)
   }
