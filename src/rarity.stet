@@ -79,11 +79,33 @@ fn mark(edit selected: Selected, sites: Rows, at: Size, rare: Share) {
   if rare == 0 or selected.variable is not :categorical(_) { return }
   used = Usage(sites, at)
   for site, edit own in selected.codes {
-    for name, edit code in own {
-      if covers_several(code.means)
-          and share_of(used.records(site, name), sites[site].size) < rare {
-        code.is_named = true
+    invariant every key: Key {
+      every name: CodeName {
+        is_marked(selected.codes, key, name)
+          == (is_marked((old selected).codes, key, name)
+            or (not _rest.has(key) and is_rare(old selected, sites, at, key, name, rare)))
       }
+    }
+
+    mark_site(edit own, site, used, sites[site].size, rare)
+  }
+}
+
+fn mark_site(edit own: SelectedCodes, site: Key, used: Usage, records: Size, rare: Share) {
+  claim own.keys() == (old own).keys()
+  claim every name: CodeName {
+    own.get(name)?.means == (old own).get(name)?.means
+      and if own.get(name) is some(code) and (old own).get(name) is some(was) {
+        code.is_named
+          == (was.is_named
+            or (is_wide(was.means)
+              and are_few(users_of(used.sites, used.at, site, name), records, rare)))
+      }
+  }
+
+  for name, edit code in own {
+    if covers_several(code.means) and share_of(used.records(site, name), records) < rare {
+      code.is_named = true
     }
   }
 }

@@ -117,6 +117,30 @@ pub fn raising_rare_brings_no_code_back(
   )
 }
 
+// Two requests with the same `rare` have a site's records and one of its codes in common. Whatever
+// else they select or name, that code remains in both or in neither.
+pub fn rarity_ignores_the_rest(
+  first: Selected,
+  first_sites: Rows,
+  second: Selected,
+  second_sites: Rows,
+  at: Size,
+  rare: Share,
+  site: Key,
+  name: CodeName,
+) -> ProofOnly<Bool> {
+  proved require identical(first.variable, second.variable)
+  proved require first_sites.get(site) == second_sites.get(site)
+  proved require remaining(first.codes, site, name) == remaining(second.codes, site, name)
+
+  claim result
+
+  var one = copy first, other = copy second
+  mark(edit one, first_sites, at, rare)
+  mark(edit other, second_sites, at, rare)
+  proof_only(remaining(one.codes, site, name) == remaining(other.codes, site, name))
+}
+
 // With the same `rare`, after sites are dropped or more codes are named, each category lies within
 // one from before. `kept_codes` are those of the second request.
 pub fn giving_up_more_never_coarsens(
