@@ -43,7 +43,8 @@
 - The pool refuses any parameter but `site`, `variable`, `aside` and `rare` (400), with its name as the `field`. That and the checks of `aside` and `rare` come after an outsider's 404.
 - A code that's set aside is a missing answer in that reply alone. One that already means a missing answer keeps its kind.
 - A name can't be an email address (400), since the server can't check whose it is. An older account that has one can be given another role or removed where it already belongs, but can't be added to a survey (404).
-- A person has one role in each survey, and a partner has one site. A survey always keeps a coordinator (409). Someone who leaves loses all access, and their site's data stays.
+- A person has one role in each survey, and a partner has one site. A survey always keeps a coordinator (409). Someone who leaves becomes an outsider, and their site's data stays.
 - On a full disk, removing someone and leaving still work, and so does a change from coordinator to any other role, or from partner to analyst or to another site. Any other change may get 507, and then saves nothing.
-- An outsider gets 404 for everything in a survey.
+- An outsider is answered as if the survey didn't exist. That's 404, though a malformed request may get 400.
+- Someone who was removed, and repeats an earlier change with its idempotency key, may get its first reply again. Nothing is saved.
 - Surveys and accounts can't be deleted. A member may start 100 surveys.

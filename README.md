@@ -188,7 +188,7 @@ Codes hide each other in the same way. If twelve sites each have an "other crops
 | `DELETE /sites/SITE/records/RECORD` | One record | Its partners, and coordinators |
 | `GET /pool?site=…&variable=…&aside=…&rare=…` | The pooled table | Anyone in the survey |
 
-A band includes its `from` and not its `below`, is in the variable's unit, and is open at an end that's left out. A record replaces the one with the same id at its site. A batch is saved whole or not at all. If a list has a `next`, pass it as `?from=` to get the rest. An error has an `error` code, a `message`, and often the `field` at fault.
+A band includes its `from` and not its `below`, is in the variable's unit, and is open at an end that's left out. A record replaces the one with the same id at its site. A batch is saved whole or not at all. If a list has a `next`, pass it as `?from=` to get the rest. A `from` that isn't one of that list's `next` values gives the first page. An error has an `error` code, a `message`, and often the `field` at fault.
 
 A survey may have 50 sites, 100 variables, 500 people and 200,000 records. A variable may have 1,000 categories, and a site 1,000 codes for it, which name at most 10,000 categories between them. A batch may have 1,000 records in 16 MiB of JSON, and a table 10 variables.
 

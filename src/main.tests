@@ -319,6 +319,36 @@ test "a cursor from one site's list shows nothing of it in another's" with scena
   })
 }
 
+test "a from that isn't one of the list's own cursors gives the first page" with scenarios {
+  with_server(() => {
+    Team { path, coordinator, .. } = full_team("ann")
+    (own, theirs) = ("{path}/sites/fr/records", "{path}/sites/pl/records")
+    blanks = List.filled_by(200, at => "\"a{at}\":\{}").join(",")
+    expect coordinator.post(theirs, "\{\"records\":\{{blanks}}}").status() == 200
+    for list in [own, "/surveys"] {
+      for from in ["f2", "%21", "0", coordinator.get(theirs).text_at("next")] {
+        expect coordinator.get("{list}?from={from}").body == coordinator.get(list).body
+      }
+    }
+  })
+}
+
+test "someone who was removed gets the first reply to a repeat, and nothing is saved"
+    with scenarios {
+  with_server(() => {
+    Team { path, coordinator, french, .. } = full_team("ann")
+    (records, batch) = ("{path}/sites/fr/records", `{"records":{"f5":{}}}`)
+    keyed = french.with_header("idempotency-key", "the first batch")
+    first = keyed.post(records, batch)
+    expect coordinator.delete("{records}/f5").status() == 204
+    expect coordinator.delete("{path}/people/ann_fr").status() == 204
+
+    expect keyed.post(records, batch).body == first.body
+    expect french.post(records, batch).status() == 404
+    expect coordinator.get(records).int_at("total") == 4
+  })
+}
+
 test "a site can't be removed while it has a record, even one with no answers" with scenarios {
   with_server(() => {
     Team { path, coordinator, .. } = new_team("ann")
@@ -782,6 +812,20 @@ test "an outsider is answered as if there were no such survey, whatever they nam
     for (method, path, body) in requests {
       refused = send(eve, method, "{team.path}{path}", body)
       expect refused.status() == 404
+      expect refused.body == send(eve, method, "/surveys/unknown{path}", body).body
+    }
+  })
+}
+
+test "an outsider's malformed request gets the same 400 as for no survey" with scenarios {
+  with_server(() => {
+    (team, eve) = (full_team("ann"), sign_up("eve"))
+    for (method, path, body) in [
+      ("GET", "/pool?site=.fr&variable=crop", ""),
+      ("PUT", "/people/eve", `{"role":"king"}`),
+    ] {
+      refused = send(eve, method, "{team.path}{path}", body)
+      expect refused.status() == 400
       expect refused.body == send(eve, method, "/surveys/unknown{path}", body).body
     }
   })
