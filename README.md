@@ -123,7 +123,7 @@ The categories are now Wheat, Barley and Oats, and the variable has these:
 So one or two farms grow barley, and one or two grow oats. If `code_costs` still had a code that's worth giving up, you'd add another `aside` and pool again.
 
 ### All the rare codes at once
-Say that Poland sends 48 more wheat farms, so that only 1 of its 50 records has the code `2`. `rare=3` gives up the codes for several categories that less than 3% of the records use, without your naming them:
+Say that Poland sends 48 more wheat farms, so that only 1 of its 50 records has the code `2`. `rare=3` gives up the codes for several categories that less than 3% of their own site's records use, without your naming them:
 
 ```sh
 more=$(seq -f '"w%g": {"crop": "1"}' -s , 48)
@@ -151,11 +151,11 @@ An `aside` for a site or variable that isn't selected changes nothing, so one li
 **An address has to fit in 32 KiB** (32,768 bytes), together with the rest of the request's first line and its headers, or it gets 414 or 431. With ordinary headers that leaves about 32,000 bytes, or some 1,800 parameters like `aside=pl:crop:99`. A proxy may allow less.
 
 ### Rare codes
-`rare=PERCENT` is from 0 to 100, with at most two decimal places, as in `3` or `0.25`. Any other value, or a second one, gets 400 with the `field` `rare`. A code is rare if it covers two or more different reference categories, and less than that percentage of the selected records use it, counting those with missing answers. One that no record uses is rare for any value but 0. Bands, codes for a single category and codes for missing answers never are. In each selected variable, a rare code is treated as if you'd named it, along with any that you did name.
+`rare=PERCENT` is from 0 to 100, with at most two decimal places, as in `3` or `0.25`. Any other value, or a second one, gets 400 with the `field` `rare`. A code is rare if it covers two or more different reference categories, and less than that percentage of its own site's records use it, counting those with missing answers. One that no record uses is rare for any value but 0, even at a site with no records. Bands, codes for a single category and codes for missing answers never are. In each selected variable, a rare code is treated as if you'd named it, along with any that you did name.
 
-**Choose `rare` by a code's share of its own site's records.** A code that's rare among all the selected records, but not among its own site's, usually stays. It would come back if you dropped the other sites, and dropping a site must never make the grouping coarser. So if twelve sites of 1,000 records each have an "other crops" code that 15 use, `rare=2` sets all twelve aside, and `rare=0.2` sets none. A code that stays is still in `code_costs`, and you can name it.
+The other sites that you select and the other codes that you name make no difference. So if twelve sites of 1,000 records each have an "other crops" code that 15 use, `rare=2` sets all twelve aside, and `rare=1` sets none.
 
-Such a code does go if much commoner ones merge its categories anyway (NOTES.md has the exact rule). It can come back when you name those or drop their site. The grouping is then no coarser, but may gain less than their `gained_without` said.
+**A small site's coarse code may stay, even at `rare=100`, until you name it.** If a site's only record has a code for every crop, then all of its records use that code, and it merges those crops however large the other sites are. You'll find it in `code_costs`.
 
 ## Reading the reply
 - **`table`** has a line for each combination of answers that occurs. `answers` follows the order of `variables`, and each is a position in that variable's `categories`, from 0, or a kind of missing answer.
@@ -200,8 +200,8 @@ The proofs trust sign-in and the store. They say that an answer is right if you 
 ### Proved, for every input
 **The pooled table** (src/analysis.stet, src/pool.stet, src/grouping.stet, src/rarity_promises.stet)
 - It's made from the saved variables, and from the codes and records of just the selected sites, with each record read once.
-- A code that you name is set aside, unless it already means a missing answer. So is a code that's rare among its own site's records.
-- Any other code is set aside only if it's rare among the selected records, and codes that aren't rare merge its categories anyway. So a band, or a code for a single category, is set aside only where you name it.
+- A code is set aside just if you name it or it's rare, unless it already means a missing answer. So a band, or a code for a single category, is set aside only where you name it.
+- Whether a code is rare doesn't depend on which other sites you select, or which other codes you name.
 - Raising `rare` never brings a code back.
 - No remaining code is divided between two categories. A remaining code is one that isn't set aside and doesn't mean a missing answer.
 - The categories don't overlap, and leave out no reference category. Each lists just the remaining codes that lie in it.
@@ -212,8 +212,6 @@ The proofs trust sign-in and the store. They say that an answer is right if you 
 - `counts_at_most` adds just the records set aside that could belong in each category. Whatever those answers really were, within their codes, no category would count more. It doesn't allow for refusals or other missing answers.
 - A site's `splits` are just the categories in which the other sites' codes would fall into two or more pieces without it. Each has its number of pieces, and the site's codes in it.
 - A site's `gained_without` and `merged_alone` are exact, and the totals add them up. `costliest` has just the sites that cost something and that no other exceeds.
-
-**The costs are proved for this reply's remaining codes, and not for your next request.** With `rare`, dropping a site can bring back a code that was set aside. So the categories in a site's `splits` may stay merged, and dropping even the `costliest` site may gain nothing.
 
 These proofs begin once the request's parameters have been read, and stop before the reply is written as JSON. They don't cover `code_costs` or `merging_codes`.
 
@@ -240,8 +238,8 @@ A change isn't saved if it breaks one of these: who may change what, that new co
 
 ### Only tested
 - That a good request is accepted, and a bad one gets the right status and not a 500. Generated changes to codes and records are compared with a plain model, and a search sends thousands of other requests.
-- `code_costs` and `merging_codes`. On generated codebooks they're compared with a slow model, and each gain with really setting that code aside, without `rare`.
-- Exactly when a code is set aside if it's rare among the selected records, but not among its own site's. On generated surveys, that's compared with a slow model.
+- `code_costs` and `merging_codes`. On generated codebooks they're compared with a slow model, and each gain with really setting that code aside.
+- That dropping a site or naming a code in your next request, with the same `rare`, gains just its `gained_without`. That's tried on generated surveys.
 - That the reply with `rare` is the one for naming each code in its `set_aside`.
 - Reading and checking `rare` and each `aside`, refusing other parameters, and that `set_aside` leaves out a site with none.
 - Reading requests and writing JSON, the categories' labels, and the order of the categories, the lines and each variable's costs.
@@ -251,6 +249,7 @@ A change isn't saved if it breaks one of these: who may change what, that new co
 - That the join key isn't in a reply, the log or the saved data. The server keeps only its hash, in memory. Someone who types the key as a name or a label still has it saved like any other.
 - That whoever can sign up can be given a role by their name, and lose it.
 - That a table at the limits fits in the time and memory that it's allowed (test/largest.py, slow/heaviest.py).
+- That access can be taken away on a full disk, even after deletions, sign-ups or logins have used all the room that they may, and that it outlasts a crash (src/full_disk.tests).
 - That an accepted batch survives a crash, a power loss or a disk fault, and that a retry counts nothing twice.
 
 The groupings, the counts, their bounds and the costs are also compared with slow models, on generated codebooks.

@@ -85,7 +85,7 @@ def check(variable, meaning, categories, merging):
     assert [len(each["categories"]) for each in report["variables"]] == [categories] * POOLED
     assert [each["merging_codes"] for each in report["variables"]] == [merging] * POOLED
 
-    # No code is used by 0.01% of all the records, and about half are by 0.1% of their own site's.
+    # About half of the codes are used by less than 0.1% of their own site's records.
     for rare in ["0.1", "100"]:
         address = f"{survey}/pool?{'&'.join(query)}&rare={rare}"
         report = call(f"{meaning.__name__} with rare={rare}", "GET", address)

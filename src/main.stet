@@ -7,8 +7,8 @@
 //   blamed for lost detail. See the claims in analysis.stet and pool.stet.
 // - An answer is set aside whose code is neither named nor rare, or the real answers could take a
 //   count past its `counts_at_most`. Those files rule that out too, with bounds.stet.
-// - With `rare`, dropping a site merges categories, or raising it brings a code back. See
-//   rarity_promises.stet.
+// - With `rare`, a code comes back when it's raised, a site is dropped or another code is named.
+//   See rarity_promises.stet.
 // - A saved answer or code loses its meaning, or the wrong person changes one. `State.rules`
 //   refuses that, whichever route tries, and validity.stet proves that no meaning is lost.
 // - Someone reads what isn't for them. Rows can only be opened through access.stet, and records can

@@ -172,7 +172,7 @@ pub fn giving_up_more_never_coarsens(
   proof_only(fit_in(extents(smaller.categories), extents(larger.categories)))
 }
 
-// ### Lemmas for the code
+// ### A lemma for the code
 
 pub proof fn marking_keeps_meanings(after: [Selected], before: [Selected], sites: Rows, rare: Int) {
   require have_rare_marked(after, before, sites, rare)
