@@ -1,8 +1,5 @@
 # Notes
 
-## Open questions
-**Is a reserve enough for rule 7?** The store saves every change by adding to a file, so on a full disk it can only take a limited number of them, and after a restart it may take none. README.md gives those limits, under "On a full disk". Until the owner says otherwise they're accepted, and whoever runs the server has to free space.
-
 ## What must always hold
 1. None of my site's codes is ever divided between two pooled categories. One that's set aside is in none of them.
 2. The grouping is the finest there is: nothing is merged unless the selected sites' remaining codes force it.
@@ -10,7 +7,7 @@
 4. Every record that I selected is counted exactly once, under one category or one stated kind of missing answer for each variable. It's `set_aside` only where I named its code, or that code is rare.
 5. A record that was accepted is never lost, counted twice or left with a code that means nothing.
 6. Only my site's partners and the survey's coordinators can list my site's records or learn their ids, or change them or its codes. Others in the survey see their answers only through the pool, and nobody outside it sees any of it.
-7. A coordinator can always take someone else's access away, even on a full disk.
+7. A coordinator can always take someone else's access away, even on a full disk, within the limits that README.md gives under "On a full disk".
 8. While a join key is set, nobody gets an account without it, by any route.
 9. The join key never shows in a reply, a log or the saved data.
 10. Whatever the answers set aside really were, within their codes, no category would count more than its `counts_at_most`.

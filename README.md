@@ -23,6 +23,7 @@ Removing someone and leaving still work, and so does a change of role that takes
 Those changes are saved in a reserve of about 1.3 MB. Deletions, sign-ups and logins use it too, but get 507 early enough to leave some: after about 1,200 deleted records, or 300 sign-ups, or 550 logins. Deleting records frees no space on a full disk, so give the disk more. Until you do, these limits remain:
 - **A small disk has no reserve.** It's only made once the disk has about 21 MB free. Without it, any change may get 507.
 - **The reserve can run out.** Each change of people saves its survey's sites and people again. So there's room for about 2,000 of them in a survey of a few people, but only about 9 at 500 people and 50 sites, and half as many after those logins. All surveys share that room. Logouts and keeping track of sessions use a little of it, and many hundreds of logins or deletions at the same instant can use all of it.
+- **A coordinator may not be able to log in.** Everyone's logins share the same room, so once a partner has logged in until he gets 507, the coordinator's login gets 507 too. She can then only remove him with a token that she already has.
 - **Take access away before you restart.** What was saved outlasts a crash, but after a stop of any kind the store may need to copy its journal. Then every change gets 507 until there's as much free space as the data takes, and the log says how much that is.
 
 ## An example

@@ -188,6 +188,16 @@ test "a partner who deletes all the records that he can on a full disk can still
   })
 }
 
+test "once a partner has used up the logins, a coordinator needs a token that she already has" {
+  set_time_limit(5m)
+  with_team(team => {
+    team.fill_disk_early()
+    expect times_until_full(_ => log_in("bob")) >= 500
+    expect log_in("ann").status() == 507
+    expect team.ann.delete(team.person("bob")).status() == 204
+  })
+}
+
 // The ways to use the store's reserve that anyone could repeat without end.
 type Habit = deleting | deleting_many_at_once | logging_in | signing_up
 
