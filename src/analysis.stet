@@ -52,7 +52,7 @@ fn pooled(
   claim before pool.report(selected, sites) {
     are_their_rows(sites, state, viewer.survey_id(), selection) and any saved: [Selected] {
       are_selected(saved, state, viewer.survey_id(), selection, named)
-        and rarity.have_rare_marked(selected, saved, sites, rare)
+        and rarity.have_rare_set_aside(selected, saved, sites, rare)
     }
   }
 
@@ -67,8 +67,8 @@ fn pooled(
   sites = rows_by_site(state, viewer, selection)
   proof valid_data_is_meaningful(state, viewer.survey_id(), selection, named, selected, sites)
   spec saved = selected
-  rarity.mark_all(edit selected, sites, rare)
-  proof rarity.marking_keeps_meanings(selected, saved, sites, rare)
+  rarity.set_rare_aside(edit selected, sites, rare)
+  proof rarity.setting_aside_keeps_meanings(selected, saved, sites, rare)
   pool.report(selected, sites)
 }
 
@@ -121,15 +121,16 @@ spec fn is_saved(
     and identical(selected.variable, variable)
     and every site: Key {
       if sites.has(site) and state.saved_codes(survey, site, selected.key) is some(saved) {
-        selected.codes.get(site) is some(own) and are_marked(own, saved, site, selected.key, named)
+        selected.codes.get(site) is some(own)
+          and are_selected_codes(own, saved, site, selected.key, named)
       } else {
         not selected.codes.has(site)
       }
     }
 }
 
-// They're the saved codes, in their order, and just those that the analyst named are marked.
-spec fn are_marked(
+// They're the saved codes, in their order, and just those that the analyst named are set aside.
+spec fn are_selected_codes(
   own: SelectedCodes,
   saved: Codes,
   site: Key,
@@ -139,7 +140,7 @@ spec fn are_marked(
   own.keys() == saved.keys() and every name: CodeName {
     own.get(name)?.means == saved.get(name)?.means
       and if own.get(name) is some(code) {
-        code.is_named == asides.are_naming(named, site, variable, name)
+        code.is_set_aside == asides.are_naming(named, site, variable, name)
       }
   }
 }
@@ -185,21 +186,21 @@ fn select(state: State, viewer: Viewer, key: Key, sites: [Key], named: Asides) -
   var codes = SiteCodes()
   for site in sites {
     if access.codes(state, viewer, site, key) is some(own) {
-      codes[site] = mark(own, site, key, named)
+      codes[site] = select_codes(own, site, key, named)
     }
   }
 
   Selected { key, variable: access.variable(state, viewer, key), codes }
 }
 
-fn mark(saved: Codes, site: Key, variable: Key, named: Asides) -> SelectedCodes {
-  claim are_marked(result, saved, site, variable, named)
+fn select_codes(saved: Codes, site: Key, variable: Key, named: Asides) -> SelectedCodes {
+  claim are_selected_codes(result, saved, site, variable, named)
 
   var own = SelectedCodes()
   for name, code in saved {
     own[name] = SelectedCode {
       means: code.means,
-      is_named: asides.is_named(named, site, variable, name),
+      is_set_aside: asides.is_named(named, site, variable, name),
     }
   }
 

@@ -1,4 +1,4 @@
-// Reads and checks the `aside` parameters, which name the codes that an analyst gives up.
+// Reads and checks the `aside` parameters, which name the codes that an analyst sets aside.
 import error
 import json { Json }
 import server/http { Request, Response }

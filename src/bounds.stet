@@ -7,18 +7,18 @@ import ./counting { Row }
 import ./grouping { Grouping, SelectedCodes, SiteCodes }
 import ./merging { is_span_of }
 import ./names { Key }
-import ./promises { are_apart, given_up, has_key, holds, overlap }
+import ./promises { are_apart, set_aside, has_key, holds, overlap }
 import ./usage { Usage }
 
 // ### Terms for the claims
 
 // What the record's code covers, if its answer to the variable at `at` was set aside.
-spec fn answer_given_up(codes: SiteCodes, site: Key, row: Row, at: Int) -> Meaning? {
-  given_up(codes, site, try (try row.get(at)))
+spec fn answer_set_aside(codes: SiteCodes, site: Key, row: Row, at: Int) -> Meaning? {
+  set_aside(codes, site, try (try row.get(at)))
 }
 
 spec fn could_join(category: Meaning, codes: SiteCodes, site: Key, row: Row, at: Int) -> Bool {
-  answer_given_up(codes, site, row, at) is some(means) and overlap(means, category)
+  answer_set_aside(codes, site, row, at) is some(means) and overlap(means, category)
 }
 
 spec fn count_could_join(
@@ -43,9 +43,9 @@ pub spec fn total_could_join(
 }
 
 // A code that's set aside.
-data GivenUp { means: Meaning, records: Size }
+data AsideCode { means: Meaning, records: Size }
 
-spec fn overlapping(all: [GivenUp], category: Meaning) -> Int {
+spec fn overlapping(all: [AsideCode], category: Meaning) -> Int {
   all.sum(code => if overlap(code.means, category) { code.records } else { 0 })
 }
 
@@ -59,7 +59,7 @@ pub fn room(grouping: Grouping, codes: SiteCodes, used: Usage) -> List<Int> {
 
   claim merging.misfit never called
 
-  all = given_up_codes(codes, used)
+  all = codes_set_aside(codes, used)
   (by_key, ends) = (sharing_a_key(grouping.pooled, all), Ends(spans_of(all)))
   List.filled_by(grouping.pooled.size, at => match grouping.pooled[at] {
     :band(_) => {
@@ -70,12 +70,12 @@ pub fn room(grouping: Grouping, codes: SiteCodes, used: Usage) -> List<Int> {
   })
 }
 
-fn given_up_codes(codes: SiteCodes, used: Usage) -> List<GivenUp> {
+fn codes_set_aside(codes: SiteCodes, used: Usage) -> List<AsideCode> {
   claim every category: Meaning {
     overlapping(result, category) == total_could_join(category, codes, used.sites, used.at)
   }
 
-  var all = List<GivenUp>()
+  var all = List<AsideCode>()
   for site, own in codes {
     spec done = codes.entry_list()[..codes.size - _rest.size()]
 
@@ -91,18 +91,18 @@ fn given_up_codes(codes: SiteCodes, used: Usage) -> List<GivenUp> {
       )
     }
 
-    all.append(given_up_at(proof_only(codes), site, own, used))
+    all.append(codes_set_aside_at(proof_only(codes), site, own, used))
   }
 
   all
 }
 
-fn given_up_at(
+fn codes_set_aside_at(
   codes: ProofOnly<SiteCodes>,
   site: Key,
   own: SelectedCodes,
   used: Usage,
-) -> List<GivenUp> {
+) -> List<AsideCode> {
   proved require codes.get(site) is some(same) and identical(same, own)
 
   claim every category: Meaning {
@@ -112,7 +112,7 @@ fn given_up_at(
 
   spec rows = used.sites.get(site) else []
   spec var seen = List<CodeName>()
-  var all = List<GivenUp>()
+  var all = List<AsideCode>()
   for name, code in own {
     invariant every each: CodeName { seen.has(each) == (own.has(each) and not _rest.has(each)) }
     invariant every category: Meaning {
@@ -122,7 +122,7 @@ fn given_up_at(
     prove every category: Meaning {
       joining_by(seen + [name], category, codes, site, rows, used.at)
         == joining_by(seen, category, codes, site, rows, used.at)
-          + if given_up(codes, site, name) is some(means) and overlap(means, category) {
+          + if set_aside(codes, site, name) is some(means) and overlap(means, category) {
             rows.count(row => usage.has_answer(row, used.at, name))
           } else {
             0
@@ -133,7 +133,7 @@ fn given_up_at(
 
     spec seen = seen + [name]
     if code.missing() == :set_aside {
-      all.push(GivenUp { means: code.means, records: used.records(site, name) })
+      all.push(AsideCode { means: code.means, records: used.records(site, name) })
     }
   }
 
@@ -169,7 +169,7 @@ proof fn one_more_code(
 
   claim joining_by(names + [name], category, codes, site, rows, at)
     == joining_by(names, category, codes, site, rows, at)
-      + if given_up(codes, site, name) is some(means) and overlap(means, category) {
+      + if set_aside(codes, site, name) is some(means) and overlap(means, category) {
         rows.count(row => usage.has_answer(row, at, name))
       } else {
         0
@@ -181,7 +181,7 @@ proof fn one_more_code(
 }
 
 // Counts the records whose code has one of each category's reference categories.
-fn sharing_a_key(pooled: [Meaning], all: [GivenUp]) -> List<Int> {
+fn sharing_a_key(pooled: [Meaning], all: [AsideCode]) -> List<Int> {
   proved require are_apart(pooled)
 
   claim result.size == pooled.size and every at, category in pooled {
@@ -248,7 +248,7 @@ fn homes_of(pooled: [Meaning]) -> Map<Key, Size> {
 }
 
 // Returns a span for each record whose code is a band.
-fn spans_of(all: [GivenUp]) -> List<Span> {
+fn spans_of(all: [AsideCode]) -> List<Span> {
   claim every category: Meaning {
     every band: Span {
       if is_span_of(band, category) {

@@ -35,7 +35,7 @@ fn expect_gains_are_real(variable: Variable, sites: SiteCodes) {
   all = Grouping(variable, sites)
   expect of_codes(all.shapes) == all.placed.map(code => {
     var others = copy sites
-    others[code.site][code.name].is_named = true
+    others[code.site][code.name].is_set_aside = true
     max(count_held(Grouping(variable, others)) - count_held(all), 0)
   })
 }

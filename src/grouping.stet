@@ -14,7 +14,7 @@ pub type Missing =
   | not_applicable
   | not_answered   // The site has codes for the variable, and the record has none of them.
   | not_collected  // The site has no codes for the variable.
-  | set_aside      // The analyst gave up the answers that have this code.
+  | set_aside      // The analyst named the code in an `aside`, or it's rare.
 
 // Where an answer is counted. A category is given by its position.
 pub type Place = category(Size) | missing(Missing)
@@ -37,13 +37,19 @@ pub data Category is Json {
   codes: Map<Key, List<CodeName>> = Map(),
 }
 
-// What a code means, and whether the analyst named it in an `aside` or gave it up by `rare`.
-pub data SelectedCode { means: Meaning, is_named: Bool }
+// A site's code in one request. It's set aside if the analyst named it in an `aside`, or it's rare.
+pub data SelectedCode { means: Meaning, is_set_aside: Bool }
 pub type SelectedCodes = Map<CodeName, SelectedCode>
 
 // Returns none for a code that's pooled. One that already means a missing answer keeps its kind.
 pub fn SelectedCode.missing(self) -> Missing? {
-  if @means is :missing(reason) { stated(reason) } else if @is_named { :set_aside } else { none }
+  if @means is :missing(reason) {
+    stated(reason)
+  } else if @is_set_aside {
+    :set_aside
+  } else {
+    none
+  }
 }
 
 // The codes of each selected site that collects the variable.
@@ -180,7 +186,7 @@ pub fn setting_aside_never_coarsens(
 
   var kept = copy all
   if edit kept.get(site) is some(codes) and edit codes.get(name) is some(code) {
-    code.is_named = true
+    code.is_set_aside = true
   }
 
   (larger, smaller) = (Grouping(variable, all), Grouping(variable, kept))

@@ -141,8 +141,8 @@ fn expect_named_codes_are_missing(variable: Variable, sites: SiteCodes) {
   var missing = copy sites
   for site, codes in sites {
     for name, code in codes {
-      if code.is_named and code.means is not :missing(_) {
-        missing[site][name] = SelectedCode { means: :missing(:dont_know), is_named: false }
+      if code.is_set_aside and code.means is not :missing(_) {
+        missing[site][name] = SelectedCode { means: :missing(:dont_know), is_set_aside: false }
       }
     }
   }

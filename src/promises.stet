@@ -73,18 +73,18 @@ pub spec fn meaning_of(sites: SiteCodes, site: Key, name: CodeName) -> Meaning? 
   codes.get(name)?.means
 }
 
-// What a code covers, unless it's a missing answer or is marked as named, as rare ones are too.
+// What a code covers, unless it's a missing answer or is set aside.
 pub spec fn remaining(sites: SiteCodes, site: Key, name: CodeName) -> Meaning? {
   codes = try sites.get(site)
   code = try codes.get(name)
-  if code.is_named or code.means is :missing(_) { none } else { code.means }
+  if code.is_set_aside or code.means is :missing(_) { none } else { code.means }
 }
 
-// What a code covers, if the analyst named it and it isn't a missing answer already.
-pub spec fn given_up(sites: SiteCodes, site: Key, name: CodeName) -> Meaning? {
+// What a code covers, if it's set aside, by name or as rare, and isn't a missing answer already.
+pub spec fn set_aside(sites: SiteCodes, site: Key, name: CodeName) -> Meaning? {
   codes = try sites.get(site)
   code = try codes.get(name)
-  if code.is_named and code.means is not :missing(_) { code.means } else { none }
+  if code.is_set_aside and code.means is not :missing(_) { code.means } else { none }
 }
 
 pub spec fn codes_fit(variable: Variable, sites: SiteCodes) -> Bool {
@@ -151,7 +151,7 @@ pub spec fn list_their_codes(categories: [Category], sites: SiteCodes) -> Bool {
 pub spec fn place_of(pooled: [Meaning], sites: SiteCodes, site: Key, answer: CodeName?) -> Place? {
   if not sites.has(site) { return :missing(:not_collected) }
   name = answer else return :missing(:not_answered)
-  if given_up(sites, site, name) is not none { return :missing(:set_aside) }
+  if set_aside(sites, site, name) is not none { return :missing(:set_aside) }
   match try meaning_of(sites, site, name) {
     :missing(:refused) => :missing(:refused)
     :missing(:dont_know) => :missing(:dont_know)

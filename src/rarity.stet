@@ -10,7 +10,7 @@ import ./counting { Row }
 import ./grouping { Grouping, SelectedCodes, SiteCodes }
 import ./names { Key }
 import ./pool { Selected }
-import ./promises { extents, fit_in, given_up, meaning_of, remaining }
+import ./promises { extents, fit_in, set_aside, meaning_of, remaining }
 import ./usage { Usage, users_of }
 
 // A part of some records, in hundredths of a percent.
@@ -66,38 +66,38 @@ expect [
 
 // ### Choosing the codes
 
-// Marks the codes as if the analyst had named them.
-pub fn mark_all(edit selected: List<Selected>, sites: Rows, rare: Share) {
-  claim have_rare_marked(selected, old selected, sites, rare)
+// Sets each variable's rare codes aside, along with those that the analyst named.
+pub fn set_rare_aside(edit selected: List<Selected>, sites: Rows, rare: Share) {
+  claim have_rare_set_aside(selected, old selected, sites, rare)
 
-  for at in 0..selected.size { mark(edit selected[at], sites, at, rare) }
+  for at in 0..selected.size { set_rare_aside_in(edit selected[at], sites, at, rare) }
 }
 
-fn mark(edit selected: Selected, sites: Rows, at: Size, rare: Share) {
-  claim has_rare_marked(selected, old selected, sites, at, rare)
+fn set_rare_aside_in(edit selected: Selected, sites: Rows, at: Size, rare: Share) {
+  claim has_rare_set_aside(selected, old selected, sites, at, rare)
 
   if rare == 0 or selected.variable is not :categorical(_) { return }
   used = Usage(sites, at)
   for site, edit own in selected.codes {
     invariant every key: Key {
       every name: CodeName {
-        is_marked(selected.codes, key, name)
-          == (is_marked((old selected).codes, key, name)
+        is_set_aside(selected.codes, key, name)
+          == (is_set_aside((old selected).codes, key, name)
             or (not _rest.has(key) and is_rare(old selected, sites, at, key, name, rare)))
       }
     }
 
-    mark_site(edit own, site, used, sites[site].size, rare)
+    set_rare_aside_at(edit own, site, used, sites[site].size, rare)
   }
 }
 
-fn mark_site(edit own: SelectedCodes, site: Key, used: Usage, records: Size, rare: Share) {
+fn set_rare_aside_at(edit own: SelectedCodes, site: Key, used: Usage, records: Size, rare: Share) {
   claim own.keys() == (old own).keys()
   claim every name: CodeName {
     own.get(name)?.means == (old own).get(name)?.means
       and if own.get(name) is some(code) and (old own).get(name) is some(was) {
-        code.is_named
-          == (was.is_named
+        code.is_set_aside
+          == (was.is_set_aside
             or (is_wide(was.means)
               and are_few(users_of(used.sites, used.at, site, name), records, rare)))
       }
@@ -105,7 +105,7 @@ fn mark_site(edit own: SelectedCodes, site: Key, used: Usage, records: Size, rar
 
   for name, edit code in own {
     if covers_several(code.means) and share_of(used.records(site, name), records) < rare {
-      code.is_named = true
+      code.is_set_aside = true
     }
   }
 }

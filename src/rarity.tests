@@ -32,7 +32,7 @@ fn Survey.codes(self, chosen: [Int]) -> SiteCodes {
 
 fn report_of(codes: SiteCodes, sites: Map<Key, List<Row>>, rare: Share) -> Report {
   var selected: List<Selected> = [Selected { key: "crop", variable: crop_variable(), codes }]
-  mark_all(edit selected, sites, rare)
+  set_rare_aside(edit selected, sites, rare)
   pool.report(selected, sites)
 }
 
@@ -40,7 +40,7 @@ fn Survey.pool(self, chosen: [Int], rare: Share) -> Report {
   report_of(@codes(chosen), @rows(chosen), rare)
 }
 
-fn is_set_aside(report: Report, site: Key, name: CodeName) -> Bool {
+fn is_listed_aside(report: Report, site: Key, name: CodeName) -> Bool {
   report.variables[0].set_aside.get(site)?.has(name) == true
 }
 
@@ -68,8 +68,8 @@ test "just the named codes and the rare ones are set aside" (
   (report, plain) = (survey.pool(everyone, rare), survey.pool(everyone, 0))
   for at, site in survey.sites {
     for code in 0..site.own().size {
-      expect is_set_aside(report, site_key(at), code_name(code))
-        == (is_set_aside(plain, site_key(at), code_name(code)) or site.is_rare(code, rare))
+      expect is_listed_aside(report, site_key(at), code_name(code))
+        == (is_listed_aside(plain, site_key(at), code_name(code)) or site.is_rare(code, rare))
     }
   }
 }
@@ -96,11 +96,11 @@ test "nor does naming another code" (survey: Survey, percent: Percent, more: Lis
   }
 }
 
-// How many more categories the other codes fall into, once some are given up.
-fn gain(before: Report, after: Report, is_given_up: fn(Key, CodeName) -> Bool) -> Int {
+// How many more categories the other codes fall into, once a site is dropped or a code is named.
+fn gain(before: Report, after: Report, is_gone: fn(Key, CodeName) -> Bool) -> Int {
   after.variables[0].categories.count(each => not each.codes.is_empty())
     - before.variables[0].categories.count(each => {
-      each.codes.any((site, names) => names.any(name => not is_given_up(site, name)))
+      each.codes.any((site, names) => names.any(name => not is_gone(site, name)))
     })
 }
 
@@ -116,7 +116,7 @@ test "so does naming a code" (survey: Survey, percent: Percent) {
   report = survey.pool(everyone, 100 * percent)
   for cost in report.variables[0].code_costs {
     var codes = survey.codes(everyone)
-    codes[cost.site][cost.code].is_named = true
+    codes[cost.site][cost.code].is_set_aside = true
     without = report_of(codes, survey.rows(everyone), 100 * percent)
     expect gain(report, without, (site, name) => site == cost.site and name == cost.code)
       == cost.gained_without
@@ -133,8 +133,8 @@ test "whether a code is set aside depends on no other site, and on no other code
     key = site_key(site)
     alone = report_of(unnamed.filter((own, _) => own == key), survey.rows([site]), 100 * percent)
     for name, code in survey.codes(everyone).get(key) else continue {
-      if code.is_named { continue }
-      expect is_set_aside(report, key, name) == is_set_aside(alone, key, name)
+      if code.is_set_aside { continue }
+      expect is_listed_aside(report, key, name) == is_listed_aside(alone, key, name)
     }
   }
 }
@@ -142,7 +142,7 @@ test "whether a code is set aside depends on no other site, and on no other code
 test "raising rare never brings a code back" (survey: Survey, percent: Percent, more: Percent) {
   higher = survey.pool(everyone, 100 * (percent + more))
   for site, codes in survey.pool(everyone, 100 * percent).variables[0].set_aside {
-    for name, _ in codes { expect is_set_aside(higher, site, name) }
+    for name, _ in codes { expect is_listed_aside(higher, site, name) }
   }
 }
 
@@ -153,7 +153,7 @@ test "the reply is the one for naming each code in its set_aside" (
   report = survey.pool(everyone, 100 * percent)
   var codes = survey.codes(everyone)
   for site, edit own in codes {
-    for name, edit code in own { code.is_named = is_set_aside(report, site, name) }
+    for name, edit code in own { code.is_set_aside = is_listed_aside(report, site, name) }
   }
 
   expect json.encode(report) == json.encode(report_of(codes, survey.rows(everyone), 0))

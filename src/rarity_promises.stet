@@ -28,11 +28,11 @@ spec fn is_rare(
     and are_few(users_of(sites, at, site, name), records_at(sites, site), rare)
 }
 
-spec fn is_marked(codes: SiteCodes, site: Key, name: CodeName) -> Bool {
-  codes.get(site) is some(own) and own.get(name) is some(code) and code.is_named
+spec fn is_set_aside(codes: SiteCodes, site: Key, name: CodeName) -> Bool {
+  codes.get(site) is some(own) and own.get(name) is some(code) and code.is_set_aside
 }
 
-// They have the same codes, in the same order, and differ only in which are marked.
+// They have the same codes, in the same order, and differ only in which are set aside.
 spec fn are_alike(a: Selected, b: Selected) -> Bool {
   a.key == b.key
     and identical(a.variable, b.variable)
@@ -46,8 +46,8 @@ spec fn are_alike(a: Selected, b: Selected) -> Bool {
     }
 }
 
-// Just the named codes and the rare ones are marked.
-spec fn has_rare_marked(
+// Just the named codes and the rare ones are set aside.
+spec fn has_rare_set_aside(
   after: Selected,
   before: Selected,
   sites: Rows,
@@ -56,20 +56,20 @@ spec fn has_rare_marked(
 ) -> Bool {
   are_alike(after, before) and every site: Key {
     every name: CodeName {
-      is_marked(after.codes, site, name)
-        == (is_marked(before.codes, site, name) or is_rare(before, sites, at, site, name, rare))
+      is_set_aside(after.codes, site, name)
+        == (is_set_aside(before.codes, site, name) or is_rare(before, sites, at, site, name, rare))
     }
   }
 }
 
-pub spec fn have_rare_marked(
+pub spec fn have_rare_set_aside(
   after: [Selected],
   before: [Selected],
   sites: Rows,
   rare: Int,
 ) -> Bool {
   after.size == before.size
-    and every at, each in after { has_rare_marked(each, before[at], sites, at, rare) }
+    and every at, each in after { has_rare_set_aside(each, before[at], sites, at, rare) }
 }
 
 // ### What must always hold
@@ -82,12 +82,12 @@ pub proof fn only_wide_codes_go(
   at: Int,
   rare: Int,
 ) {
-  require has_rare_marked(after, before, sites, at, rare)
+  require has_rare_set_aside(after, before, sites, at, rare)
 
   claim every site: Key {
     every name: CodeName {
-      if given_up(after.codes, site, name) is some(means)
-          and given_up(before.codes, site, name) is none {
+      if set_aside(after.codes, site, name) is some(means)
+          and set_aside(before.codes, site, name) is none {
         means is :categories(keys) and any key in keys { key != keys[0] }
       }
     }
@@ -106,12 +106,13 @@ pub fn raising_rare_brings_no_code_back(
   claim result
 
   var lower = copy selected, higher = copy selected
-  mark(edit lower, sites, at, low)
-  mark(edit higher, sites, at, high)
+  set_rare_aside_in(edit lower, sites, at, low)
+  set_rare_aside_in(edit higher, sites, at, high)
   proof_only(
     every site: Key {
       every name: CodeName {
-        given_up(lower.codes, site, name) is none or given_up(higher.codes, site, name) is not none
+        set_aside(lower.codes, site, name) is none
+          or set_aside(higher.codes, site, name) is not none
       }
     }
   )
@@ -136,8 +137,8 @@ pub fn rarity_ignores_the_rest(
   claim result
 
   var one = copy first, other = copy second
-  mark(edit one, first_sites, at, rare)
-  mark(edit other, second_sites, at, rare)
+  set_rare_aside_in(edit one, first_sites, at, rare)
+  set_rare_aside_in(edit other, second_sites, at, rare)
   proof_only(remaining(one.codes, site, name) == remaining(other.codes, site, name))
 }
 
@@ -159,8 +160,8 @@ pub fn giving_up_more_never_coarsens(
   kept = Selected { ..selected, codes: kept_codes }
   kept_sites = sites.filter((site, _) => not dropped.has(site))
   var all = copy selected, fewer = copy kept
-  mark(edit all, sites, at, rare)
-  mark(edit fewer, kept_sites, at, rare)
+  set_rare_aside_in(edit all, sites, at, rare)
+  set_rare_aside_in(edit fewer, kept_sites, at, rare)
   (larger, smaller) = (Grouping(all.variable, all.codes), Grouping(fewer.variable, fewer.codes))
   proof promises.fewer_codes_are_finer(
     all.variable,
@@ -174,8 +175,13 @@ pub fn giving_up_more_never_coarsens(
 
 // ### A lemma for the code
 
-pub proof fn marking_keeps_meanings(after: [Selected], before: [Selected], sites: Rows, rare: Int) {
-  require have_rare_marked(after, before, sites, rare)
+pub proof fn setting_aside_keeps_meanings(
+  after: [Selected],
+  before: [Selected],
+  sites: Rows,
+  rare: Int,
+) {
+  require have_rare_set_aside(after, before, sites, rare)
 
   claim if pool.is_meaningful(before, sites) { pool.is_meaningful(after, sites) }
 }

@@ -16,7 +16,7 @@ spec fn really_joins(
   at: Int,
 ) -> Bool {
   rows.get(i) is some(row)
-    and answer_given_up(codes, site, row, at) is some(means)
+    and answer_set_aside(codes, site, row, at) is some(means)
     and truth.get((site, i)) is some(real)
     and holds(means, real)
     and holds(category, real)
@@ -109,7 +109,7 @@ proof fn real_answers_overlap(
   if done > 0 {
     real_answers_overlap(truth, category, codes, site, rows, at, done - 1)
     if truth.get((site, done - 1)) is some(real)
-        and answer_given_up(codes, site, rows[done - 1], at) is some(means) {
+        and answer_set_aside(codes, site, rows[done - 1], at) is some(means) {
       promises.holders_overlap(means, category, real)
     }
   }

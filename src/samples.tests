@@ -57,7 +57,7 @@ pub fn site_codes(sites: [List<Meaning>]) -> SiteCodes {
   for site, meanings in sites {
     var codes = SelectedCodes()
     for at, means in meanings {
-      codes[code_name(at)] = SelectedCode { means, is_named: false }
+      codes[code_name(at)] = SelectedCode { means, is_set_aside: false }
     }
 
     if not codes.is_empty() { all[site_key(site)] = codes }
@@ -84,7 +84,7 @@ pub fn naming(sites: SiteCodes, picks: [Pick]) -> SiteCodes {
   for pick in picks {
     edit codes = all.get(site_key(pick.site)) else continue
     edit code = codes.get(code_name(pick.code)) else continue
-    code.is_named = true
+    code.is_set_aside = true
   }
 
   all

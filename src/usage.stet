@@ -3,7 +3,7 @@ import ./codebook { CodeName }
 import ./counting { Row, tally }
 import ./grouping { SelectedCodes, SiteCodes }
 import ./names { Key }
-import ./promises { given_up }
+import ./promises { set_aside }
 
 // A number of records, by site and code.
 pub type ByCode = Map<Key, Map<CodeName, Int>>
@@ -70,7 +70,7 @@ pub spec fn lists_set_aside(
 ) -> Bool {
   every site: Key {
     every name: CodeName {
-      if given_up(codes, site, name) is none {
+      if set_aside(codes, site, name) is none {
         listed.get(site)?.get(name) is none
       } else {
         listed.get(site)?.get(name) is some(count) and count == users_of(sites, at, site, name)
@@ -87,7 +87,7 @@ pub fn Usage.set_aside(self, codes: SiteCodes) -> ByCode {
     invariant every key: Key {
       every name: CodeName {
         listed.get(key)?.get(name)
-          == if _rest.has(key) or given_up(codes, key, name) is none {
+          == if _rest.has(key) or set_aside(codes, key, name) is none {
             none
           } else {
             @records(key, name)
