@@ -11,11 +11,11 @@ import ./grouping { SelectedCode, SelectedCodes, SiteCodes }
 import ./merging
 import ./names { Key }
 import ./pool { Report, Selected }
-import ./rarity { Share }
+import ./rarity { BasisPoints }
 import ./state { database, State }
 
 pub fn add_routes(edit router: http.Router<Text>) {
-  // These have room for the heaviest pool that a survey's limits allow. See slow/heaviest.py.
+  // These are enough for the heaviest pool that a survey's limits allow. See slow/heaviest.py.
   router.with(http.Options { cpu: 30s, memory: 4 << 30 }, group => {
     group.with_errors(asides.quote_aside, routes => routes.read("GET /surveys/:survey/pool", show))
   })
@@ -45,7 +45,7 @@ fn pooled(
   viewer: Viewer,
   selection: Selection,
   named: Asides,
-  rare: Share,
+  rare: BasisPoints,
 ) -> Report {
   // The report is made from the saved codes and records of just the selected sites, with only
   // named and rare codes set aside.

@@ -51,8 +51,8 @@ spec fn overlapping(all: [AsideCode], category: Meaning) -> Int {
 
 // ### Counting
 
-// Returns how many of the records set aside could belong in each category.
-pub fn room(grouping: Grouping, codes: SiteCodes, used: Usage) -> List<Int> {
+// Returns each category's margin: how many of the records set aside could belong in it.
+pub fn margins(grouping: Grouping, codes: SiteCodes, used: Usage) -> List<Int> {
   claim result.size == grouping.pooled.size and every at, category in grouping.pooled {
     result[at] == total_could_join(category, codes, used.sites, used.at)
   }

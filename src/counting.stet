@@ -95,10 +95,10 @@ spec fn are_for(groupings: [Grouping], selected: [Selected]) -> Bool {
 }
 
 // How many records each site has in each cell.
-pub type Shares = Map<Cell, Map<Key, Int>>
+pub type SiteCounts = Map<Cell, Map<Key, Int>>
 
-pub spec fn share(shares: Shares, cell: Cell, site: Key) -> Int {
-  shares.get(cell)?.get(site) else 0
+pub spec fn site_count(site_counts: SiteCounts, cell: Cell, site: Key) -> Int {
+  site_counts.get(cell)?.get(site) else 0
 }
 
 // Returns every record's cell, and how many each site has in each cell.
@@ -106,7 +106,7 @@ pub fn place_records(
   groupings: [Grouping],
   selected: ProofOnly<List<Selected>>,
   sites: Map<Key, List<Row>>,
-) -> (List<Cell>, Shares) {
+) -> (List<Cell>, SiteCounts) {
   proved require are_for(groupings, selected)
 
   claim result.0.size == sites.values().sum(rows => rows.size)
@@ -129,7 +129,7 @@ pub fn place_records(
 
   claim every cell: Cell {
     every site: Key {
-      share(result.1, cell, site)
+      site_count(result.1, cell, site)
         == count_on_line(pooled_by(groupings), selected, site, sites.get(site) else [], cell)
     }
   }
@@ -146,7 +146,7 @@ pub fn place_records(
     grouping.unknown_answer never called
   }
 
-  var cells = List<Cell>(), shares = Shares()
+  var cells = List<Cell>(), site_counts = SiteCounts()
   for site, rows in sites {
     spec done = sites.entry_list()[..sites.size - _rest.size()]
 
@@ -159,7 +159,7 @@ pub fn place_records(
 
     invariant every cell: Cell {
       every key: Key {
-        share(shares, cell, key)
+        site_count(site_counts, cell, key)
           == if _rest.has(key) {
             0
           } else {
@@ -169,21 +169,21 @@ pub fn place_records(
     }
 
     own = cells_of(groupings, selected, site, rows)
-    add_shares(edit shares, site, tally(own))
+    add_site_counts(edit site_counts, site, tally(own))
     cells.append(own)
   }
 
-  (cells, shares)
+  (cells, site_counts)
 }
 
-fn add_shares(edit shares: Shares, site: Key, counts: Map<Cell, Int>) {
+fn add_site_counts(edit site_counts: SiteCounts, site: Key, counts: Map<Cell, Int>) {
   claim every cell: Cell {
     every other: Key {
-      share(shares, cell, other)
+      site_count(site_counts, cell, other)
         == if other == site and counts.get(cell) is some(count) {
           count
         } else {
-          share(old shares, cell, other)
+          site_count(old site_counts, cell, other)
         }
     }
   }
@@ -191,16 +191,16 @@ fn add_shares(edit shares: Shares, site: Key, counts: Map<Cell, Int>) {
   for cell, records in counts {
     invariant every key: Cell {
       every other: Key {
-        share(shares, key, other)
+        site_count(site_counts, key, other)
           == if other == site and not _rest.has(key) and counts.get(key) is some(count) {
             count
           } else {
-            share(old shares, key, other)
+            site_count(old site_counts, key, other)
           }
       }
     }
 
-    shares.get_or_insert(cell, Map()).put(site, records)
+    site_counts.get_or_insert(cell, Map()).put(site, records)
   }
 }
 

@@ -4,7 +4,7 @@ import ./bounds
 import ./code_costs { CodeCost }
 import ./codebook { Meaning, Variable }
 import ./counting {
-  Cell, Row, Shares, belongs_on, count_on_line, place_records, share, tally, total_at,
+  Cell, Row, SiteCounts, belongs_on, count_on_line, place_records, site_count, tally, total_at,
   total_on_line,
 }
 import ./costs { Cost, Total }
@@ -113,7 +113,7 @@ pub fn report(selected: [Selected], sites: Map<Key, List<Row>>) -> Report {
 
   groupings = selected.map(each => Grouping(each.variable, each.codes))
   spec pooled = groupings.map(grouping => extents(grouping.categories))
-  (cells, shares) = place_records(groupings, proof_only(selected), sites)
+  (cells, site_counts) = place_records(groupings, proof_only(selected), sites)
 
   // This step keeps the search for the counts short.
   prove every at, grouping in groupings {
@@ -132,7 +132,7 @@ pub fn report(selected: [Selected], sites: Map<Key, List<Row>>) -> Report {
     records: cells.size,
     by_site: Map.of_pairs(sites.map((site, rows) => (site, Int(rows.size)))),
     variables,
-    table: tabulate(cells, shares),
+    table: tabulate(cells, site_counts),
     costs: totals,
     costliest: costs.costliest(totals),
   }
@@ -193,7 +193,7 @@ spec fn has_costs(summary: Summary, selected: Selected, grouping: Grouping) -> B
     and costs.are_exact(summary.costs, grouping, selected.codes.keys())
 }
 
-fn tabulate(cells: [Cell], shares: Shares) -> List<Line> {
+fn tabulate(cells: [Cell], site_counts: SiteCounts) -> List<Line> {
   claim result.sum(line => line.records) == cells.size
   claim every line in result {
     line.records > 0 and line.records == cells.count(cell => cell == line.answers)
@@ -201,7 +201,7 @@ fn tabulate(cells: [Cell], shares: Shares) -> List<Line> {
 
   claim every line in result {
     every site: Key {
-      (line.by_site.get(site) else 0) == share(shares, line.answers, site)
+      (line.by_site.get(site) else 0) == site_count(site_counts, line.answers, site)
     }
   }
 
@@ -215,7 +215,7 @@ fn tabulate(cells: [Cell], shares: Shares) -> List<Line> {
     Line {
       answers: cell,
       records,
-      by_site: shares.get(cell) else panic("a cell comes from a site"),
+      by_site: site_counts.get(cell) else panic("a cell comes from a site"),
     }
   })
 
@@ -256,13 +256,13 @@ fn summarize(selected: Selected, grouping: Grouping, places: [Place], used: Usag
 
   tallied = tally(places)
   counts = List.filled_by(grouping.categories.size, at => tallied.get(:category(at)) else 0)
-  room = bounds.room(grouping, selected.codes, used)
+  margins = bounds.margins(grouping, selected.codes, used)
   merging_codes = code_costs.of_merging_codes(grouping, used)
   Summary {
     variable: selected.key,
     label: selected.variable.label(),
     categories: grouping.categories,
-    counts_at_most: List.filled_by(counts.size, at => counts[at] + room[at]),
+    counts_at_most: List.filled_by(counts.size, at => counts[at] + margins[at]),
     counts,
     missing: Map.of(Missing.all, kind => (copy kind.name, tallied.get(:missing(kind)) else 0)),
     set_aside: used.set_aside(selected.codes),
@@ -283,7 +283,7 @@ pub proof fn bounds_are_never_exceeded(
   require has_bounds(summary, codes, sites, at)
 
   claim every position, category in extents(summary.categories) {
-    bounds.is_room_enough(
+    bounds.is_margin_enough(
       summary.counts_at_most[position] - summary.counts[position],
       category,
       codes,
@@ -291,6 +291,6 @@ pub proof fn bounds_are_never_exceeded(
       at,
     )
   } by {
-    bounds.overlaps_are_room_enough(category, codes, sites, at)
+    bounds.overlaps_are_margin_enough(category, codes, sites, at)
   }
 }

@@ -13,8 +13,8 @@ import ./pool { Selected }
 import ./promises { extents, fit_in, set_aside, meaning_of, remaining }
 import ./usage { Usage, users_of }
 
-// A part of some records, in hundredths of a percent.
-pub type Share = Int where 0 <= it <= whole
+// A share of some records, in hundredths of a percent.
+pub type BasisPoints = Int where 0 <= it <= whole
 
 const whole = 10_000
 
@@ -24,7 +24,7 @@ pub type Rows = Map<Key, List<Row>>
 // ### Reading the parameter
 
 // Leaving `rare` out is the same as 0, which sets nothing aside.
-pub fn parse_all(values: [List<u8>]) -> Share {
+pub fn parse_all(values: [List<u8>]) -> BasisPoints {
   match values {
     [] => 0
     [value] => parse(value) else fail refusal("must be 0 to 100, with at most 2 decimal places")
@@ -34,7 +34,7 @@ pub fn parse_all(values: [List<u8>]) -> Share {
 
 fn refusal(why: error.Sentence) -> error.Error { error.with_field(error.bad_request(why), "rare") }
 
-fn parse(value: [u8]) -> Share? {
+fn parse(value: [u8]) -> BasisPoints? {
   (percent, places) = value.cut('.')
   hundredths = match places {
     none => 0
@@ -43,7 +43,7 @@ fn parse(value: [u8]) -> Share? {
     else => return none
   }
 
-  Share.of(100 * (try percent.parse_digits_max(10, 100)) + hundredths)
+  BasisPoints.of(100 * (try percent.parse_digits_max(10, 100)) + hundredths)
 }
 
 expect ["0", "0.01", "0.5", "3", "007.10", "100.00"].map(text => parse(text))
@@ -67,13 +67,13 @@ expect [
 // ### Choosing the codes
 
 // Sets each variable's rare codes aside, along with those that the analyst named.
-pub fn set_rare_aside(edit selected: List<Selected>, sites: Rows, rare: Share) {
+pub fn set_rare_aside(edit selected: List<Selected>, sites: Rows, rare: BasisPoints) {
   claim have_rare_set_aside(selected, old selected, sites, rare)
 
   for at in 0..selected.size { set_rare_aside_in(edit selected[at], sites, at, rare) }
 }
 
-fn set_rare_aside_in(edit selected: Selected, sites: Rows, at: Size, rare: Share) {
+fn set_rare_aside_in(edit selected: Selected, sites: Rows, at: Size, rare: BasisPoints) {
   claim has_rare_set_aside(selected, old selected, sites, at, rare)
 
   if rare == 0 or selected.variable is not :categorical(_) { return }
@@ -91,7 +91,13 @@ fn set_rare_aside_in(edit selected: Selected, sites: Rows, at: Size, rare: Share
   }
 }
 
-fn set_rare_aside_at(edit own: SelectedCodes, site: Key, used: Usage, records: Size, rare: Share) {
+fn set_rare_aside_at(
+  edit own: SelectedCodes,
+  site: Key,
+  used: Usage,
+  records: Size,
+  rare: BasisPoints,
+) {
   claim own.keys() == (old own).keys()
   claim every name: CodeName {
     own.get(name)?.means == (old own).get(name)?.means
@@ -117,8 +123,8 @@ fn covers_several(means: Meaning) -> Bool {
 }
 
 // Rounding down keeps a comparison with `rare` exact, since that's a whole number of hundredths.
-fn share_of(users: Size, records: Size) -> Share {
-  claim every rare: Share { (result < rare) == are_few(users, records, rare) }
+fn share_of(users: Size, records: Size) -> BasisPoints {
+  claim every rare: BasisPoints { (result < rare) == are_few(users, records, rare) }
 
   if users == 0 { 0 } else { users * whole / records }
 }

@@ -30,13 +30,13 @@ fn Survey.codes(self, chosen: [Int]) -> SiteCodes {
   naming(all, @named).filter((key, _) => chosen.any(site => site_key(site) == key))
 }
 
-fn report_of(codes: SiteCodes, sites: Map<Key, List<Row>>, rare: Share) -> Report {
+fn report_of(codes: SiteCodes, sites: Map<Key, List<Row>>, rare: BasisPoints) -> Report {
   var selected: List<Selected> = [Selected { key: "crop", variable: crop_variable(), codes }]
   set_rare_aside(edit selected, sites, rare)
   pool.report(selected, sites)
 }
 
-fn Survey.pool(self, chosen: [Int], rare: Share) -> Report {
+fn Survey.pool(self, chosen: [Int], rare: BasisPoints) -> Report {
   report_of(@codes(chosen), @rows(chosen), rare)
 }
 

@@ -98,8 +98,8 @@ pub fn raising_rare_brings_no_code_back(
   selected: Selected,
   sites: Rows,
   at: Size,
-  low: Share,
-  high: Share,
+  low: BasisPoints,
+  high: BasisPoints,
 ) -> ProofOnly<Bool> {
   require low <= high
 
@@ -126,7 +126,7 @@ pub fn rarity_ignores_the_rest(
   second: Selected,
   second_sites: Rows,
   at: Size,
-  rare: Share,
+  rare: BasisPoints,
   site: Key,
   name: CodeName,
 ) -> ProofOnly<Bool> {
@@ -148,7 +148,7 @@ pub fn giving_up_more_never_coarsens(
   selected: Selected,
   sites: Rows,
   at: Size,
-  rare: Share,
+  rare: BasisPoints,
   dropped: Set<Key>,
   kept_codes: SiteCodes,
 ) -> ProofOnly<Bool> {

@@ -33,9 +33,9 @@ spec fn count_really_joining(
   range_list(0, rows.size).count(i => really_joins(truth, category, codes, site, rows, i, at))
 }
 
-// Whatever the answers set aside really were, no more than `room` of them were in the category.
-pub spec fn is_room_enough(
-  room: Int,
+// Whatever the answers set aside really were, no more than `margin` of them were in the category.
+pub spec fn is_margin_enough(
+  margin: Int,
   category: Meaning,
   codes: SiteCodes,
   sites: Map<Key, List<Row>>,
@@ -51,17 +51,17 @@ pub spec fn is_room_enough(
         sites.get(site.key) else [],
         at,
       )
-    ) <= room
+    ) <= margin
   }
 }
 
-pub proof fn overlaps_are_room_enough(
+pub proof fn overlaps_are_margin_enough(
   category: Meaning,
   codes: SiteCodes,
   sites: Map<Key, List<Row>>,
   at: Int,
 ) {
-  claim is_room_enough(total_could_join(category, codes, sites, at), category, codes, sites, at)
+  claim is_margin_enough(total_could_join(category, codes, sites, at), category, codes, sites, at)
 
   prove every truth: Truth {
     codes.entry_list().sum(
