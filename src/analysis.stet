@@ -6,7 +6,7 @@ import server/verbs { Verbs }
 import ./access { Viewer }
 import ./asides { Asides }
 import ./codebook { CodeName, Codes }
-import ./counting { Row }
+import ./counting { Row, SiteRows }
 import ./grouping { SelectedCode, SelectedCodes, SiteCodes }
 import ./merging
 import ./names { Key }
@@ -49,10 +49,10 @@ fn pooled(
 ) -> Report {
   // The report is made from the saved codes and records of just the selected sites, with only
   // named and rare codes set aside.
-  claim before pool.report(selected, sites) {
-    are_their_rows(sites, state, viewer.survey_id(), selection) and any saved: [Selected] {
+  claim before pool.report(selected, site_rows) {
+    are_their_rows(site_rows, state, viewer.survey_id(), selection) and any saved: [Selected] {
       are_selected(saved, state, viewer.survey_id(), selection, named)
-        and rarity.have_rare_set_aside(selected, saved, sites, rare)
+        and rarity.have_rare_set_aside(selected, saved, site_rows, rare)
     }
   }
 
@@ -64,12 +64,12 @@ fn pooled(
   }
 
   var selected = select_all(state, viewer, selection, named)
-  sites = rows_by_site(state, viewer, selection)
-  proof valid_data_is_meaningful(state, viewer.survey_id(), selection, named, selected, sites)
+  site_rows = rows_by_site(state, viewer, selection)
+  proof valid_data_is_meaningful(state, viewer.survey_id(), selection, named, selected, site_rows)
   spec saved = selected
-  rarity.set_rare_aside(edit selected, sites, rare)
-  proof rarity.setting_aside_keeps_meanings(selected, saved, sites, rare)
-  pool.report(selected, sites)
+  rarity.set_rare_aside(edit selected, site_rows, rare)
+  proof rarity.setting_aside_keeps_meanings(selected, saved, site_rows, rare)
+  pool.report(selected, site_rows)
 }
 
 // The values that each was given, in their order.
@@ -158,16 +158,17 @@ spec fn are_selected(
 }
 
 spec fn are_their_rows(
-  sites: Map<Key, List<Row>>,
+  site_rows: SiteRows,
   state: State,
   survey: Str,
   selection: Selection,
 ) -> Bool {
-  (every site: Key { sites.has(site) == selection.site.has(site) }) and every site, rows in sites {
-    any ids: [Text] {
-      state.are_rows_of(survey, site, selection.variable, ids, rows)
+  (every site: Key { site_rows.has(site) == selection.site.has(site) })
+    and every site, rows in site_rows {
+      any ids: [Text] {
+        state.are_rows_of(survey, site, selection.variable, ids, rows)
+      }
     }
-  }
 }
 
 fn select_all(state: State, viewer: Viewer, selection: Selection, named: Asides) -> List<Selected> {
@@ -207,15 +208,15 @@ fn select_codes(saved: Codes, site: Key, variable: Key, named: Asides) -> Select
   own
 }
 
-fn rows_by_site(state: State, viewer: Viewer, selection: Selection) -> Map<Key, List<Row>> {
+fn rows_by_site(state: State, viewer: Viewer, selection: Selection) -> SiteRows {
   claim are_their_rows(result, state, viewer.survey_id(), selection)
 
-  var sites = Map<Key, List<Row>>()
+  var site_rows = SiteRows()
   for site in selection.site {
-    sites[site] = state.rows_to_pool(viewer, site, selection.variable)
+    site_rows[site] = state.rows_to_pool(viewer, site, selection.variable)
   }
 
-  sites
+  site_rows
 }
 
 proof fn valid_data_is_meaningful(
@@ -224,10 +225,10 @@ proof fn valid_data_is_meaningful(
   selection: Selection,
   named: Asides,
   selected: [Selected],
-  sites: Map<Key, List<Row>>,
+  site_rows: SiteRows,
 ) {
   require are_selected(selected, state, survey, selection, named)
-  require are_their_rows(sites, state, survey, selection)
+  require are_their_rows(site_rows, state, survey, selection)
 
-  claim if state.is_valid() { pool.is_meaningful(selected, sites) }
+  claim if state.is_valid() { pool.is_meaningful(selected, site_rows) }
 }

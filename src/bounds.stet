@@ -3,7 +3,7 @@ part real_answers
 
 import ./bands { Ends, Span, reaches }
 import ./codebook { CodeName, Meaning }
-import ./counting { Row }
+import ./counting { Row, SiteRows }
 import ./grouping { Grouping, SelectedCodes, SiteCodes }
 import ./merging { is_span_of }
 import ./names { Key }
@@ -35,11 +35,11 @@ spec fn count_could_join(
 pub spec fn total_could_join(
   category: Meaning,
   codes: SiteCodes,
-  sites: Map<Key, List<Row>>,
+  site_rows: SiteRows,
   at: Int,
 ) -> Int {
   codes.entry_list()
-    .sum(site => count_could_join(category, codes, site.key, sites.get(site.key) else [], at))
+    .sum(site => count_could_join(category, codes, site.key, site_rows.get(site.key) else [], at))
 }
 
 // A code that's set aside.
@@ -54,7 +54,7 @@ spec fn overlapping(all: [AsideCode], category: Meaning) -> Int {
 // Returns each category's margin: how many of the records set aside could belong in it.
 pub fn margins(grouping: Grouping, codes: SiteCodes, used: Usage) -> List<Int> {
   claim result.size == grouping.pooled.size and every at, category in grouping.pooled {
-    result[at] == total_could_join(category, codes, used.sites, used.at)
+    result[at] == total_could_join(category, codes, used.site_rows, used.at)
   }
 
   claim merging.misfit never called
@@ -72,7 +72,7 @@ pub fn margins(grouping: Grouping, codes: SiteCodes, used: Usage) -> List<Int> {
 
 fn codes_set_aside(codes: SiteCodes, used: Usage) -> List<AsideCode> {
   claim every category: Meaning {
-    overlapping(result, category) == total_could_join(category, codes, used.sites, used.at)
+    overlapping(result, category) == total_could_join(category, codes, used.site_rows, used.at)
   }
 
   var all = List<AsideCode>()
@@ -85,7 +85,7 @@ fn codes_set_aside(codes: SiteCodes, used: Usage) -> List<AsideCode> {
           category,
           codes,
           each.key,
-          used.sites.get(each.key) else [],
+          used.site_rows.get(each.key) else [],
           used.at,
         )
       )
@@ -107,10 +107,10 @@ fn codes_set_aside_at(
 
   claim every category: Meaning {
     overlapping(result, category)
-      == count_could_join(category, codes, site, used.sites.get(site) else [], used.at)
+      == count_could_join(category, codes, site, used.site_rows.get(site) else [], used.at)
   }
 
-  spec rows = used.sites.get(site) else []
+  spec rows = used.site_rows.get(site) else []
   spec var seen = List<CodeName>()
   var all = List<AsideCode>()
   for name, code in own {

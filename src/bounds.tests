@@ -1,5 +1,5 @@
 import ./codebook { Variable }
-import ./counting { Row }
+import ./counting { Row, SiteRows }
 import ./pool { Selected, Summary }
 import ./samples {
   Crop, CropCode, Pick, SizeCode, code_name, crop_codes, crop_variable, naming, site_key,
@@ -11,13 +11,13 @@ type Choice = Int where 0 <= it <= 5
 data Farm { code: Pick, choice: Choice }
 
 fn summary_of(variable: Variable, codes: SiteCodes, farms: [Farm]) -> Summary {
-  var sites = Map<Key, List<Row>>()
+  var site_rows = SiteRows()
   for site in 0..4 {
     own = farms.filter(farm => farm.code.site == site)
-    sites[site_key(site)] = own.map(farm => [code_name(farm.code.code)])
+    site_rows[site_key(site)] = own.map(farm => [code_name(farm.code.code)])
   }
 
-  pool.report([Selected { key: "v", variable, codes }], sites).variables[0]
+  pool.report([Selected { key: "v", variable, codes }], site_rows).variables[0]
 }
 
 // Codes and categories are given as the crops or the whole numbers that they cover.

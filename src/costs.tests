@@ -1,6 +1,6 @@
 import ./code_costs { CodeCost }
 import ./codebook { Variable }
-import ./counting { Row }
+import ./counting { Row, SiteRows }
 import ./grouping { SiteCodes }
 import ./samples {
   Crop, CropCode, Pick, code_name, naming, site_key, SizeCode, crop_codes, crop_variable,
@@ -220,12 +220,13 @@ fn expect_code_costs(
   }
 
   model.sort_by(((at, cost)) => (-cost.gained_without, -cost.merged_alone, cost.records, at))
-  var sites = Map<Key, List<Row>>()
+  var site_rows = SiteRows()
   for answer in answers {
-    sites.get_or_insert(site_key(answer.site), []).push([code_name(answer.code)])
+    site_rows.get_or_insert(site_key(answer.site), []).push([code_name(answer.code)])
   }
 
-  expect code_costs.of_merging_codes(grouping, Usage(sites, 0)) == model.map(((_, cost)) => cost)
+  expect code_costs.of_merging_codes(grouping, Usage(site_rows, 0))
+    == model.map(((_, cost)) => cost)
 }
 
 test "the cost of each set agrees with a model" (

@@ -8,6 +8,9 @@ import ./promises { extents, place_of }
 // A record's code for each selected variable, in their order.
 pub type Row = List<CodeName?>
 
+// The records of each selected site.
+pub type SiteRows = Map<Key, List<Row>>
+
 // Where a record is counted, for each selected variable.
 pub type Cell = List<Place>
 
@@ -62,20 +65,20 @@ spec fn count_at(
 pub spec fn total_on_line(
   pooled: [[Meaning]],
   selected: [Selected],
-  sites: [MapEntry<Key, List<Row>>],
+  site_rows: [MapEntry<Key, List<Row>>],
   answers: [Place],
 ) -> Int {
-  sites.sum(site => count_on_line(pooled, selected, site.key, site.value, answers))
+  site_rows.sum(site => count_on_line(pooled, selected, site.key, site.value, answers))
 }
 
 pub spec fn total_at(
   pooled: [Meaning],
   codes: SiteCodes,
-  sites: [MapEntry<Key, List<Row>>],
+  site_rows: [MapEntry<Key, List<Row>>],
   at: Int,
   place: Place,
 ) -> Int {
-  sites.sum(site => count_at(pooled, codes, site.key, site.value, at, place))
+  site_rows.sum(site => count_at(pooled, codes, site.key, site.value, at, place))
 }
 
 pub spec fn has_known_answers(selected: [Selected], site: Key, row: Row) -> Bool {
@@ -105,14 +108,14 @@ pub spec fn site_count(site_counts: SiteCounts, cell: Cell, site: Key) -> Int {
 pub fn place_records(
   groupings: [Grouping],
   selected: ProofOnly<List<Selected>>,
-  sites: Map<Key, List<Row>>,
+  site_rows: SiteRows,
 ) -> (List<Cell>, SiteCounts) {
   proved require are_for(groupings, selected)
 
-  claim result.0.size == sites.values().sum(rows => rows.size)
+  claim result.0.size == site_rows.values().sum(rows => rows.size)
   claim every cell: Cell {
     result.0.count(each => each == cell)
-      == total_on_line(pooled_by(groupings), selected, sites.entry_list(), cell)
+      == total_on_line(pooled_by(groupings), selected, site_rows.entry_list(), cell)
   }
 
   claim every at in 0..groupings.size {
@@ -120,7 +123,7 @@ pub fn place_records(
       result.0.count(cell => cell.get(at) == place) == total_at(
         extents(groupings[at].categories),
         selected[at].codes,
-        sites.entry_list(),
+        site_rows.entry_list(),
         at,
         place,
       )
@@ -130,25 +133,25 @@ pub fn place_records(
   claim every cell: Cell {
     every site: Key {
       site_count(result.1, cell, site)
-        == count_on_line(pooled_by(groupings), selected, site, sites.get(site) else [], cell)
+        == count_on_line(pooled_by(groupings), selected, site, site_rows.get(site) else [], cell)
     }
   }
 
-  claim every site, rows in sites {
+  claim every site, rows in site_rows {
     every row in rows {
       any cell in result.0 { belongs_on(pooled_by(groupings), selected, site, row, cell) }
     }
   }
 
-  claim if every site, rows in sites {
+  claim if every site, rows in site_rows {
     every row in rows { has_known_answers(selected, site, row) }
   } {
     grouping.unknown_answer never called
   }
 
   var cells = List<Cell>(), site_counts = SiteCounts()
-  for site, rows in sites {
-    spec done = sites.entry_list()[..sites.size - _rest.size()]
+  for site, rows in site_rows {
+    spec done = site_rows.entry_list()[..site_rows.size - _rest.size()]
 
     invariant every at in 0..groupings.size {
       every place: Place {
@@ -163,7 +166,7 @@ pub fn place_records(
           == if _rest.has(key) {
             0
           } else {
-            count_on_line(pooled_by(groupings), selected, key, sites.get(key) else [], cell)
+            count_on_line(pooled_by(groupings), selected, key, site_rows.get(key) else [], cell)
           }
       }
     }

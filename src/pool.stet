@@ -4,8 +4,8 @@ import ./bounds
 import ./code_costs { CodeCost }
 import ./codebook { Meaning, Variable }
 import ./counting {
-  Cell, Row, SiteCounts, belongs_on, count_on_line, place_records, site_count, tally, total_at,
-  total_on_line,
+  Cell, Row, SiteCounts, SiteRows, belongs_on, count_on_line, place_records, site_count, tally,
+  total_at, total_on_line,
 }
 import ./costs { Cost, Total }
 import ./grouping { Category, Grouping, Missing, Place, SiteCodes }
@@ -43,10 +43,10 @@ pub data Summary is Json {
 // The table has a line for each combination of answers that some record gives.
 pub data Line is Json { answers: Cell, records: Int, by_site: Map<Key, Int> }
 
-pub fn report(selected: [Selected], sites: Map<Key, List<Row>>) -> Report {
-  claim result.records == sites.values().sum(rows => rows.size)
+pub fn report(selected: [Selected], site_rows: SiteRows) -> Report {
+  claim result.records == site_rows.values().sum(rows => rows.size)
   claim result.table.sum(line => line.records) == result.records
-  claim every site: Key { result.by_site.get(site) == sites.get(site)?.size }
+  claim every site: Key { result.by_site.get(site) == site_rows.get(site)?.size }
 
   // Each variable's categories keep the promises about its sites' codes.
   claim result.variables.size == selected.size and every at, each in selected {
@@ -56,8 +56,12 @@ pub fn report(selected: [Selected], sites: Map<Key, List<Row>>) -> Report {
   // Each line counts just the records that belong on it, in all and for each site.
   claim every line in result.table {
     line.records > 0
-      and line.records
-        == total_on_line(pooled_in(result.variables), selected, sites.entry_list(), line.answers)
+      and line.records == total_on_line(
+        pooled_in(result.variables),
+        selected,
+        site_rows.entry_list(),
+        line.answers,
+      )
   }
 
   claim every line in result.table {
@@ -66,14 +70,14 @@ pub fn report(selected: [Selected], sites: Map<Key, List<Row>>) -> Report {
         pooled_in(result.variables),
         selected,
         site,
-        sites.get(site) else [],
+        site_rows.get(site) else [],
         line.answers,
       )
     }
   }
 
   // Every record belongs on a line, and no two lines have the same answers.
-  claim every site, rows in sites {
+  claim every site, rows in site_rows {
     every row in rows {
       any line in result.table {
         belongs_on(pooled_in(result.variables), selected, site, row, line.answers)
@@ -85,17 +89,18 @@ pub fn report(selected: [Selected], sites: Map<Key, List<Row>>) -> Report {
 
   // Each category, and each kind of missing answer, counts just the records that land there.
   claim result.variables.size == selected.size and every at, summary in result.variables {
-    has_counts(summary, selected[at].codes, sites.entry_list(), at)
+    has_counts(summary, selected[at].codes, site_rows.entry_list(), at)
   }
 
   // Each variable lists just the codes that are set aside, each with its number of records.
   claim result.variables.size == selected.size and every at, summary in result.variables {
-    usage.lists_set_aside(summary.set_aside, selected[at].codes, sites, at)
+    usage.lists_set_aside(summary.set_aside, selected[at].codes, site_rows, at)
   }
 
   // A category's bound adds just the records set aside whose codes overlap it.
-  claim result.variables.size == selected.size
-    and every at, summary in result.variables { has_bounds(summary, selected[at].codes, sites, at) }
+  claim result.variables.size == selected.size and every at, summary in result.variables {
+    has_bounds(summary, selected[at].codes, site_rows, at)
+  }
 
   // Each site's cost for a variable is exact, for the grouping that the reply shows.
   claim result.variables.size == selected.size and every at, summary in result.variables {
@@ -103,34 +108,40 @@ pub fn report(selected: [Selected], sites: Map<Key, List<Row>>) -> Report {
   }
 
   // The costliest sites are named by their costs over all the variables.
-  claim costs.add_up(result.costs, sites.keys(), result.variables.flat_map(each => each.costs))
+  claim costs.add_up(result.costs, site_rows.keys(), result.variables.flat_map(each => each.costs))
   claim costs.are_costliest(result.costliest, result.costs)
 
   // No selection of valid data is refused for a code or an answer that has no meaning.
-  claim if is_meaningful(selected, sites) {
+  claim if is_meaningful(selected, site_rows) {
     merging.misfit never called and grouping.unknown_answer never called
   }
 
   groupings = selected.map(each => Grouping(each.variable, each.codes))
   spec pooled = groupings.map(grouping => extents(grouping.categories))
-  (cells, site_counts) = place_records(groupings, proof_only(selected), sites)
+  (cells, site_counts) = place_records(groupings, proof_only(selected), site_rows)
 
   // This step keeps the search for the counts short.
   prove every at, grouping in groupings {
-    are_places_of(cells.map(cell => cell[at]), grouping, selected[at].codes, sites.entry_list(), at)
+    are_places_of(
+      cells.map(cell => cell[at]),
+      grouping,
+      selected[at].codes,
+      site_rows.entry_list(),
+      at,
+    )
   }
 
   variables = List.filled_by(
     selected.size,
-    at => summarize(selected[at], groupings[at], cells.map(cell => cell[at]), Usage(sites, at)),
+    at => summarize(selected[at], groupings[at], cells.map(cell => cell[at]), Usage(site_rows, at)),
   )
   prove identical(pooled_in(variables), pooled)
   prove every at, summary in variables { has_costs(summary, selected[at], groupings[at]) }
 
-  totals = costs.totals(sites.keys(), variables.flat_map(summary => summary.costs))
+  totals = costs.totals(site_rows.keys(), variables.flat_map(summary => summary.costs))
   Report {
     records: cells.size,
-    by_site: Map.of_pairs(sites.map((site, rows) => (site, Int(rows.size)))),
+    by_site: Map.of_pairs(site_rows.map((site, rows) => (site, Int(rows.size)))),
     variables,
     table: tabulate(cells, site_counts),
     costs: totals,
@@ -139,9 +150,9 @@ pub fn report(selected: [Selected], sites: Map<Key, List<Row>>) -> Report {
 }
 
 // Each code fits its variable, and each answer is one of its site's codes.
-pub spec fn is_meaningful(selected: [Selected], sites: Map<Key, List<Row>>) -> Bool {
+pub spec fn is_meaningful(selected: [Selected], site_rows: SiteRows) -> Bool {
   (every each in selected { promises.codes_fit(each.variable, each.codes) })
-    and every site, rows in sites {
+    and every site, rows in site_rows {
       every row in rows { counting.has_known_answers(selected, site, row) }
     }
 }
@@ -159,31 +170,26 @@ spec fn suit(categories: [Category], selected: Selected) -> Bool {
 spec fn has_counts(
   summary: Summary,
   codes: SiteCodes,
-  sites: [MapEntry<Key, List<Row>>],
+  site_rows: [MapEntry<Key, List<Row>>],
   at: Int,
 ) -> Bool {
   summary.counts.size == summary.categories.size
     and (every position, count in summary.counts {
-      count == total_at(extents(summary.categories), codes, sites, at, :category(position))
+      count == total_at(extents(summary.categories), codes, site_rows, at, :category(position))
     })
     and every kind: Missing {
       summary.missing.get(kind.name) is some(count)
-        and count == total_at(extents(summary.categories), codes, sites, at, :missing(kind))
+        and count == total_at(extents(summary.categories), codes, site_rows, at, :missing(kind))
     }
 }
 
-spec fn has_bounds(
-  summary: Summary,
-  codes: SiteCodes,
-  sites: Map<Key, List<Row>>,
-  at: Int,
-) -> Bool {
+spec fn has_bounds(summary: Summary, codes: SiteCodes, site_rows: SiteRows, at: Int) -> Bool {
   summary.counts.size == summary.categories.size
     and summary.counts_at_most.size == summary.categories.size
     and every position, most in summary.counts_at_most {
       most
         == summary.counts[position]
-          + bounds.total_could_join(extents(summary.categories)[position], codes, sites, at)
+          + bounds.total_could_join(extents(summary.categories)[position], codes, site_rows, at)
     }
 }
 
@@ -236,22 +242,22 @@ spec fn are_places_of(
   places: [Place],
   grouping: Grouping,
   codes: SiteCodes,
-  sites: [MapEntry<Key, List<Row>>],
+  site_rows: [MapEntry<Key, List<Row>>],
   at: Int,
 ) -> Bool {
   every place: Place {
     places.count(each => each == place)
-      == total_at(extents(grouping.categories), codes, sites, at, place)
+      == total_at(extents(grouping.categories), codes, site_rows, at, place)
   }
 }
 
 fn summarize(selected: Selected, grouping: Grouping, places: [Place], used: Usage) -> Summary {
   claim result.variable == selected.key and identical(result.categories, grouping.categories)
   claim costs.are_exact(result.costs, grouping, selected.codes.keys())
-  claim usage.lists_set_aside(result.set_aside, selected.codes, used.sites, used.at)
-  claim has_bounds(result, selected.codes, used.sites, used.at)
-  claim if are_places_of(places, grouping, selected.codes, used.sites.entry_list(), used.at) {
-    has_counts(result, selected.codes, used.sites.entry_list(), used.at)
+  claim usage.lists_set_aside(result.set_aside, selected.codes, used.site_rows, used.at)
+  claim has_bounds(result, selected.codes, used.site_rows, used.at)
+  claim if are_places_of(places, grouping, selected.codes, used.site_rows.entry_list(), used.at) {
+    has_counts(result, selected.codes, used.site_rows.entry_list(), used.at)
   }
 
   tallied = tally(places)
@@ -277,20 +283,20 @@ fn summarize(selected: Selected, grouping: Grouping, places: [Place], used: Usag
 pub proof fn bounds_are_never_exceeded(
   summary: Summary,
   codes: SiteCodes,
-  sites: Map<Key, List<Row>>,
+  site_rows: SiteRows,
   at: Int,
 ) {
-  require has_bounds(summary, codes, sites, at)
+  require has_bounds(summary, codes, site_rows, at)
 
   claim every position, category in extents(summary.categories) {
     bounds.is_margin_enough(
       summary.counts_at_most[position] - summary.counts[position],
       category,
       codes,
-      sites,
+      site_rows,
       at,
     )
   } by {
-    bounds.overlaps_are_margin_enough(category, codes, sites, at)
+    bounds.overlaps_are_margin_enough(category, codes, site_rows, at)
   }
 }

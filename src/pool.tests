@@ -43,9 +43,9 @@ test "every record is in exactly one line of the table, and every total agrees" 
   farms: List<Farm>,
   picks: [List<Pick>; 2],
 ) {
-  var sites = Map<Key, List<Row>>()
+  var site_rows = SiteRows()
   for site in 0..3 {
-    sites[site_key(site)] = farms.filter(farm => farm.site == site).map(farm => farm.row())
+    site_rows[site_key(site)] = farms.filter(farm => farm.site == site).map(farm => farm.row())
   }
 
   pooled = report(
@@ -61,7 +61,7 @@ test "every record is in exactly one line of the table, and every total agrees" 
         codes: naming(size_codes(sizes.map(codes => copy codes[..])), picks[1]),
       },
     ],
-    sites,
+    site_rows,
   )
 
   var members = List.filled(pooled.table.size, List<Key>())
@@ -84,10 +84,10 @@ test "every record is in exactly one line of the table, and every total agrees" 
   }
 
   expect pooled.records == farms.size
-  for site, rows in sites { expect pooled.by_site.get(site) == rows.size }
+  for site, rows in site_rows { expect pooled.by_site.get(site) == rows.size }
   for at, line in pooled.table {
     expect line.records == members[at].size and line.records > 0
-    for site, _ in sites {
+    for site, _ in site_rows {
       expect (line.by_site.get(site) else 0) == members[at].count(each => each == site)
     }
   }

@@ -6,7 +6,7 @@ part rarity_promises
 
 import error
 import ./codebook { CodeName, Meaning }
-import ./counting { Row }
+import ./counting { Row, SiteRows }
 import ./grouping { Grouping, SelectedCodes, SiteCodes }
 import ./names { Key }
 import ./pool { Selected }
@@ -17,9 +17,6 @@ import ./usage { Usage, users_of }
 pub type BasisPoints = Int where 0 <= it <= whole
 
 const whole = 10_000
-
-// The records of each selected site.
-pub type Rows = Map<Key, List<Row>>
 
 // ### Reading the parameter
 
@@ -67,27 +64,27 @@ expect [
 // ### Choosing the codes
 
 // Sets each variable's rare codes aside, along with those that the analyst named.
-pub fn set_rare_aside(edit selected: List<Selected>, sites: Rows, rare: BasisPoints) {
-  claim have_rare_set_aside(selected, old selected, sites, rare)
+pub fn set_rare_aside(edit selected: List<Selected>, site_rows: SiteRows, rare: BasisPoints) {
+  claim have_rare_set_aside(selected, old selected, site_rows, rare)
 
-  for at in 0..selected.size { set_rare_aside_in(edit selected[at], sites, at, rare) }
+  for at in 0..selected.size { set_rare_aside_in(edit selected[at], site_rows, at, rare) }
 }
 
-fn set_rare_aside_in(edit selected: Selected, sites: Rows, at: Size, rare: BasisPoints) {
-  claim has_rare_set_aside(selected, old selected, sites, at, rare)
+fn set_rare_aside_in(edit selected: Selected, site_rows: SiteRows, at: Size, rare: BasisPoints) {
+  claim has_rare_set_aside(selected, old selected, site_rows, at, rare)
 
   if rare == 0 or selected.variable is not :categorical(_) { return }
-  used = Usage(sites, at)
+  used = Usage(site_rows, at)
   for site, edit own in selected.codes {
     invariant every key: Key {
       every name: CodeName {
         is_set_aside(selected.codes, key, name)
           == (is_set_aside((old selected).codes, key, name)
-            or (not _rest.has(key) and is_rare(old selected, sites, at, key, name, rare)))
+            or (not _rest.has(key) and is_rare(old selected, site_rows, at, key, name, rare)))
       }
     }
 
-    set_rare_aside_at(edit own, site, used, sites[site].size, rare)
+    set_rare_aside_at(edit own, site, used, site_rows[site].size, rare)
   }
 }
 
@@ -105,7 +102,7 @@ fn set_rare_aside_at(
         code.is_set_aside
           == (was.is_set_aside
             or (is_wide(was.means)
-              and are_few(users_of(used.sites, used.at, site, name), records, rare)))
+              and are_few(users_of(used.site_rows, used.at, site, name), records, rare)))
       }
   }
 

@@ -21,7 +21,7 @@ fn Site.rows(self) -> List<Row> {
   rows
 }
 
-fn Survey.rows(self, chosen: [Int]) -> Map<Key, List<Row>> {
+fn Survey.rows(self, chosen: [Int]) -> SiteRows {
   Map.of(chosen, site => (site_key(site), @sites[site].rows()))
 }
 
@@ -30,10 +30,10 @@ fn Survey.codes(self, chosen: [Int]) -> SiteCodes {
   naming(all, @named).filter((key, _) => chosen.any(site => site_key(site) == key))
 }
 
-fn report_of(codes: SiteCodes, sites: Map<Key, List<Row>>, rare: BasisPoints) -> Report {
+fn report_of(codes: SiteCodes, site_rows: SiteRows, rare: BasisPoints) -> Report {
   var selected: List<Selected> = [Selected { key: "crop", variable: crop_variable(), codes }]
-  set_rare_aside(edit selected, sites, rare)
-  pool.report(selected, sites)
+  set_rare_aside(edit selected, site_rows, rare)
+  pool.report(selected, site_rows)
 }
 
 fn Survey.pool(self, chosen: [Int], rare: BasisPoints) -> Report {

@@ -12,12 +12,12 @@ spec fn are_few(users: Int, records: Int, rare: Int) -> Bool {
   if users == 0 { rare > 0 } else { users * 100 * 100 < rare * records }
 }
 
-spec fn records_at(sites: Rows, site: Key) -> Int { (sites.get(site) else []).size }
+spec fn records_at(site_rows: SiteRows, site: Key) -> Int { (site_rows.get(site) else []).size }
 
 // The code covers two different reference categories, and few of its own site's records use it.
 spec fn is_rare(
   selected: Selected,
-  sites: Rows,
+  site_rows: SiteRows,
   at: Int,
   site: Key,
   name: CodeName,
@@ -25,7 +25,7 @@ spec fn is_rare(
 ) -> Bool {
   selected.variable is :categorical(_)
     and is_wide(meaning_of(selected.codes, site, name))
-    and are_few(users_of(sites, at, site, name), records_at(sites, site), rare)
+    and are_few(users_of(site_rows, at, site, name), records_at(site_rows, site), rare)
 }
 
 spec fn is_set_aside(codes: SiteCodes, site: Key, name: CodeName) -> Bool {
@@ -50,14 +50,15 @@ spec fn are_alike(a: Selected, b: Selected) -> Bool {
 spec fn has_rare_set_aside(
   after: Selected,
   before: Selected,
-  sites: Rows,
+  site_rows: SiteRows,
   at: Int,
   rare: Int,
 ) -> Bool {
   are_alike(after, before) and every site: Key {
     every name: CodeName {
       is_set_aside(after.codes, site, name)
-        == (is_set_aside(before.codes, site, name) or is_rare(before, sites, at, site, name, rare))
+        == (is_set_aside(before.codes, site, name)
+          or is_rare(before, site_rows, at, site, name, rare))
     }
   }
 }
@@ -65,11 +66,11 @@ spec fn has_rare_set_aside(
 pub spec fn have_rare_set_aside(
   after: [Selected],
   before: [Selected],
-  sites: Rows,
+  site_rows: SiteRows,
   rare: Int,
 ) -> Bool {
   after.size == before.size
-    and every at, each in after { has_rare_set_aside(each, before[at], sites, at, rare) }
+    and every at, each in after { has_rare_set_aside(each, before[at], site_rows, at, rare) }
 }
 
 // ### What must always hold
@@ -78,11 +79,11 @@ pub spec fn have_rare_set_aside(
 pub proof fn only_wide_codes_go(
   after: Selected,
   before: Selected,
-  sites: Rows,
+  site_rows: SiteRows,
   at: Int,
   rare: Int,
 ) {
-  require has_rare_set_aside(after, before, sites, at, rare)
+  require has_rare_set_aside(after, before, site_rows, at, rare)
 
   claim every site: Key {
     every name: CodeName {
@@ -96,7 +97,7 @@ pub proof fn only_wide_codes_go(
 
 pub fn raising_rare_brings_no_code_back(
   selected: Selected,
-  sites: Rows,
+  site_rows: SiteRows,
   at: Size,
   low: BasisPoints,
   high: BasisPoints,
@@ -106,8 +107,8 @@ pub fn raising_rare_brings_no_code_back(
   claim result
 
   var lower = copy selected, higher = copy selected
-  set_rare_aside_in(edit lower, sites, at, low)
-  set_rare_aside_in(edit higher, sites, at, high)
+  set_rare_aside_in(edit lower, site_rows, at, low)
+  set_rare_aside_in(edit higher, site_rows, at, high)
   proof_only(
     every site: Key {
       every name: CodeName {
@@ -122,23 +123,23 @@ pub fn raising_rare_brings_no_code_back(
 // else they select or name, that code remains in both or in neither.
 pub fn rarity_ignores_the_rest(
   first: Selected,
-  first_sites: Rows,
+  first_rows: SiteRows,
   second: Selected,
-  second_sites: Rows,
+  second_rows: SiteRows,
   at: Size,
   rare: BasisPoints,
   site: Key,
   name: CodeName,
 ) -> ProofOnly<Bool> {
   proved require identical(first.variable, second.variable)
-  proved require first_sites.get(site) == second_sites.get(site)
+  proved require first_rows.get(site) == second_rows.get(site)
   proved require remaining(first.codes, site, name) == remaining(second.codes, site, name)
 
   claim result
 
   var one = copy first, other = copy second
-  set_rare_aside_in(edit one, first_sites, at, rare)
-  set_rare_aside_in(edit other, second_sites, at, rare)
+  set_rare_aside_in(edit one, first_rows, at, rare)
+  set_rare_aside_in(edit other, second_rows, at, rare)
   proof_only(remaining(one.codes, site, name) == remaining(other.codes, site, name))
 }
 
@@ -146,7 +147,7 @@ pub fn rarity_ignores_the_rest(
 // one from before. `kept_codes` are those of the second request.
 pub fn giving_up_more_never_coarsens(
   selected: Selected,
-  sites: Rows,
+  site_rows: SiteRows,
   at: Size,
   rare: BasisPoints,
   dropped: Set<Key>,
@@ -158,10 +159,10 @@ pub fn giving_up_more_never_coarsens(
   claim result
 
   kept = Selected { ..selected, codes: kept_codes }
-  kept_sites = sites.filter((site, _) => not dropped.has(site))
+  kept_rows = site_rows.filter((site, _) => not dropped.has(site))
   var all = copy selected, fewer = copy kept
-  set_rare_aside_in(edit all, sites, at, rare)
-  set_rare_aside_in(edit fewer, kept_sites, at, rare)
+  set_rare_aside_in(edit all, site_rows, at, rare)
+  set_rare_aside_in(edit fewer, kept_rows, at, rare)
   (larger, smaller) = (Grouping(all.variable, all.codes), Grouping(fewer.variable, fewer.codes))
   proof promises.fewer_codes_are_finer(
     all.variable,
@@ -178,10 +179,10 @@ pub fn giving_up_more_never_coarsens(
 pub proof fn setting_aside_keeps_meanings(
   after: [Selected],
   before: [Selected],
-  sites: Rows,
+  site_rows: SiteRows,
   rare: Int,
 ) {
-  require have_rare_set_aside(after, before, sites, rare)
+  require have_rare_set_aside(after, before, site_rows, rare)
 
-  claim if pool.is_meaningful(before, sites) { pool.is_meaningful(after, sites) }
+  claim if pool.is_meaningful(before, site_rows) { pool.is_meaningful(after, site_rows) }
 }

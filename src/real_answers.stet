@@ -38,7 +38,7 @@ pub spec fn is_margin_enough(
   margin: Int,
   category: Meaning,
   codes: SiteCodes,
-  sites: Map<Key, List<Row>>,
+  site_rows: SiteRows,
   at: Int,
 ) -> Bool {
   every truth: Truth {
@@ -48,7 +48,7 @@ pub spec fn is_margin_enough(
         category,
         codes,
         site.key,
-        sites.get(site.key) else [],
+        site_rows.get(site.key) else [],
         at,
       )
     ) <= margin
@@ -58,10 +58,16 @@ pub spec fn is_margin_enough(
 pub proof fn overlaps_are_margin_enough(
   category: Meaning,
   codes: SiteCodes,
-  sites: Map<Key, List<Row>>,
+  site_rows: SiteRows,
   at: Int,
 ) {
-  claim is_margin_enough(total_could_join(category, codes, sites, at), category, codes, sites, at)
+  claim is_margin_enough(
+    total_could_join(category, codes, site_rows, at),
+    category,
+    codes,
+    site_rows,
+    at,
+  )
 
   prove every truth: Truth {
     codes.entry_list().sum(
@@ -70,23 +76,23 @@ pub proof fn overlaps_are_margin_enough(
         category,
         codes,
         site.key,
-        sites.get(site.key) else [],
+        site_rows.get(site.key) else [],
         at,
       )
-    ) <= total_could_join(category, codes, sites, at)
+    ) <= total_could_join(category, codes, site_rows, at)
   } by {
     prove every site in codes.entry_list() {
-      count_really_joining(truth, category, codes, site.key, sites.get(site.key) else [], at)
-        <= count_could_join(category, codes, site.key, sites.get(site.key) else [], at)
+      count_really_joining(truth, category, codes, site.key, site_rows.get(site.key) else [], at)
+        <= count_could_join(category, codes, site.key, site_rows.get(site.key) else [], at)
     } by {
       real_answers_overlap(
         truth,
         category,
         codes,
         site.key,
-        sites.get(site.key) else [],
+        site_rows.get(site.key) else [],
         at,
-        (sites.get(site.key) else []).size,
+        (site_rows.get(site.key) else []).size,
       )
     }
   }

@@ -1,6 +1,6 @@
 // Counts how many records use each code of one variable.
 import ./codebook { CodeName }
-import ./counting { Row, tally }
+import ./counting { Row, SiteRows, tally }
 import ./grouping { SelectedCodes, SiteCodes }
 import ./names { Key }
 import ./promises { set_aside }
@@ -13,38 +13,38 @@ pub spec fn has_answer(row: Row, at: Int, name: CodeName) -> Bool {
 }
 
 // How many of the site's records answer the variable at `at` with this code.
-pub spec fn users_of(sites: Map<Key, List<Row>>, at: Int, site: Key, name: CodeName) -> Int {
-  (sites.get(site) else []).count(row => has_answer(row, at, name))
+pub spec fn users_of(site_rows: SiteRows, at: Int, site: Key, name: CodeName) -> Int {
+  (site_rows.get(site) else []).count(row => has_answer(row, at, name))
 }
 
 // How often each site gives each answer to the variable at `at`.
 pub type Usage {
   counts: Map<Key, Map<CodeName?, Int>>,
-  pub readonly sites: ProofOnly<Map<Key, List<Row>>>,
+  pub readonly site_rows: ProofOnly<SiteRows>,
   pub readonly at: ProofOnly<Size>,
 }
   claim every site: Key {
     every name: CodeName {
-      (@counts.get(site)?.get(name) else 0) == users_of(@sites, @at, site, name)
+      (@counts.get(site)?.get(name) else 0) == users_of(@site_rows, @at, site, name)
     }
   }
 
-pub fn Usage.new(sites: Map<Key, List<Row>>, at: Size) -> Usage {
-  claim identical(result.sites, sites) and result.at == at
+pub fn Usage.new(site_rows: SiteRows, at: Size) -> Usage {
+  claim identical(result.site_rows, site_rows) and result.at == at
 
   var counts = Map<Key, Map<CodeName?, Int>>()
-  for site, rows in sites {
+  for site, rows in site_rows {
     invariant every key: Key {
       every name: CodeName {
         (counts.get(key)?.get(name) else 0)
-          == if _rest.has(key) { 0 } else { users_of(sites, at, key, name) }
+          == if _rest.has(key) { 0 } else { users_of(site_rows, at, key, name) }
       }
     }
 
     counts[site] = tally_answers(rows, at)
   }
 
-  Usage { counts, sites: proof_only(sites), at: proof_only(at) }
+  Usage { counts, site_rows: proof_only(site_rows), at: proof_only(at) }
 }
 
 fn tally_answers(rows: [Row], at: Size) -> Map<CodeName?, Int> {
@@ -56,7 +56,7 @@ fn tally_answers(rows: [Row], at: Size) -> Map<CodeName?, Int> {
 }
 
 pub fn Usage.records(self, site: Key, name: CodeName) -> Int {
-  claim result == users_of(@sites, @at, site, name)
+  claim result == users_of(@site_rows, @at, site, name)
 
   @counts.get(site)?.get(name) else 0
 }
@@ -65,7 +65,7 @@ pub fn Usage.records(self, site: Key, name: CodeName) -> Int {
 pub spec fn lists_set_aside(
   listed: ByCode,
   codes: SiteCodes,
-  sites: Map<Key, List<Row>>,
+  site_rows: SiteRows,
   at: Int,
 ) -> Bool {
   every site: Key {
@@ -73,14 +73,14 @@ pub spec fn lists_set_aside(
       if set_aside(codes, site, name) is none {
         listed.get(site)?.get(name) is none
       } else {
-        listed.get(site)?.get(name) is some(count) and count == users_of(sites, at, site, name)
+        listed.get(site)?.get(name) is some(count) and count == users_of(site_rows, at, site, name)
       }
     }
   }
 }
 
 pub fn Usage.set_aside(self, codes: SiteCodes) -> ByCode {
-  claim lists_set_aside(result, codes, @sites, @at)
+  claim lists_set_aside(result, codes, @site_rows, @at)
 
   var listed = ByCode()
   for site, own in codes {
