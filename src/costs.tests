@@ -8,8 +8,8 @@ import ./samples {
 }
 import ./usage { Usage }
 
-fn costs_for(variable: Variable, sites: SiteCodes) -> List<Cost> {
-  of_sites(Grouping(variable, sites), sites.keys())
+fn costs_for(variable: Variable, codes: SiteCodes) -> List<Cost> {
+  of_sites(Grouping(variable, codes), codes.keys())
 }
 
 fn brief(costs: [Cost]) -> List<Text> {
@@ -84,10 +84,10 @@ test "a site's costs are added up over the variables" {
 }
 
 // The model really drops each site, and counts the categories that the others' codes are in.
-fn expect_gains_are_real(variable: Variable, sites: SiteCodes) {
-  all = Grouping(variable, sites)
-  for cost in costs_for(variable, sites) {
-    var others = copy sites
+fn expect_gains_are_real(variable: Variable, codes: SiteCodes) {
+  all = Grouping(variable, codes)
+  for cost in costs_for(variable, codes) {
+    var others = copy codes
     others.retain((site, _) => site != cost.site)
     before = all.categories.count(category => category.codes.any((site, _) => site != cost.site))
     after = Grouping(variable, others).categories.count(category => not category.codes.is_empty())
@@ -108,9 +108,9 @@ test "what's gained is what dropping the site really gives" (
 // A code, as the crops or the whole numbers that it covers.
 data Plain { site: Key, name: CodeName, covers: Set<Int> }
 
-fn plain_codes<T>(sites: [List<T>], covers: fn(T) -> List<Int>) -> List<Plain> {
+fn plain_codes<T>(codebooks: [List<T>], covers: fn(T) -> List<Int>) -> List<Plain> {
   var all = List<Plain>()
-  for site, codes in sites {
+  for site, codes in codebooks {
     for at, code in codes {
       all.push(Plain { site: site_key(site), name: code_name(at), covers: Set.of(covers(code)) })
     }
@@ -149,11 +149,11 @@ fn model_splits(grouping: Grouping, codes: [Plain], site: Key) -> List<Split> {
   splits.sorted_by(split => split.category)
 }
 
-fn expect_costs(variable: Variable, sites: SiteCodes, codes: [Plain], erased_by: fn(Key) -> Int) {
-  (grouping, costs) = (Grouping(variable, sites), costs_for(variable, sites))
-  expect costs.map(cost => cost.site).sorted() == sites.keys().sorted()
+fn expect_costs(variable: Variable, codes: SiteCodes, plain: [Plain], erased_by: fn(Key) -> Int) {
+  (grouping, costs) = (Grouping(variable, codes), costs_for(variable, codes))
+  expect costs.map(cost => cost.site).sorted() == codes.keys().sorted()
   for cost in costs {
-    expect cost.splits == model_splits(grouping, codes, cost.site)
+    expect cost.splits == model_splits(grouping, plain, cost.site)
     expect cost.merged_alone == erased_by(cost.site)
   }
 
@@ -164,22 +164,22 @@ fn expect_costs(variable: Variable, sites: SiteCodes, codes: [Plain], erased_by:
 }
 
 test "the costs of sets agree with a model" (a: [CropCode; 4], b: [CropCode; 2], c: CropCode) {
-  sites: List<List<CropCode>> = [copy a[..], copy b[..], [c]]
-  codes = plain_codes(sites, code => code.crops().map(crop => Int(crop)))
+  codebooks: List<List<CropCode>> = [copy a[..], copy b[..], [c]]
+  codes = plain_codes(codebooks, code => code.crops().map(crop => Int(crop)))
   expect_costs(
     crop_variable(),
-    crop_codes(sites),
+    crop_codes(codebooks),
     codes,
     site => joined(codes.filter(code => code.site == site)).sum(group => group.size - 1),
   )
 }
 
 test "the costs of bands agree with a model" (a: [SizeCode; 4], b: [SizeCode; 2], c: SizeCode) {
-  sites: List<List<SizeCode>> = [copy a[..], copy b[..], [c]]
+  codebooks: List<List<SizeCode>> = [copy a[..], copy b[..], [c]]
   numbers = List.filled_by(8, n => Int(n))
-  codes = plain_codes(sites, code => numbers.filter(n => code.has(n)))
+  codes = plain_codes(codebooks, code => numbers.filter(n => code.has(n)))
   edges = numbers[1..].filter(n => codes.any(code => code.covers.has(n - 1) != code.covers.has(n)))
-  expect_costs(size_variable(), size_codes(sites), codes, site => {
+  expect_costs(size_variable(), size_codes(codebooks), codes, site => {
     own = codes.filter(code => code.site == site)
     edges.count(n => own.any(code => code.covers.has(n - 1) and code.covers.has(n)))
   })
@@ -236,10 +236,10 @@ test "the cost of each set agrees with a model" (
   named: [Pick; 3],
   answers: List<Pick>,
 ) {
-  sites: List<List<CropCode>> = [copy a[..], copy b[..], [c]]
-  codes = plain_codes(sites, code => code.crops().map(crop => Int(crop)))
+  codebooks: List<List<CropCode>> = [copy a[..], copy b[..], [c]]
+  codes = plain_codes(codebooks, code => code.crops().map(crop => Int(crop)))
     .filter(code => not named.any(pick => code.is_picked(pick)))
-  grouping = Grouping(crop_variable(), naming(crop_codes(sites), named))
+  grouping = Grouping(crop_variable(), naming(crop_codes(codebooks), named))
   expect_code_costs(grouping, codes, answers, code => code.covers.size - 1)
 }
 
@@ -250,12 +250,12 @@ test "the cost of each band agrees with a model" (
   named: [Pick; 3],
   answers: List<Pick>,
 ) {
-  sites: List<List<SizeCode>> = [copy a[..], copy b[..], [c]]
+  codebooks: List<List<SizeCode>> = [copy a[..], copy b[..], [c]]
   numbers = List.filled_by(8, n => Int(n))
-  codes = plain_codes(sites, code => numbers.filter(n => code.has(n)))
+  codes = plain_codes(codebooks, code => numbers.filter(n => code.has(n)))
     .filter(code => not named.any(pick => code.is_picked(pick)))
   edges = numbers[1..].filter(n => codes.any(code => code.covers.has(n - 1) != code.covers.has(n)))
-  grouping = Grouping(size_variable(), naming(size_codes(sites), named))
+  grouping = Grouping(size_variable(), naming(size_codes(codebooks), named))
   expect_code_costs(
     grouping,
     codes,

@@ -94,7 +94,7 @@ spec fn pooled_by(groupings: [Grouping]) -> [[Meaning]] {
 
 spec fn are_for(groupings: [Grouping], selected: [Selected]) -> Bool {
   groupings.size == selected.size
-    and every at, each in selected { identical(groupings[at].sites, each.codes) }
+    and every at, each in selected { identical(groupings[at].codes, each.codes) }
 }
 
 // How many records each site has in each cell.

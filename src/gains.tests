@@ -31,10 +31,10 @@ fn count_held(grouping: Grouping) -> Int {
 }
 
 // The model really sets each code aside, and counts the categories that hold a code.
-fn expect_gains_are_real(variable: Variable, sites: SiteCodes) {
-  all = Grouping(variable, sites)
+fn expect_gains_are_real(variable: Variable, codes: SiteCodes) {
+  all = Grouping(variable, codes)
   expect of_codes(all.shapes) == all.placed.map(code => {
-    var others = copy sites
+    var others = copy codes
     others[code.site][code.name].is_set_aside = true
     max(count_held(Grouping(variable, others)) - count_held(all), 0)
   })

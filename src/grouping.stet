@@ -64,55 +64,55 @@ pub type Grouping {
   pub readonly pooled: List<Meaning>,  // What each of the categories covers.
   pub readonly placed: List<Placed>,
   pub readonly shapes: Shapes,
-  pub readonly sites: ProofOnly<SiteCodes>,
+  pub readonly codes: ProofOnly<SiteCodes>,
   places: Places,
 }
   claim @pooled == extents(@categories) and promises.are_apart(@pooled)
-  claim has_every_place(@places, extents(@categories), @sites)
-  claim has_every_code(@places, @sites)
+  claim has_every_place(@places, extents(@categories), @codes)
+  claim has_every_code(@places, @codes)
 
 // By site and code.
 type Places = Map<Key, Map<CodeName, Place>>
 
-spec fn has_every_place(places: Places, pooled: [Meaning], sites: SiteCodes) -> Bool {
+spec fn has_every_place(places: Places, pooled: [Meaning], codes: SiteCodes) -> Bool {
   every site: Key {
-    places.has(site) == sites.has(site)
+    places.has(site) == codes.has(site)
       and if places.get(site) is some(own) {
-        every name: CodeName { own.get(name) == place_of(pooled, sites, site, name) }
+        every name: CodeName { own.get(name) == place_of(pooled, codes, site, name) }
       }
   }
 }
 
-spec fn has_every_code(places: Places, sites: SiteCodes) -> Bool {
+spec fn has_every_code(places: Places, codes: SiteCodes) -> Bool {
   every site, own in places {
-    every name: CodeName { meaning_of(sites, site, name) is none or own.has(name) }
+    every name: CodeName { meaning_of(codes, site, name) is none or own.has(name) }
   }
 }
 
 // `placed` and `shapes`, from which the costs are worked out, have just the remaining codes.
-pub spec fn Grouping.has_codes_of(self, variable: Variable, sites: SiteCodes) -> Bool {
-  are_placed(@placed, extents(@categories), sites) and any meanings: [Meaning] {
-    are_meanings_of(meanings, @placed, sites) and merging.are_shapes_of(@shapes, variable, meanings)
+pub spec fn Grouping.has_codes_of(self, variable: Variable, codes: SiteCodes) -> Bool {
+  are_placed(@placed, extents(@categories), codes) and any meanings: [Meaning] {
+    are_meanings_of(meanings, @placed, codes) and merging.are_shapes_of(@shapes, variable, meanings)
   }
 }
 
-spec fn are_meanings_of(meanings: [Meaning], placed: [Placed], sites: SiteCodes) -> Bool {
+spec fn are_meanings_of(meanings: [Meaning], placed: [Placed], codes: SiteCodes) -> Bool {
   meanings.size == placed.size
-    and every at, code in placed { remaining(sites, code.site, code.name) == meanings[at] }
+    and every at, code in placed { remaining(codes, code.site, code.name) == meanings[at] }
 }
 
-pub fn Grouping.new(variable: Variable, sites: SiteCodes) -> Grouping {
+pub fn Grouping.new(variable: Variable, codes: SiteCodes) -> Grouping {
   // No remaining code is divided between two pooled categories.
-  claim divides_no_code(extents(result.categories), variable, sites)
+  claim divides_no_code(extents(result.categories), variable, codes)
 
   // Nothing is merged unless the remaining codes force it.
-  claim is_finest(extents(result.categories), variable, sites)
-  claim list_their_codes(result.categories, sites)
-  claim identical(result.sites, sites)
-  claim result.has_codes_of(variable, sites)
-  claim if promises.codes_fit(variable, sites) { merging.misfit never called }
+  claim is_finest(extents(result.categories), variable, codes)
+  claim list_their_codes(result.categories, codes)
+  claim identical(result.codes, codes)
+  claim result.has_codes_of(variable, codes)
+  claim if promises.codes_fit(variable, codes) { merging.misfit never called }
 
-  (names, meanings) = answer_codes(sites)
+  (names, meanings) = answer_codes(codes)
   merged = merging.merge(variable, meanings)
   placed = List.filled_by(names.size, at => Placed {
     site: names[at].0,
@@ -124,28 +124,28 @@ pub fn Grouping.new(variable: Variable, sites: SiteCodes) -> Grouping {
   categories =
     List.filled_by(merged.pooled.size, at => describe(variable, merged.pooled[at], members[at]))
   prove extents(categories) == merged.pooled
-  prove divides_no_code(merged.pooled, variable, sites)
+  prove divides_no_code(merged.pooled, variable, codes)
   prove every other: [Meaning] {
-    if divides_no_code(other, variable, sites) { fit_in(meanings, other) }
+    if divides_no_code(other, variable, codes) { fit_in(meanings, other) }
   }
 
-  prove is_finest(merged.pooled, variable, sites)
-  prove are_placed(placed, merged.pooled, sites)
-  prove are_meanings_of(meanings, placed, sites)
-  proof placed_codes_are_listed(categories, placed, sites)
+  prove is_finest(merged.pooled, variable, codes)
+  prove are_placed(placed, merged.pooled, codes)
+  prove are_meanings_of(meanings, placed, codes)
+  proof placed_codes_are_listed(categories, placed, codes)
   Grouping {
     categories,
-    places: places_of(proof_only(merged.pooled), sites, placed),
+    places: places_of(proof_only(merged.pooled), codes, placed),
     pooled: merged.pooled,
     placed,
     shapes: merged.shapes,
-    sites: proof_only(sites),
+    codes: proof_only(codes),
   }
 }
 
 pub fn Grouping.place(self, site: Key, answer: CodeName?) -> Place {
-  claim result == place_of(extents(@categories), @sites, site, answer)
-  claim if promises.is_known(@sites, site, answer) { unknown_answer never called }
+  claim result == place_of(extents(@categories), @codes, site, answer)
+  claim if promises.is_known(@codes, site, answer) { unknown_answer never called }
 
   places = @places.get(site) else return :missing(:not_collected)
   code = answer else return :missing(:not_answered)
@@ -185,7 +185,7 @@ pub fn setting_aside_never_coarsens(
   claim result
 
   var kept = copy all
-  if edit kept.get(site) is some(codes) and edit codes.get(name) is some(code) {
+  if edit kept.get(site) is some(own) and edit own.get(name) is some(code) {
     code.is_set_aside = true
   }
 
@@ -201,15 +201,15 @@ pub fn setting_aside_never_coarsens(
 }
 
 // Returns the site and name of each code that isn't a missing answer, and what it means.
-fn answer_codes(sites: SiteCodes) -> (List<(Key, CodeName)>, List<Meaning>) {
-  claim are_answer_codes(result.0, result.1, sites)
-  claim every site, codes in sites {
-    every name, code in codes { code.missing() is not none or result.0.has((site, name)) }
+fn answer_codes(codes: SiteCodes) -> (List<(Key, CodeName)>, List<Meaning>) {
+  claim are_answer_codes(result.0, result.1, codes)
+  claim every site, own in codes {
+    every name, code in own { code.missing() is not none or result.0.has((site, name)) }
   }
 
   var names = List<(Key, CodeName)>(), meanings = List<Meaning>()
-  for site, codes in sites {
-    for name, code in codes {
+  for site, own in codes {
+    for name, code in own {
       if code.missing() is not none { continue }
       names.push((site, name))
       meanings.push(code.means)
@@ -219,23 +219,23 @@ fn answer_codes(sites: SiteCodes) -> (List<(Key, CodeName)>, List<Meaning>) {
   (names, meanings)
 }
 
-spec fn are_answer_codes(names: [(Key, CodeName)], meanings: [Meaning], sites: SiteCodes) -> Bool {
+spec fn are_answer_codes(names: [(Key, CodeName)], meanings: [Meaning], codes: SiteCodes) -> Bool {
   names.size == meanings.size and every at, means in meanings {
-    means is not :missing(_) and remaining(sites, names[at].0, names[at].1) == means
+    means is not :missing(_) and remaining(codes, names[at].0, names[at].1) == means
   }
 }
 
 // `placed` has every remaining code, each in the one category that holds it.
-spec fn are_placed(placed: [Placed], pooled: [Meaning], sites: SiteCodes) -> Bool {
+spec fn are_placed(placed: [Placed], pooled: [Meaning], codes: SiteCodes) -> Bool {
   promises.are_apart(pooled)
     and (every code in placed {
       code.category < pooled.size
-        and remaining(sites, code.site, code.name) is some(means)
+        and remaining(codes, code.site, code.name) is some(means)
         and promises.holds(pooled[code.category], means)
     })
-    and every site, codes in sites {
-      every name, _ in codes {
-        remaining(sites, site, name) is none
+    and every site, own in codes {
+      every name, _ in own {
+        remaining(codes, site, name) is none
           or any each in placed { each.site == site and each.name == name }
       }
     }
@@ -276,14 +276,14 @@ fn members_of(size: Size, placed: [Placed]) -> List<Map<Key, List<CodeName>>> {
   members
 }
 
-proof fn placed_codes_are_listed(categories: [Category], placed: [Placed], sites: SiteCodes) {
-  require are_placed(placed, extents(categories), sites)
+proof fn placed_codes_are_listed(categories: [Category], placed: [Placed], codes: SiteCodes) {
+  require are_placed(placed, extents(categories), codes)
   require every at, category in categories { has_just_those_at(category.codes, at, placed) }
 
-  claim list_their_codes(categories, sites)
+  claim list_their_codes(categories, codes)
 
   prove every code in placed {
-    if meaning_of(sites, code.site, code.name) is some(means) {
+    if meaning_of(codes, code.site, code.name) is some(means) {
       every at, category in categories {
         promises.holds(extent(category), means) == (at == code.category)
       }
@@ -292,39 +292,39 @@ proof fn placed_codes_are_listed(categories: [Category], placed: [Placed], sites
 
   prove every site: Key {
     every name: CodeName {
-      if remaining(sites, site, name) is not none {
+      if remaining(codes, site, name) is not none {
         any code in placed { code.site == site and code.name == name }
       }
     }
   }
 }
 
-fn places_of(pooled: ProofOnly<List<Meaning>>, sites: SiteCodes, placed: [Placed]) -> Places {
-  proved require are_placed(placed, pooled, sites)
+fn places_of(pooled: ProofOnly<List<Meaning>>, codes: SiteCodes, placed: [Placed]) -> Places {
+  proved require are_placed(placed, pooled, codes)
 
-  claim has_every_place(result, pooled, sites)
-  claim has_every_code(result, sites)
+  claim has_every_place(result, pooled, codes)
+  claim has_every_code(result, codes)
 
   var places = Map<Key, Map<CodeName, Place>>()
-  for site, codes in sites {
-    invariant every key, own in places {
-      sites.get(key) is some(its) and has_missing_places(own, its)
+  for site, own in codes {
+    invariant every key, found in places {
+      codes.get(key) is some(its) and has_missing_places(found, its)
     }
 
-    places[site] = missing_places(codes)
+    places[site] = missing_places(own)
   }
 
   for done, code in placed {
-    invariant every site: Key { places.has(site) == sites.has(site) }
+    invariant every site: Key { places.has(site) == codes.has(site) }
     invariant every site, own in places {
       every name: CodeName {
-        own.get(name) == place_of(pooled, sites, site, name)
+        own.get(name) == place_of(pooled, codes, site, name)
           or any later in placed[done..] { later.site == site and later.name == name }
       }
     }
 
-    prove place_of(pooled, sites, code.site, code.name) == Place.category(code.category) by {
-      if meaning_of(sites, code.site, code.name) is some(means) {
+    prove place_of(pooled, codes, code.site, code.name) == Place.category(code.category) by {
+      if meaning_of(codes, code.site, code.name) is some(means) {
         promises.only_one_holds(pooled, code.category, means)
       }
     }
@@ -335,9 +335,9 @@ fn places_of(pooled: ProofOnly<List<Meaning>>, sites: SiteCodes, placed: [Placed
   places
 }
 
-spec fn has_missing_places(places: Map<CodeName, Place>, codes: SelectedCodes) -> Bool {
+spec fn has_missing_places(places: Map<CodeName, Place>, own: SelectedCodes) -> Bool {
   every name: CodeName {
-    if codes.get(name) is some(code) and code.missing() is some(kind) {
+    if own.get(name) is some(code) and code.missing() is some(kind) {
       places.get(name) == Place.missing(kind)
     } else {
       not places.has(name)
@@ -345,11 +345,11 @@ spec fn has_missing_places(places: Map<CodeName, Place>, codes: SelectedCodes) -
   }
 }
 
-fn missing_places(codes: SelectedCodes) -> Map<CodeName, Place> {
-  claim has_missing_places(result, codes)
+fn missing_places(own: SelectedCodes) -> Map<CodeName, Place> {
+  claim has_missing_places(result, own)
 
   var places = Map<CodeName, Place>()
-  for name, code in codes {
+  for name, code in own {
     if code.missing() is some(kind) { places[name] = :missing(kind) }
   }
 

@@ -6,8 +6,8 @@ import ./samples {
 fn labels(grouping: Grouping) -> List<Text> { grouping.categories.map(category => category.label) }
 
 test "sets are merged through other sites, and what nobody covers stays apart" {
-  sites = crop_codes([[:two(:oats, :wheat), :one(:barley)], [:two(:rye, :oats), :refusal], []])
-  grouping = Grouping(crop_variable(), sites)
+  codes = crop_codes([[:two(:oats, :wheat), :one(:barley)], [:two(:rye, :oats), :refusal], []])
+  grouping = Grouping(crop_variable(), codes)
   expect labels(grouping) == ["wheat + oats + rye", "barley", "maize", "vines"]
   expect json.encode(grouping.categories[0].codes) == `{"s0":["c0"],"s1":["c0"]}`
   expect grouping.categories[2].codes.is_empty()
@@ -47,10 +47,10 @@ test "an overlap of a millionth merges two bands" {
 
 // The model tries every way of cutting the crops in two, and sees if one parts them and divides no
 // code.
-fn can_be_parted(a: Crop, b: Crop, sites: [List<CropCode>]) -> Bool {
+fn can_be_parted(a: Crop, b: Crop, codebooks: [List<CropCode>]) -> Bool {
   for cut in 0..64 {
     left = Crop.all.filter(crop => ((cut >> Int(crop)) & 1) == 1)
-    divides = sites.any(
+    divides = codebooks.any(
       codes => codes.any(
         code => code.crops().any(crop => left.has(crop))
           and code.crops().any(crop => not left.has(crop))
@@ -73,20 +73,20 @@ test "sets agree with a model, and dropping a site merges nothing" (
   b: [CropCode; 2],
   c: CropCode,
 ) {
-  sites: List<List<CropCode>> = [copy a[..], copy b[..], [c]]
+  codebooks: List<List<CropCode>> = [copy a[..], copy b[..], [c]]
   (all, fewer) = (
-    Grouping(crop_variable(), crop_codes(sites)),
-    Grouping(crop_variable(), crop_codes(sites[1..])),
+    Grouping(crop_variable(), crop_codes(codebooks)),
+    Grouping(crop_variable(), crop_codes(codebooks[1..])),
   )
   for x in Crop.all {
     for y in Crop.all {
       are_apart = all.position_of(x) != all.position_of(y)
-      expect are_apart == can_be_parted(x, y, sites)
+      expect are_apart == can_be_parted(x, y, codebooks)
       if are_apart { expect fewer.position_of(x) != fewer.position_of(y) }
     }
   }
 
-  for site, codes in sites {
+  for site, codes in codebooks {
     for at, code in codes {
       for crop in code.crops() {
         expect all.place(site_key(site), code_name(at)) == :category(all.position_of(crop))
@@ -104,17 +104,17 @@ fn Grouping.position_at(self, n: Int) -> Size? {
 }
 
 test "bands agree with a model" (a: [SizeCode; 3], b: [SizeCode; 2]) {
-  sites: List<List<SizeCode>> = [copy a[..], copy b[..]]
-  grouping = Grouping(size_variable(), size_codes(sites))
+  codebooks: List<List<SizeCode>> = [copy a[..], copy b[..]]
+  grouping = Grouping(size_variable(), size_codes(codebooks))
   for n in 0..8 {
     expect (grouping.position_at(n) is not none)
-      == sites.any(codes => codes.any(code => code.has(n)))
+      == codebooks.any(codes => codes.any(code => code.has(n)))
     if n > 0 and grouping.position_at(n) is some(position) {
-      is_straddled = sites.any(codes => codes.any(code => code.has(n - 1) and code.has(n)))
+      is_straddled = codebooks.any(codes => codes.any(code => code.has(n - 1) and code.has(n)))
       expect (grouping.position_at(n - 1) == position) == is_straddled
     }
 
-    for site, codes in sites {
+    for site, codes in codebooks {
       for at, code in codes {
         if code.has(n) {
           expect grouping.place(site_key(site), code_name(at)) is :category(position)
@@ -126,9 +126,9 @@ test "bands agree with a model" (a: [SizeCode; 3], b: [SizeCode; 2]) {
 }
 
 test "a named code merges nothing, and one that's missing already keeps its kind" {
-  sites = crop_codes([[:two(:oats, :wheat), :refusal], [:two(:rye, :oats)]])
+  codes = crop_codes([[:two(:oats, :wheat), :refusal], [:two(:rye, :oats)]])
   picks = [Pick { site: 0, code: 0 }, Pick { site: 0, code: 1 }]
-  grouping = Grouping(crop_variable(), naming(sites, picks))
+  grouping = Grouping(crop_variable(), naming(codes, picks))
   expect labels(grouping) == ["wheat", "barley", "oats + rye", "maize", "vines"]
   expect grouping.categories.all(category => not category.codes.has("s0"))
   expect grouping.place("s0", "c0") == :missing(:set_aside)
@@ -137,20 +137,20 @@ test "a named code merges nothing, and one that's missing already keeps its kind
   expect grouping.place("s1", "c0") == :category(2)
 }
 
-fn expect_named_codes_are_missing(variable: Variable, sites: SiteCodes) {
-  var missing = copy sites
-  for site, codes in sites {
-    for name, code in codes {
+fn expect_named_codes_are_missing(variable: Variable, codes: SiteCodes) {
+  var missing = copy codes
+  for site, own in codes {
+    for name, code in own {
       if code.is_set_aside and code.means is not :missing(_) {
         missing[site][name] = SelectedCode { means: :missing(:dont_know), is_set_aside: false }
       }
     }
   }
 
-  (actual, model) = (Grouping(variable, sites), Grouping(variable, missing))
+  (actual, model) = (Grouping(variable, codes), Grouping(variable, missing))
   expect actual.categories == model.categories and actual.placed == model.placed
-  for site, codes in sites {
-    for name, _ in codes {
+  for site, own in codes {
+    for name, _ in own {
       place = model.place(site, name)
       expect actual.place(site, name)
         == if place is :missing(:dont_know) { :missing(:set_aside) } else { place }
@@ -163,8 +163,8 @@ test "a named code is grouped just as a missing answer is" (
   sizes: [[SizeCode; 3]; 3],
   picks: List<Pick>,
 ) {
-  crop_sites = crop_codes(crops.map(codes => copy codes[..]))
-  size_sites = size_codes(sizes.map(codes => copy codes[..]))
-  expect_named_codes_are_missing(crop_variable(), naming(crop_sites, picks))
-  expect_named_codes_are_missing(size_variable(), naming(size_sites, picks))
+  of_crops = crop_codes(crops.map(codes => copy codes[..]))
+  of_sizes = size_codes(sizes.map(codes => copy codes[..]))
+  expect_named_codes_are_missing(crop_variable(), naming(of_crops, picks))
+  expect_named_codes_are_missing(size_variable(), naming(of_sizes, picks))
 }

@@ -68,41 +68,41 @@ pub spec fn fits(means: Meaning, variable: Variable) -> Bool {
 }
 
 // What a site's code means, if it has that code.
-pub spec fn meaning_of(sites: SiteCodes, site: Key, name: CodeName) -> Meaning? {
-  codes = try sites.get(site)
-  codes.get(name)?.means
+pub spec fn meaning_of(codes: SiteCodes, site: Key, name: CodeName) -> Meaning? {
+  own = try codes.get(site)
+  own.get(name)?.means
 }
 
 // What a code covers, unless it's a missing answer or is set aside.
-pub spec fn remaining(sites: SiteCodes, site: Key, name: CodeName) -> Meaning? {
-  codes = try sites.get(site)
-  code = try codes.get(name)
+pub spec fn remaining(codes: SiteCodes, site: Key, name: CodeName) -> Meaning? {
+  own = try codes.get(site)
+  code = try own.get(name)
   if code.is_set_aside or code.means is :missing(_) { none } else { code.means }
 }
 
 // What a code covers, if it's set aside, by name or as rare, and isn't a missing answer already.
-pub spec fn set_aside(sites: SiteCodes, site: Key, name: CodeName) -> Meaning? {
-  codes = try sites.get(site)
-  code = try codes.get(name)
+pub spec fn set_aside(codes: SiteCodes, site: Key, name: CodeName) -> Meaning? {
+  own = try codes.get(site)
+  code = try own.get(name)
   if code.is_set_aside and code.means is not :missing(_) { code.means } else { none }
 }
 
-pub spec fn codes_fit(variable: Variable, sites: SiteCodes) -> Bool {
-  every _, codes in sites {
-    every _, code in codes { fits(code.means, variable) }
+pub spec fn codes_fit(variable: Variable, codes: SiteCodes) -> Bool {
+  every _, own in codes {
+    every _, code in own { fits(code.means, variable) }
   }
 }
 
 // The answer is left out, or is one of the site's codes.
-pub spec fn is_known(sites: SiteCodes, site: Key, answer: CodeName?) -> Bool {
-  if answer is some(name) { meaning_of(sites, site, name) is not none }
+pub spec fn is_known(codes: SiteCodes, site: Key, answer: CodeName?) -> Bool {
+  if answer is some(name) { meaning_of(codes, site, name) is not none }
 }
 
 // The categories don't overlap, and each remaining code lies wholly in one.
-pub spec fn divides_no_code(pooled: [Meaning], variable: Variable, sites: SiteCodes) -> Bool {
+pub spec fn divides_no_code(pooled: [Meaning], variable: Variable, codes: SiteCodes) -> Bool {
   are_apart(pooled) and covers(pooled, variable) and every site: Key {
     every name: CodeName {
-      if remaining(sites, site, name) is some(means) {
+      if remaining(codes, site, name) is some(means) {
         any category in pooled { holds(category, means) }
       }
     }
@@ -110,9 +110,9 @@ pub spec fn divides_no_code(pooled: [Meaning], variable: Variable, sites: SiteCo
 }
 
 // No other way of dividing no code has a boundary inside one of these categories.
-pub spec fn is_finest(pooled: [Meaning], variable: Variable, sites: SiteCodes) -> Bool {
+pub spec fn is_finest(pooled: [Meaning], variable: Variable, codes: SiteCodes) -> Bool {
   every other: [Meaning] {
-    if divides_no_code(other, variable, sites) { fit_in(pooled, other) }
+    if divides_no_code(other, variable, codes) { fit_in(pooled, other) }
   }
 }
 
@@ -135,12 +135,12 @@ pub spec fn lists(category: Category, site: Key, name: CodeName) -> Bool {
 }
 
 // Each category lists the remaining codes that lie in it, and no others.
-pub spec fn list_their_codes(categories: [Category], sites: SiteCodes) -> Bool {
+pub spec fn list_their_codes(categories: [Category], codes: SiteCodes) -> Bool {
   every category in categories {
     every site: Key {
       every name: CodeName {
         lists(category, site, name)
-          == (remaining(sites, site, name) is some(means) and holds(extent(category), means))
+          == (remaining(codes, site, name) is some(means) and holds(extent(category), means))
       }
     }
   }
@@ -148,11 +148,11 @@ pub spec fn list_their_codes(categories: [Category], sites: SiteCodes) -> Bool {
 
 // Where a site's answer has to be counted. It's none for a code that the site doesn't have, or that
 // no category holds.
-pub spec fn place_of(pooled: [Meaning], sites: SiteCodes, site: Key, answer: CodeName?) -> Place? {
-  if not sites.has(site) { return :missing(:not_collected) }
+pub spec fn place_of(pooled: [Meaning], codes: SiteCodes, site: Key, answer: CodeName?) -> Place? {
+  if not codes.has(site) { return :missing(:not_collected) }
   name = answer else return :missing(:not_answered)
-  if set_aside(sites, site, name) is not none { return :missing(:set_aside) }
-  match try meaning_of(sites, site, name) {
+  if set_aside(codes, site, name) is not none { return :missing(:set_aside) }
+  match try meaning_of(codes, site, name) {
     :missing(:refused) => :missing(:refused)
     :missing(:dont_know) => :missing(:dont_know)
     :missing(:not_applicable) => :missing(:not_applicable)

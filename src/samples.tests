@@ -52,9 +52,9 @@ pub fn site_key(at: Int) -> Key { "s{at}" }
 pub fn code_name(at: Int) -> CodeName { "c{at}" }
 
 // Names the sites and their codes by position. A site with no codes doesn't collect the variable.
-pub fn site_codes(sites: [List<Meaning>]) -> SiteCodes {
+pub fn site_codes(codebooks: [List<Meaning>]) -> SiteCodes {
   var all = SiteCodes()
-  for site, meanings in sites {
+  for site, meanings in codebooks {
     var codes = SelectedCodes()
     for at, means in meanings {
       codes[code_name(at)] = SelectedCode { means, is_set_aside: false }
@@ -66,12 +66,12 @@ pub fn site_codes(sites: [List<Meaning>]) -> SiteCodes {
   all
 }
 
-pub fn crop_codes(sites: [List<CropCode>]) -> SiteCodes {
-  site_codes(sites.map(codes => codes.map(code => code.meaning())))
+pub fn crop_codes(codebooks: [List<CropCode>]) -> SiteCodes {
+  site_codes(codebooks.map(codes => codes.map(code => code.meaning())))
 }
 
-pub fn size_codes(sites: [List<SizeCode>]) -> SiteCodes {
-  site_codes(sites.map(codes => codes.map(code => code.meaning())))
+pub fn size_codes(codebooks: [List<SizeCode>]) -> SiteCodes {
+  site_codes(codebooks.map(codes => codes.map(code => code.meaning())))
 }
 
 // A site and one of its codes, by position.
@@ -79,11 +79,11 @@ pub type Position = Int where 0 <= it <= 3
 pub data Pick { site: Position, code: Position }
 
 // Names the picked codes, where there are such.
-pub fn naming(sites: SiteCodes, picks: [Pick]) -> SiteCodes {
-  var all = copy sites
+pub fn naming(codes: SiteCodes, picks: [Pick]) -> SiteCodes {
+  var all = copy codes
   for pick in picks {
-    edit codes = all.get(site_key(pick.site)) else continue
-    edit code = codes.get(code_name(pick.code)) else continue
+    edit own = all.get(site_key(pick.site)) else continue
+    edit code = own.get(code_name(pick.code)) else continue
     code.is_set_aside = true
   }
 
