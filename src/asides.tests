@@ -1,45 +1,66 @@
 // These tests run the real server, on a survey of three sites whose codes clash.
 import server/scenarios { Reply, kill, start }
+import ./bodies { band, batch, codebook, covering, missing, record }
 import ./farm_survey { Farms, labels, shown, sign_up, with_survey }
 
 with scenarios
 
-const codebooks: List<(Text, Text)> = [
-  (
-    "fr/codes/crop",
-    `{"W":{"means":{"categories":["wheat"]}},"B":{"means":{"categories":["barley"]}},"O":{"means":{"categories":["oats"]}},"P":{"means":{"categories":["potato"]}},"-9":{"means":{"missing":"refused"}}}`,
-  ),
-  (
-    "fr/codes/size",
-    `{"S":{"means":{"band":{"below":20}}},"M":{"means":{"band":{"from":20,"below":50}}},"L":{"means":{"band":{"from":50}}}}`,
-  ),
-  (
-    "pl/codes/crop",
-    `{"1":{"means":{"categories":["wheat"]}},"2":{"means":{"categories":["barley"]}},"9":{"means":{"categories":["oats","potato"]}}}`,
-  ),
-  (
-    "uk/codes/crop",
-    `{"w":{"means":{"categories":["wheat"]}},"z: other":{"means":{"categories":["barley","oats","potato"]}}}`,
-  ),
-  (
-    "uk/codes/size",
-    `{"1":{"means":{"band":{"below":20.2}}},"2":{"means":{"band":{"from":20.2}}},"dk":{"means":{"missing":"dont_know"}}}`,
-  ),
-]
+const french_crops = codebook([
+  covering("W", ["wheat"]),
+  covering("B", ["barley"]),
+  covering("O", ["oats"]),
+  covering("P", ["potato"]),
+  missing("-9", "refused"),
+])
 
-const records: List<(Text, Text)> = [
-  (
-    "fr",
-    `{"a":{"crop":"W","size":"S"},"b":{"crop":"B","size":"M"},"c":{"crop":"O","size":"L"},"d":{"crop":"P","size":"S"},"e":{"crop":"-9"}}`,
-  ),
-  ("pl", `{"a":{"crop":"1"},"b":{"crop":"2"},"c":{"crop":"9"},"d":{"crop":"9"}}`),
-  (
-    "uk",
-    `{"a":{"crop":"w","size":"1"},"b":{"crop":"w","size":"2"},"c":{"crop":"z: other","size":"dk"}}`,
-  ),
-]
+const polish_crops =
+  codebook([covering("1", ["wheat"]), covering("2", ["barley"]), covering("9", ["oats", "potato"])])
 
-fn with_farms(scene: fn(Farms)) { with_survey(codebooks, records, scene) }
+const british_crops =
+  codebook([covering("w", ["wheat"]), covering("z: other", ["barley", "oats", "potato"])])
+
+const french_sizes =
+  codebook([band("S", below: 20.0), band("M", from: 20.0, below: 50.0), band("L", from: 50.0)])
+
+const british_sizes =
+  codebook([band("1", below: 20.2), band("2", from: 20.2), missing("dk", "dont_know")])
+
+const french_records = batch([
+  record("a", crop: "W", size: "S"),
+  record("b", crop: "B", size: "M"),
+  record("c", crop: "O", size: "L"),
+  record("d", crop: "P", size: "S"),
+  record("e", crop: "-9"),
+])
+
+const polish_records = batch([
+  record("a", crop: "1"),
+  record("b", crop: "2"),
+  record("c", crop: "9"),
+  record("d", crop: "9"),
+])
+
+const british_records = batch([
+  record("a", crop: "w", size: "1"),
+  record("b", crop: "w", size: "2"),
+  record("c", crop: "z: other", size: "dk"),
+])
+
+fn with_farms(scene: fn(Farms)) {
+  codebooks: List<(Text, Text)> = [
+    ("fr/codes/crop", french_crops),
+    ("fr/codes/size", french_sizes),
+    ("pl/codes/crop", polish_crops),
+    ("uk/codes/crop", british_crops),
+    ("uk/codes/size", british_sizes),
+  ]
+
+  with_survey(
+    codebooks,
+    [("fr", french_records), ("pl", polish_records), ("uk", british_records)],
+    scene,
+  )
+}
 
 // Each is written as its site, code, category, records, gained_without and merged_alone.
 fn code_costs(reply: Reply) -> List<Text> {
@@ -119,7 +140,8 @@ test "setting a band aside gives finer bands" {
 
 test "codes that tie follow the selection's order of sites, and the site's latest order of codes" {
   with_farms(farms => {
-    reordered = `{"codes":{"2":{"means":{"band":{"from":20.2}}},"1":{"means":{"band":{"below":20.2}}},"dk":{"means":{"missing":"dont_know"}}}}`
+    reordered =
+      codebook([band("2", from: 20.2), band("1", below: 20.2), missing("dk", "dont_know")])
     expect farms.coordinator.put("{farms.path}/sites/uk/codes/size", reordered).status() == 204
 
     kill()
@@ -133,11 +155,11 @@ test "only the 500 costliest codes are listed, and all of them are counted" {
   with_farms(farms => {
     count = each(499, 500, 501)
     codes = List.filled_by(count, at => {
-      covered = if at == count - 1 { `"wheat","oats","potato"` } else { `"wheat","oats"` }
-      "\"{at + 1}\":\{\"means\":\{\"categories\":[{covered}]}}"
+      crops = ["wheat", "oats", "potato"]
+      covering("{at + 1}", if at == count - 1 { crops[..] } else { crops[..2] })
     })
 
-    body = "\{\"codes\":\{{codes.join(",")}}}"
+    body = codebook(codes)
     expect farms.coordinator.put("{farms.path}/sites/pl/codes/crop", body).status() == 204
     reply = farms.pool("variable=crop", "site=pl")
     expect reply.int_at("variables.0.merging_codes") == count
@@ -211,7 +233,7 @@ test "an outsider can't tell from an aside which codes there are" {
 test "a code can be named whatever text it has, and is listed even if no record uses it" {
   with_farms(farms => {
     name = `a+b & c=%41;#?/é:{aside}"`
-    codes = "\{\"codes\":\{{json.quote(name)}:\{\"means\":\{\"band\":\{}}}}}"
+    codes = codebook([band(name)])
     expect farms.coordinator.put("{farms.path}/sites/pl/codes/size", codes).status() == 204
     reply = farms.pool("variable=size&aside={"pl:size:{name}".percent_encode()}", "site=fr&site=pl")
     expect shown(reply, "counts") == "[2,1,1]"

@@ -1,9 +1,9 @@
 // Runs the real server on a survey of crops and sizes, for tests of the pool's parameters.
 import server/scenarios { Reply, TestClient, anonymous, as_user }
+import ./bodies { crop_variable, size_variable }
 import ./main
 
-const crop = `{"kind":"categorical","label":"Crop","categories":{"wheat":"wheat","barley":"barley","oats":"oats","potato":"potato"}}`
-const size = `{"kind":"numeric","label":"Size","unit":"ha"}`
+const crop = crop_variable(["wheat", "barley", "oats", "potato"])
 
 pub fn sign_up(name: Str) -> TestClient {
   as_user(name).with_login(anonymous().post("/join", "name={name}&password={name}+password", :form))
@@ -19,18 +19,18 @@ pub fn with_survey(codebooks: [(Text, Text)], records: [(Text, Text)], scene: fn
     path = "/surveys/{ann.post("/surveys", `{"title":"Farms"}`).text_at("id")}"
     expect ann.put("{path}/people/bo", `{"role":"analyst"}`).status() == 204
     expect ann.put("{path}/variables/crop", crop).status() == 204
-    expect ann.put("{path}/variables/size", size).status() == 204
+    expect ann.put("{path}/variables/size", size_variable).status() == 204
     for (site, _) in records {
       expect ann.put("{path}/sites/{site}", `{"label":"A site"}`).status() == 204
     }
 
     for (place, codes) in codebooks {
-      expect ann.put("{path}/sites/{place}", "\{\"codes\":{codes}}").status() == 204
+      expect ann.put("{path}/sites/{place}", codes).status() == 204
     }
 
     for (site, batch) in records {
-      if batch == `{}` { continue }  // A site may have no records, but a batch may not.
-      expect ann.post("{path}/sites/{site}/records", "\{\"records\":{batch}}").status() == 200
+      if batch == bodies.batch([]) { continue }  // A site may have no records, but a batch may not.
+      expect ann.post("{path}/sites/{site}/records", batch).status() == 200
     }
 
     scene(Farms { path, coordinator: ann, analyst })

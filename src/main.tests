@@ -6,6 +6,7 @@ import server/request_search
 import server/rules
 import server/scenarios { Reply, TestClient, anonymous, as_user, kill, start }
 import server/two_worlds
+import ./bodies { band, batch, blanks, categorical, code, codebook, covering, missing, record }
 
 fn with_server(scenario: fn()) { scenarios.run(main, scenario) }
 
@@ -167,8 +168,14 @@ test "a partner always belongs to a site that exists" with scenarios {
   })
 }
 
-const crop = `{"kind":"categorical","label":"Main crop","categories":{"wheat":"Wheat","barley":"Barley","oats":"Oats","vines":"Vines"}}`
-const size = `{"kind":"numeric","label":"Farm size","unit":"ha"}`
+const crop = categorical("Main crop", [
+  ("wheat", "Wheat"),
+  ("barley", "Barley"),
+  ("oats", "Oats"),
+  ("vines", "Vines"),
+])
+
+const size = bodies.size_variable
 
 fn Team.define_variables(self) {
   expect @coordinator.put("{@path}/variables/crop", crop).status() == 204
@@ -195,9 +202,17 @@ test "a coordinator defines variables, and the others can read them" with scenar
   })
 }
 
-const french_crops = `{"codes":{"blé":{"label":"Blé","means":{"categories":["wheat"]}},"orge":{"means":{"categories":["barley"]}},"avoine":{"means":{"categories":["oats"]}},"-9":{"means":{"missing":"refused"}}}}`
-const polish_crops = `{"codes":{"1":{"means":{"categories":["wheat"]}},"2":{"means":{"categories":["barley","oats"]}}}}`
-const french_sizes = `{"codes":{"S":{"means":{"band":{"below":2.5}}},"M":{"means":{"band":{"from":2.5,"below":20}}},"L":{"means":{"band":{"from":20}}}}}`
+const french_crops = codebook([
+  covering("blé", ["wheat"], label: "Blé"),
+  covering("orge", ["barley"]),
+  covering("avoine", ["oats"]),
+  missing("-9", "refused"),
+])
+
+const polish_crops = codebook([covering("1", ["wheat"]), covering("2", ["barley", "oats"])])
+
+const french_sizes =
+  codebook([band("S", below: 2.5), band("M", from: 2.5, below: 20.0), band("L", from: 20.0)])
 
 // Poland doesn't collect farm size.
 fn Team.define_codes(self) {
@@ -206,8 +221,6 @@ fn Team.define_codes(self) {
   expect @french.put("{@path}/sites/fr/codes/size", french_sizes).status() == 204
   expect @polish.put("{@path}/sites/pl/codes/crop", polish_crops).status() == 204
 }
-
-fn one_code(means: Str) -> Text { "\{\"codes\":\{\"x\":\{\"means\":{means}}}}" }
 
 test "a site describes its own codes, and the others can only read them" with scenarios {
   with_server(() => {
@@ -237,7 +250,8 @@ test "a code that doesn't fit its variable is refused" with scenarios {
       ("size", `{"band":{"from":0.0000001}}`),
       ("size", `{"band":{"below":1000000000001}}`),
     ] {
-      reply = team.french.put("{team.path}/sites/fr/codes/{variable}", one_code(means))
+      body = codebook([code("x", means)])
+      reply = team.french.put("{team.path}/sites/fr/codes/{variable}", body)
       expect reply.status() == 400 and reply.text_at("field").starts_with("codes.x.means")
     }
   })
@@ -262,8 +276,14 @@ test "a coordinator can't take away what a site's codes rest on" with scenarios 
   })
 }
 
-const french_records = `{"records":{"f1":{"crop":"blé","size":"S"},"f2":{"crop":"orge","size":"L"},"f3":{"crop":"avoine","size":"L"},"f4":{"crop":"-9"}}}`
-const polish_records = `{"records":{"f1":{"crop":"1"},"f2":{"crop":"2"}}}`
+const french_records = batch([
+  record("f1", crop: "blé", size: "S"),
+  record("f2", crop: "orge", size: "L"),
+  record("f3", crop: "avoine", size: "L"),
+  record("f4", crop: "-9"),
+])
+
+const polish_records = batch([record("f1", crop: "1"), record("f2", crop: "2")])
 
 fn full_team(name: Str) -> Team {
   team = new_team(name)
@@ -298,8 +318,7 @@ test "a site's records come in pages" with scenarios {
   with_server(() => {
     Team { path, polish, .. } = full_team("ann")
     records = "{path}/sites/pl/records"
-    blanks = List.filled_by(200, at => "\"a{at}\":\{}").join(",")
-    expect polish.post(records, "\{\"records\":\{{blanks}}}").int_at("added") == 200
+    expect polish.post(records, blanks(200)).int_at("added") == 200
     first = polish.get(records)
     expect first.int_at("total") == 202 and not first.contains(`"f1"`)
     expect polish.get("{records}?from={first.text_at("next")}").body
@@ -311,8 +330,7 @@ test "a cursor from one site's list shows nothing of it in another's" with scena
   with_server(() => {
     Team { path, french, polish, .. } = full_team("ann")
     (theirs, own) = ("{path}/sites/fr/records", "{path}/sites/pl/records")
-    blanks = List.filled_by(200, at => "\"a{at}\":\{}").join(",")
-    expect french.post(theirs, "\{\"records\":\{{blanks}}}").int_at("added") == 200
+    expect french.post(theirs, blanks(200)).int_at("added") == 200
     cursor = french.get(theirs).text_at("next")
     expect polish.get("{own}?from={cursor}").body == polish.get(own).body
     expect polish.get("{theirs}?from={cursor}").status() == 403
@@ -323,8 +341,7 @@ test "a from that isn't one of the list's own cursors gives the first page" with
   with_server(() => {
     Team { path, coordinator, .. } = full_team("ann")
     (own, theirs) = ("{path}/sites/fr/records", "{path}/sites/pl/records")
-    blanks = List.filled_by(200, at => "\"a{at}\":\{}").join(",")
-    expect coordinator.post(theirs, "\{\"records\":\{{blanks}}}").status() == 200
+    expect coordinator.post(theirs, blanks(200)).status() == 200
     for list in [own, "/surveys"] {
       for from in ["f2", "%21", "0", coordinator.get(theirs).text_at("next")] {
         expect coordinator.get("{list}?from={from}").body == coordinator.get(list).body
@@ -337,14 +354,14 @@ test "someone who was removed gets the first reply to a repeat, and nothing is s
     with scenarios {
   with_server(() => {
     Team { path, coordinator, french, .. } = full_team("ann")
-    (records, batch) = ("{path}/sites/fr/records", `{"records":{"f5":{}}}`)
+    (records, body) = ("{path}/sites/fr/records", batch([record("f5")]))
     keyed = french.with_header("idempotency-key", "the first batch")
-    first = keyed.post(records, batch)
+    first = keyed.post(records, body)
     expect coordinator.delete("{records}/f5").status() == 204
     expect coordinator.delete("{path}/people/ann_fr").status() == 204
 
-    expect keyed.post(records, batch).body == first.body
-    expect french.post(records, batch).status() == 404
+    expect keyed.post(records, body).body == first.body
+    expect french.post(records, body).status() == 404
     expect coordinator.get(records).int_at("total") == 4
   })
 }
@@ -545,7 +562,7 @@ fn Book.codes(self) -> List<(Answer, Text)> {
 }
 
 fn can_say(book: Book?, answer: Answer) -> Bool {
-  answer is :blank or (book is some(own) and own.codes().any(code => code.0 == answer))
+  answer is :blank or (book is some(own) and own.codes().any(each => each.0 == answer))
 }
 
 fn Answer.as_json(self) -> Text {
@@ -568,8 +585,7 @@ fn Team.act(self, action: Action, edit model: List<SiteModel>) {
       (partner, url) = (partners[Int(site)], "{@path}/sites/{site.name}/codes/crop")
       edit own = model[Int(site)]
       reply = if book is some(new) {
-        codes = new.codes().map(((name, means)) => "\"{name.name}\":\{\"means\":{means}}")
-        partner.put(url, "\{\"codes\":\{{codes.join(",")}}}")
+        partner.put(url, codebook(new.codes().map(((name, means)) => code(name.name, means))))
       } else {
         partner.delete(url)
       }
@@ -579,16 +595,16 @@ fn Team.act(self, action: Action, edit model: List<SiteModel>) {
         == if strands_a_record { 409 } else if (book else own.book) is none { 404 } else { 204 }
       if not strands_a_record { own.book = book }
     }
-    :submit(site, batch) => {
+    :submit(site, answers) => {
       edit own = model[Int(site)]
-      body = "\{\"records\":{records_json(batch.map((farm, answer) => (farm, answer)))}}"
+      body = "\{\"records\":{records_json(answers.map((farm, answer) => (farm, answer)))}}"
       reply = partners[Int(site)].post("{@path}/sites/{site.name}/records", body)
-      is_good = not batch.is_empty() and batch.all((_, answer) => can_say(own.book, answer))
+      is_good = not answers.is_empty() and answers.all((_, answer) => can_say(own.book, answer))
       expect reply.status() == if is_good { 200 } else { 400 }
       if not is_good { return }
-      expect reply.int_at("replaced") == batch.count((farm, _) => own.records.has(farm))
-      expect reply.int_at("added") == batch.count((farm, _) => not own.records.has(farm))
-      for farm, answer in batch { own.records[farm] = answer }
+      expect reply.int_at("replaced") == answers.count((farm, _) => own.records.has(farm))
+      expect reply.int_at("added") == answers.count((farm, _) => not own.records.has(farm))
+      for farm, answer in answers { own.records[farm] = answer }
     }
     :remove(site, farm) => {
       reply = partners[Int(site)].delete("{@path}/sites/{site.name}/records/{farm.name}")
@@ -698,8 +714,8 @@ const intricate_requests: List<(Text, Text, Text)> = [
   ("PUT", "/variables/crop", crop.replace("Main crop", "Crop")),
   ("PUT", "/variables/size", size.replace("Farm size", "Size")),
   ("PUT", "/sites/fr/codes/crop", french_crops.replace(`["oats"]`, `["oats","vines"]`)),
-  ("PUT", "/sites/pl/codes/size", one_code(`{"band":{"from":1,"below":3}}`)),
-  ("PUT", "/sites/pl/codes/size", one_code(`{"missing":"dont_know"}`)),
+  ("PUT", "/sites/pl/codes/size", codebook([band("x", from: 1.0, below: 3.0)])),
+  ("PUT", "/sites/pl/codes/size", codebook([missing("x", "dont_know")])),
 ]
 
 fn send(client: TestClient, method: Str, path: Str, body: Str) -> Reply {
@@ -798,8 +814,8 @@ test "an outsider is answered as if there were no such survey, whatever they nam
           requests.push(("GET", "/pool?site={site}&variable={variable}&rare={rare}", ""))
         }
 
-        for code in ["", ":", ":1", ":8"] {
-          requests.push(("GET", "/pool?site=fr&variable=crop&aside={site}:{variable}{code}", ""))
+        for ending in ["", ":", ":1", ":8"] {
+          requests.push(("GET", "/pool?site=fr&variable=crop&aside={site}:{variable}{ending}", ""))
         }
 
         for method in ["GET", "PUT", "DELETE"] {

@@ -1,40 +1,43 @@
 // These tests run the real server, on a survey whose coarse codes are used by few records.
 import server/scenarios { Reply }
+import ./bodies { band, batch, codebook, covering, crop_variable, missing, record }
 import ./farm_survey { Farms, labels, shown, sign_up, with_survey }
 
 with scenarios
 
+const french_crops = codebook([
+  covering("W", ["wheat"]),
+  covering("B", ["barley"]),
+  covering("O", ["oats"]),
+  covering("P", ["potato"]),
+  covering("X", ["wheat", "potato"]),
+  missing("-9", "refused"),
+])
+
+const polish_crops =
+  codebook([covering("1", ["wheat"]), covering("2", ["barley"]), covering("9", ["oats", "potato"])])
+
+const british_crops =
+  codebook([covering("w", ["wheat"]), covering("z", ["barley", "oats", "potato"])])
+
 const codebooks: List<(Text, Text)> = [
-  (
-    "fr/codes/crop",
-    `{"W":{"means":{"categories":["wheat"]}},"B":{"means":{"categories":["barley"]}},"O":{"means":{"categories":["oats"]}},"P":{"means":{"categories":["potato"]}},"X":{"means":{"categories":["wheat","potato"]}},"-9":{"means":{"missing":"refused"}}}`,
-  ),
-  ("fr/codes/size", `{"S":{"means":{"band":{"below":20}}},"L":{"means":{"band":{"from":20}}}}`),
-  (
-    "pl/codes/crop",
-    `{"1":{"means":{"categories":["wheat"]}},"2":{"means":{"categories":["barley"]}},"9":{"means":{"categories":["oats","potato"]}}}`,
-  ),
-  (
-    "uk/codes/crop",
-    `{"w":{"means":{"categories":["wheat"]}},"z":{"means":{"categories":["barley","oats","potato"]}}}`,
-  ),
-  ("uk/codes/size", `{"1":{"means":{"band":{"from":10,"below":30}}}}`),
+  ("fr/codes/crop", french_crops),
+  ("fr/codes/size", codebook([band("S", below: 20.0), band("L", from: 20.0)])),
+  ("pl/codes/crop", polish_crops),
+  ("uk/codes/crop", british_crops),
+  ("uk/codes/size", codebook([band("1", from: 10.0, below: 30.0)])),
 ]
 
-// Has that many records with each code for `crop`.
-fn batch(uses: [(Str, Int)]) -> Text {
-  records = uses.flat_map(((code, count)) => {
-    List.filled_by(Size(count), n => "\"{code}{n}\":\{\"crop\":\"{code}\"}")
-  })
-
-  "\{{records.join(",")}}"
+// A batch that has that many records with each code for `crop`.
+fn using(uses: [(Str, Size)]) -> Text {
+  batch(uses.flat_map(((crop, count)) => List.filled_by(count, n => record("{crop}{n}", crop))))
 }
 
 fn with_farms(scene: fn(Farms)) {
   records: List<(Text, Text)> = [
-    ("fr", batch([("W", 50), ("B", 30), ("O", 18), ("P", 1), ("-9", 1)])),
-    ("pl", batch([("1", 35), ("2", 15), ("9", 10)])),
-    ("uk", batch([("w", 39), ("z", 1)])),
+    ("fr", using([("W", 50), ("B", 30), ("O", 18), ("P", 1), ("-9", 1)])),
+    ("pl", using([("1", 35), ("2", 15), ("9", 10)])),
+    ("uk", using([("w", 39), ("z", 1)])),
   ]
 
   with_survey(codebooks, records, scene)
@@ -132,7 +135,7 @@ test "a code is rare by its own site's records, whichever others are selected" {
 
 test "it makes no difference that a commoner code merges the same categories" {
   with_farms(farms => {
-    codes = `{"codes":{"1":{"means":{"categories":["wheat"]}},"2":{"means":{"categories":["barley","oats"]}},"9":{"means":{"categories":["oats","potato"]}}}}`
+    codes = polish_crops.replace(`["barley"]`, `["barley","oats"]`)
     expect farms.coordinator.put("{farms.path}/sites/pl/codes/crop", codes).status() == 204
     for rare in ["0.5", "0.51", "2.5"] {
       expect shown(farms.pool("variable=crop&rare={rare}"), "set_aside") == `{"fr":{"X":0}}`
@@ -147,7 +150,7 @@ test "it makes no difference that a commoner code merges the same categories" {
 }
 
 test "with no records, every code for several categories is rare" {
-  with_survey(codebooks, [("fr", `{}`), ("pl", `{}`), ("uk", `{}`)], farms => {
+  with_survey(codebooks, [("fr", batch([])), ("pl", batch([])), ("uk", batch([]))], farms => {
     expect shown(farms.pool("variable=crop&rare=0"), "set_aside") == `{}`
     expect shown(farms.pool("variable=crop&rare=0.01"), "set_aside")
       == `{"fr":{"X":0},"pl":{"9":0},"uk":{"z":0}}`
@@ -156,7 +159,7 @@ test "with no records, every code for several categories is rare" {
 
 test "a code that lists one category twice is never rare" {
   with_farms(farms => {
-    codes = `{"codes":{"w":{"means":{"categories":["wheat"]}},"z":{"means":{"categories":["oats","oats"]}}}}`
+    codes = codebook([covering("w", ["wheat"]), covering("z", ["oats", "oats"])])
     expect farms.coordinator.put("{farms.path}/sites/uk/codes/crop", codes).status() == 204
     expect shown(farms.pool("variable=crop&rare=100", "site=uk"), "set_aside") == `{}`
   })
@@ -180,31 +183,23 @@ test "any other value is refused, and so is a second rare, but an outsider gets 
 
 // Here `crop` has no potato.
 fn with_twin_codes(scene: fn(Farms)) {
+  french = [covering("W", ["wheat"]), covering("B", ["barley"]), covering("O", ["oats"])]
   twin_codebooks: List<(Text, Text)> = [
-    (
-      "fr/codes/crop",
-      `{"W":{"means":{"categories":["wheat"]}},"B":{"means":{"categories":["barley"]}},"O":{"means":{"categories":["oats"]}}}`,
-    ),
-    (
-      "pl/codes/crop",
-      `{"1":{"means":{"categories":["wheat"]}},"2":{"means":{"categories":["barley","oats"]}}}`,
-    ),
-    (
-      "uk/codes/crop",
-      `{"w":{"means":{"categories":["wheat"]}},"z":{"means":{"categories":["barley","oats"]}}}`,
-    ),
-    ("de/codes/crop", `{"x":{"means":{"categories":["wheat","barley","oats"]}}}`),
+    ("fr/codes/crop", codebook(french)),
+    ("pl/codes/crop", codebook([covering("1", ["wheat"]), covering("2", ["barley", "oats"])])),
+    ("uk/codes/crop", codebook([covering("w", ["wheat"]), covering("z", ["barley", "oats"])])),
+    ("de/codes/crop", codebook([covering("x", ["wheat", "barley", "oats"])])),
   ]
 
   records: List<(Text, Text)> = [
-    ("fr", batch([("W", 50), ("B", 30), ("O", 20)])),
-    ("pl", batch([("1", 30), ("2", 30)])),
-    ("uk", batch([("w", 38), ("z", 2)])),
-    ("de", batch([("x", 1)])),
+    ("fr", using([("W", 50), ("B", 30), ("O", 20)])),
+    ("pl", using([("1", 30), ("2", 30)])),
+    ("uk", using([("w", 38), ("z", 2)])),
+    ("de", using([("x", 1)])),
   ]
 
   with_survey(twin_codebooks, records, farms => {
-    crop = `{"kind":"categorical","label":"Crop","categories":{"wheat":"wheat","barley":"barley","oats":"oats"}}`
+    crop = crop_variable(["wheat", "barley", "oats"])
     expect farms.coordinator.put("{farms.path}/variables/crop", crop).status() == 204
     scene(farms)
   })
