@@ -6,6 +6,7 @@ import server/scenarios {
   count_writes_containing, run_command, send_sigterm, start, start_command,
 }
 import ./main
+import ./teams { new_survey }
 
 with scenarios
 
@@ -42,7 +43,7 @@ test "only the current key makes an account, and it gives no role" {
     joined = join_as("ann", first_key)
     expect joined.status() == 200 and not joined.contains(first_key)
     ann = as_user("ann").with_login(joined)
-    survey = "/surveys/{ann.post("/surveys", `{"title":"Farms"}`).text_at("id")}"
+    survey = new_survey(ann)
     expect as_user("bob").with_login(join_as("bob", first_key)).get(survey).status() == 404
 
     refused = join_as("eve")
@@ -165,7 +166,7 @@ test "with no key set, sign-up is closed on any other address, and members carry
 test "setting a key, and then removing it, leaves accounts, tokens and roles working" {
   scenarios.run(main.main, () => {
     ann = as_user("ann").with_login(join_as("ann"))
-    survey = "/surveys/{ann.post("/surveys", `{"title":"Farms"}`).text_at("id")}"
+    survey = new_survey(ann)
     send_sigterm()
 
     // A variable that's given to `start` would stay set for later starts.

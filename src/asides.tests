@@ -1,7 +1,7 @@
 // These tests run the real server, on a survey of three sites whose codes clash.
 import server/scenarios { Reply, kill, start }
-import ./bodies { band, batch, codebook, covering, missing, record }
-import ./farm_survey { Farms, labels, shown, sign_up, with_survey }
+import ./bodies { band, codebook, covering, crop_variable, missing, record, size_variable }
+import ./teams { Team, labels, shown, sign_up, with_team }
 
 with scenarios
 
@@ -25,41 +25,42 @@ const french_sizes =
 const british_sizes =
   codebook([band("1", below: 20.2), band("2", from: 20.2), missing("dk", "dont_know")])
 
-const french_records = batch([
+const french_records: List<Text> = [
   record("a", crop: "W", size: "S"),
   record("b", crop: "B", size: "M"),
   record("c", crop: "O", size: "L"),
   record("d", crop: "P", size: "S"),
   record("e", crop: "-9"),
-])
+]
 
-const polish_records = batch([
+const polish_records: List<Text> = [
   record("a", crop: "1"),
   record("b", crop: "2"),
   record("c", crop: "9"),
   record("d", crop: "9"),
-])
+]
 
-const british_records = batch([
+const british_records: List<Text> = [
   record("a", crop: "w", size: "1"),
   record("b", crop: "w", size: "2"),
   record("c", crop: "z: other", size: "dk"),
-])
+]
 
-fn with_farms(scene: fn(Farms)) {
-  codebooks: List<(Text, Text)> = [
-    ("fr/codes/crop", french_crops),
-    ("fr/codes/size", french_sizes),
-    ("pl/codes/crop", polish_crops),
-    ("uk/codes/crop", british_crops),
-    ("uk/codes/size", british_sizes),
-  ]
-
-  with_survey(
-    codebooks,
-    [("fr", french_records), ("pl", polish_records), ("uk", british_records)],
-    scene,
-  )
+fn with_farms(scene: fn(Team)) {
+  with_team(team => {
+    team.add_site("uk")
+    team.define("crop", crop_variable(["wheat", "barley", "oats", "potato"]))
+    team.define("size", size_variable)
+    team.describe("fr", "crop", french_crops)
+    team.describe("fr", "size", french_sizes)
+    team.describe("pl", "crop", polish_crops)
+    team.describe("uk", "crop", british_crops)
+    team.describe("uk", "size", british_sizes)
+    team.submit("fr", french_records)
+    team.submit("pl", polish_records)
+    team.submit("uk", british_records)
+    scene(team)
+  })
 }
 
 // Each is written as its site, code, category, records, gained_without and merged_alone.
@@ -74,8 +75,8 @@ const other_crops = "aside=uk:crop:z:%20other"
 const coarse_crops = other_crops + "&aside=pl:crop:9&aside=pl:crop:9&aside=fr:crop:-9"
 
 test "with no aside, an analyst sees which codes cost the detail" {
-  with_farms(farms => {
-    reply = farms.pool("variable=crop")
+  with_farms(team => {
+    reply = team.pool("variable=crop")
     expect labels(reply) == ["wheat", "barley + oats + potato"]
     expect shown(reply, "counts") == "[4,7]" and shown(reply, "counts_at_most") == "[4,7]"
     expect shown(reply, "missing.set_aside") == "0" and shown(reply, "set_aside") == "\{}"
@@ -86,9 +87,9 @@ test "with no aside, an analyst sees which codes cost the detail" {
 }
 
 test "setting a code aside gives a finer table, in that reply alone" {
-  with_farms(farms => {
-    before = farms.pool("variable=crop")
-    reply = farms.pool("variable=crop&{other_crops}")
+  with_farms(team => {
+    before = team.pool("variable=crop")
+    reply = team.pool("variable=crop&{other_crops}")
     expect labels(reply) == ["wheat", "barley", "oats + potato"]
     expect shown(reply, "counts") == "[4,2,4]" and shown(reply, "counts_at_most") == "[4,3,5]"
     expect shown(reply, "missing")
@@ -97,13 +98,13 @@ test "setting a code aside gives a finer table, in that reply alone" {
     expect shown(reply, "code_costs")
       == `[{"site":"pl","code":"9","category":2,"records":2,"gained_without":1,"merged_alone":1}]`
     expect reply.json_at("costliest") == `["pl"]`
-    expect farms.pool("variable=crop").body == before.body
+    expect team.pool("variable=crop").body == before.body
   })
 }
 
 test "a code may be named twice, and one that's missing already keeps its kind" {
-  with_farms(farms => {
-    reply = farms.pool("variable=crop&{coarse_crops}")
+  with_farms(team => {
+    reply = team.pool("variable=crop&{coarse_crops}")
     expect labels(reply) == ["wheat", "barley", "oats", "potato"]
     expect shown(reply, "counts") == "[4,2,1,1]" and shown(reply, "counts_at_most") == "[4,3,4,4]"
     expect shown(reply, "missing.refused") == "1" and shown(reply, "missing.set_aside") == "3"
@@ -115,23 +116,23 @@ test "a code may be named twice, and one that's missing already keeps its kind" 
 }
 
 test "an aside for a site or a variable that isn't selected changes nothing" {
-  with_farms(farms => {
+  with_farms(team => {
     sites = "site=fr&site=pl"
-    reply = farms.pool("variable=crop&{coarse_crops}", sites)
+    reply = team.pool("variable=crop&{coarse_crops}", sites)
     expect reply.int_at("records") == 9
     expect shown(reply, "counts") == "[2,2,1,1]" and shown(reply, "counts_at_most") == "[2,2,3,3]"
     expect shown(reply, "set_aside") == `{"pl":{"9":2}}`
-    expect farms.pool("variable=crop&aside=pl:crop:9&aside=fr:size", sites).body == reply.body
+    expect team.pool("variable=crop&aside=pl:crop:9&aside=fr:size", sites).body == reply.body
   })
 }
 
 test "setting a band aside gives finer bands" {
-  with_farms(farms => {
-    all = farms.pool("variable=size")
+  with_farms(team => {
+    all = team.pool("variable=size")
     expect labels(all) == ["any number of ha"] and shown(all, "counts") == "[6]"
     expect code_costs(all) == ["fr, M, 0, 1, 1, 1", "uk, 1, 0, 1, 1, 1", "uk, 2, 0, 1, 1, 1"]
 
-    reply = farms.pool("variable=size&aside=uk:size:1")
+    reply = team.pool("variable=size&aside=uk:size:1")
     expect labels(reply) == ["under 20 ha", "20 ha or more"]
     expect shown(reply, "counts") == "[2,3]" and shown(reply, "counts_at_most") == "[3,4]"
     expect code_costs(reply) == ["uk, 2, 1, 1, 1, 1", "fr, M, 1, 1, 0, 1"]
@@ -139,29 +140,28 @@ test "setting a band aside gives finer bands" {
 }
 
 test "codes that tie follow the selection's order of sites, and the site's latest order of codes" {
-  with_farms(farms => {
+  with_farms(team => {
     reordered =
       codebook([band("2", from: 20.2), band("1", below: 20.2), missing("dk", "dont_know")])
-    expect farms.coordinator.put("{farms.path}/sites/uk/codes/size", reordered).status() == 204
+    team.describe("uk", "size", reordered)
 
     kill()
     start([])
-    expect code_costs(farms.pool("variable=size", "site=uk&site=fr"))
+    expect code_costs(team.pool("variable=size", "site=uk&site=fr"))
       == ["uk, 2, 0, 1, 1, 1", "uk, 1, 0, 1, 1, 1", "fr, M, 0, 1, 1, 1"]
   })
 }
 
 test "only the 500 costliest codes are listed, and all of them are counted" {
-  with_farms(farms => {
+  with_farms(team => {
     count = each(499, 500, 501)
     codes = List.filled_by(count, at => {
       crops = ["wheat", "oats", "potato"]
       covering("{at + 1}", if at == count - 1 { crops[..] } else { crops[..2] })
     })
 
-    body = codebook(codes)
-    expect farms.coordinator.put("{farms.path}/sites/pl/codes/crop", body).status() == 204
-    reply = farms.pool("variable=crop", "site=pl")
+    team.describe("pl", "crop", codebook(codes))
+    reply = team.pool("variable=crop", "site=pl")
     expect reply.int_at("variables.0.merging_codes") == count
     expect reply.int_at("variables.0.code_costs.size") == min(count, 500)
     expect reply.text_at("variables.0.code_costs.0.code") == "{count}"
@@ -173,11 +173,11 @@ test "only the 500 costliest codes are listed, and all of them are counted" {
 }
 
 test "all of a site's codes for one variable can be set aside, and its other answers stay" {
-  with_farms(farms => {
-    reply = farms.pool("variable=crop&variable=size&aside=uk:size&aside=pl:size")
-    expect reply.json_at("variables.0") == farms.pool("variable=crop").json_at("variables.0")
+  with_farms(team => {
+    reply = team.pool("variable=crop&variable=size&aside=uk:size&aside=pl:size")
+    expect reply.json_at("variables.0") == team.pool("variable=crop").json_at("variables.0")
     expect reply.json_at("variables.1.categories")
-      == farms.pool("variable=size", "site=fr").json_at("variables.0.categories")
+      == team.pool("variable=size", "site=fr").json_at("variables.0.categories")
     expect reply.json_at("variables.1.counts") == "[2,1,1]"
     expect reply.json_at("variables.1.counts_at_most") == "[3,3,2]"
     expect reply.json_at("variables.1.missing")
@@ -188,8 +188,8 @@ test "all of a site's codes for one variable can be set aside, and its other ans
 }
 
 test "with every band set aside, there are no categories" {
-  with_farms(farms => {
-    reply = farms.pool("variable=size&aside=uk:size", "site=uk")
+  with_farms(team => {
+    reply = team.pool("variable=size&aside=uk:size", "site=uk")
     expect reply.int_at("records") == 3 and labels(reply) == []
     expect shown(reply, "counts") == "[]" and shown(reply, "counts_at_most") == "[]"
     expect shown(reply, "missing.dont_know") == "1" and shown(reply, "missing.set_aside") == "2"
@@ -197,7 +197,7 @@ test "with every band set aside, there are no categories" {
 }
 
 test "an aside that's malformed or names nothing is refused, whether or not it's selected" {
-  with_farms(farms => {
+  with_farms(team => {
     for sites in ["site=fr&site=pl&site=uk", "site=fr"] {
       for (aside, status) in [
         ("pl", 400),
@@ -209,33 +209,33 @@ test "an aside that's malformed or names nothing is refused, whether or not it's
         ("pl:size:1", 404),
         ("uk:crop:W", 404),
       ] {
-        refused = farms.pool("variable=crop&aside=uk:size&aside={aside}&aside=fr:size", sites)
+        refused = team.pool("variable=crop&aside=uk:size&aside={aside}&aside=fr:size", sites)
         expect refused.status() == status and refused.text_at("field") == "aside"
         expect refused.text_at("message").ends_with("(aside={aside})")
       }
     }
 
-    expect farms.pool("variable=crop&aside=pl:crop:8").body
+    expect team.pool("variable=crop&aside=pl:crop:8").body
       == `{"error":"not_found","message":"aside: there's no such code (aside=pl:crop:8)","field":"aside"}`
-    expect farms.pool("variable=crop&aside=pl:crop:%FF").body
+    expect team.pool("variable=crop&aside=pl:crop:%FF").body
       == `{"error":"bad_request","message":"aside: must be SITE:VARIABLE or SITE:VARIABLE:CODE (aside=pl:crop:�)","field":"aside"}`
   })
 }
 
 test "an outsider can't tell from an aside which codes there are" {
-  with_farms(farms => {
-    (eve, pool) = (sign_up("eve"), "{farms.path}/pool?site=pl&variable=crop")
+  with_farms(team => {
+    (eve, pool) = (sign_up("eve"), "{team.path}/pool?site=pl&variable=crop")
     (real, unreal) = (eve.get("{pool}&aside=pl:crop:9"), eve.get("{pool}&aside=pl:crop:8"))
     expect real.status() == 404 and unreal.status() == 404 and real.body == unreal.body
   })
 }
 
 test "a code can be named whatever text it has, and is listed even if no record uses it" {
-  with_farms(farms => {
+  with_farms(team => {
     name = `a+b & c=%41;#?/é:{aside}"`
     codes = codebook([band(name)])
-    expect farms.coordinator.put("{farms.path}/sites/pl/codes/size", codes).status() == 204
-    reply = farms.pool("variable=size&aside={"pl:size:{name}".percent_encode()}", "site=fr&site=pl")
+    team.describe("pl", "size", codes)
+    reply = team.pool("variable=size&aside={"pl:size:{name}".percent_encode()}", "site=fr&site=pl")
     expect shown(reply, "counts") == "[2,1,1]"
     expect shown(reply, "set_aside") == "\{\"pl\":\{{json.quote(name)}:0}}"
   })

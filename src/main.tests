@@ -7,55 +7,13 @@ import server/rules
 import server/scenarios { Reply, TestClient, anonymous, as_user, kill, start }
 import server/two_worlds
 import ./bodies { band, batch, blanks, categorical, code, codebook, covering, missing, record }
-
-fn with_server(scenario: fn()) { scenarios.run(main, scenario) }
-
-fn sign_up(name: Str) -> TestClient {
-  as_user(name).with_login(anonymous().post("/join", "name={name}&password={name}+password", :form))
-}
+import ./teams { Team, new_survey, new_team, sign_up, with_server }
 
 test "a member starts a survey, and a guest can't" with scenarios {
   with_server(() => {
     expect sign_up("ann").post("/surveys", `{"title":"Farms"}`).text_at("title") == "Farms"
     expect anonymous().post("/surveys", `{"title":"Farms"}`).status() == 401
   })
-}
-
-// A survey with the sites "fr" and "pl". `path` is where its routes begin.
-data Team {
-  path: Text,
-  coordinator: TestClient,
-  french: TestClient,
-  polish: TestClient,
-  analyst: TestClient,
-}
-
-fn Team.add_person(self, name: Str, role: Str) -> TestClient {
-  person = sign_up(name)
-  expect @coordinator.put("{@path}/people/{name}", role).status() == 204
-  person
-}
-
-fn new_team(name: Str) -> Team {
-  coordinator = sign_up(name)
-  id = coordinator.post("/surveys", "\{\"title\":\"{name}'s farms\"}").text_at("id")
-  var team = Team {
-    path: "/surveys/{id}",
-    coordinator,
-    french: anonymous(),
-    polish: anonymous(),
-    analyst: anonymous(),
-  }
-
-  for site in ["fr", "pl"] {
-    expect coordinator.put("{team.path}/sites/{site}", "\{\"label\":\"{name}'s {site}\"}").status()
-      == 204
-  }
-
-  team.french = team.add_person("{name}_fr", `{"role":"partner","site":"fr"}`)
-  team.polish = team.add_person("{name}_pl", `{"role":"partner","site":"pl"}`)
-  team.analyst = team.add_person("{name}_analyst", `{"role":"analyst"}`)
-  team
 }
 
 test "a survey is shown to its people, and to nobody else" with scenarios {
@@ -103,7 +61,7 @@ test "whoever can sign up can be given a role by that name, and lose it" (marks:
     }
 
     (person, ann) = (as_user("person").with_login(joined), sign_up("ann"))
-    path = "/surveys/{ann.post("/surveys", `{"title":"Farms"}`).text_at("id")}"
+    path = new_survey(ann)
     place = "{path}/people/{name.percent_encode()}"
     for remover in [ann, person] {
       expect ann.put(place, `{"role":"analyst"}`).status() == 204
@@ -143,7 +101,7 @@ test "an older account with an email address can lose its access, and can't be g
   scenarios.run(main_with_older_account, () => {
     login = anonymous().post("/login", "name=marie@example.org&password=marie+password", :form)
     (marie, ann) = (as_user("marie").with_login(login), sign_up("ann"))
-    path = "/surveys/{marie.post("/surveys", `{"title":"Farms"}`).text_at("id")}"
+    path = new_survey(marie)
     expect marie.put("{path}/people/ann", `{"role":"coordinator"}`).status() == 204
 
     place = "{path}/people/marie@example.org"
@@ -178,8 +136,8 @@ const crop = categorical("Main crop", [
 const size = bodies.size_variable
 
 fn Team.define_variables(self) {
-  expect @coordinator.put("{@path}/variables/crop", crop).status() == 204
-  expect @coordinator.put("{@path}/variables/size", size).status() == 204
+  @define("crop", crop)
+  @define("size", size)
 }
 
 test "a coordinator defines variables, and the others can read them" with scenarios {
@@ -217,9 +175,9 @@ const french_sizes =
 // Poland doesn't collect farm size.
 fn Team.define_codes(self) {
   @define_variables()
-  expect @french.put("{@path}/sites/fr/codes/crop", french_crops).status() == 204
-  expect @french.put("{@path}/sites/fr/codes/size", french_sizes).status() == 204
-  expect @polish.put("{@path}/sites/pl/codes/crop", polish_crops).status() == 204
+  @describe("fr", "crop", french_crops)
+  @describe("fr", "size", french_sizes)
+  @describe("pl", "crop", polish_crops)
 }
 
 test "a site describes its own codes, and the others can only read them" with scenarios {
@@ -276,20 +234,20 @@ test "a coordinator can't take away what a site's codes rest on" with scenarios 
   })
 }
 
-const french_records = batch([
+const french_records: List<Text> = [
   record("f1", crop: "blé", size: "S"),
   record("f2", crop: "orge", size: "L"),
   record("f3", crop: "avoine", size: "L"),
   record("f4", crop: "-9"),
-])
+]
 
-const polish_records = batch([record("f1", crop: "1"), record("f2", crop: "2")])
+const polish_records: List<Text> = [record("f1", crop: "1"), record("f2", crop: "2")]
 
 fn full_team(name: Str) -> Team {
   team = new_team(name)
   team.define_codes()
-  expect team.french.post("{team.path}/sites/fr/records", french_records).int_at("added") == 4
-  expect team.polish.post("{team.path}/sites/pl/records", polish_records).int_at("added") == 2
+  team.submit("fr", french_records)
+  team.submit("pl", polish_records)
   team
 }
 
@@ -304,7 +262,7 @@ test "a site submits, corrects and deletes its records, and others can't even re
       and french.delete("{records}/f2").status() == 404
     for other in [polish, analyst] {
       expect other.get(records).status() == 403 and other.delete("{records}/f1").status() == 403
-      expect other.post(records, french_records).status() == 403
+      expect other.post(records, batch(french_records)).status() == 403
     }
 
     kill()
@@ -322,7 +280,7 @@ test "a site's records come in pages" with scenarios {
     first = polish.get(records)
     expect first.int_at("total") == 202 and not first.contains(`"f1"`)
     expect polish.get("{records}?from={first.text_at("next")}").body
-      == polish_records.replace(`{"records"`, `{"total":202,"records"`)
+      == batch(polish_records).replace(`{"records"`, `{"total":202,"records"`)
   })
 }
 
@@ -409,7 +367,7 @@ test "when a code is removed just as a record uses it, only one of them succeeds
         return team.coordinator.delete("{team.path}/sites/pl/codes/crop").status()
       }
 
-      team.polish.post("{team.path}/sites/pl/records", polish_records).status()
+      team.polish.post("{team.path}/sites/pl/records", batch(polish_records)).status()
     }))
 
     expect statuses == [204, 400] or statuses == [409, 200]
@@ -417,7 +375,7 @@ test "when a code is removed just as a record uses it, only one of them succeeds
 }
 
 fn Team.submit_pair(self, i: Int) -> Reply {
-  @polish.post("{@path}/sites/pl/records", polish_records.replace(`"f`, "\"batch{i}-"))
+  @polish.post("{@path}/sites/pl/records", batch(polish_records).replace(`"f`, "\"batch{i}-"))
 }
 
 // This runs many times, each with a different crash, power loss or disk fault.
@@ -779,7 +737,7 @@ test "nobody outside a survey can tell that it has a site or a record" with scen
   set_time_limit(5m)
   two_worlds.run(with_server, worlds => {
     (ann, bo) = (sign_up("ann"), sign_up("bo"))
-    path = "/surveys/{ann.post("/surveys", `{"title":"Farms"}`).text_at("id")}"
+    path = new_survey(ann)
     _ = worlds.secretly(owner: ann, outsiders: [bo, anonymous()], () => {
       expect ann.put("{path}/sites/fr", `{"label":"France"}`).status() == 204
       ann.post("{path}/sites/fr/records", `{"records":{"a":{}}}`)
@@ -804,7 +762,7 @@ test "an outsider is answered as if there were no such survey, whatever they nam
     for site in ["fr", "pl", "xx"] {
       for method in ["PUT", "DELETE"] { requests.push((method, "/sites/{site}", `{"label":"A"}`)) }
       for method in ["GET", "POST"] {
-        requests.push((method, "/sites/{site}/records", french_records))
+        requests.push((method, "/sites/{site}/records", batch(french_records)))
       }
 
       requests.push(("DELETE", "/sites/{site}/records/f3", ""))
@@ -854,7 +812,7 @@ test "an analyst or another site's partner can't tell what a site's record ids a
   role = each(`{"role":"analyst"}`, `{"role":"partner","site":"pl"}`)
   two_worlds.run(with_server, worlds => {
     (ann, bo) = (sign_up("ann"), sign_up("bo"))
-    path = "/surveys/{ann.post("/surveys", `{"title":"Farms"}`).text_at("id")}"
+    path = new_survey(ann)
     for site in ["fr", "pl"] {
       expect ann.put("{path}/sites/{site}", `{"label":"Farms"}`).status() == 204
     }
@@ -883,7 +841,7 @@ test "the pooled table is the same whatever the records' ids are, and their orde
     Team { path, french, analyst, .. } = full_team("ann")
     pool = "{path}/pool?site=fr&site=pl&variable=crop&variable=size"
     before = analyst.get(pool)
-    var renamed = copy french_records
+    var renamed = batch(french_records)
     for n in 1..=4 {
       expect french.delete("{path}/sites/fr/records/f{n}").status() == 204
       renamed = renamed.replace("\"f{n}\"", "\"farm-{9 - n}\"")
