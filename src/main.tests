@@ -1,255 +1,15 @@
 // These tests run the real server on a simulated network, disk and clock.
-import json
 import tasks
 import server/access_test { Customer }
 import server/request_search
-import server/rules
-import server/scenarios { Reply, TestClient, anonymous, as_user, kill, start }
+import server/scenarios { Reply, TestClient, anonymous, kill, start }
 import server/two_worlds
-import ./bodies { band, batch, blanks, categorical, code, codebook, covering, missing, record }
+import ./bodies { band, batch, blanks, code, codebook, missing, record }
+import ./farm_survey {
+  crop, define_codes, define_variables, french_crops, french_records, french_sizes, full_team,
+  polish_crops, polish_records, size,
+}
 import ./teams { Team, new_survey, new_team, sign_up, with_server }
-
-test "a member starts a survey, and a guest can't" with scenarios {
-  with_server(() => {
-    expect sign_up("ann").post("/surveys", `{"title":"Farms"}`).text_at("title") == "Farms"
-    expect anonymous().post("/surveys", `{"title":"Farms"}`).status() == 401
-  })
-}
-
-test "a survey is shown to its people, and to nobody else" with scenarios {
-  with_server(() => {
-    (team, eve) = (new_team("ann"), sign_up("eve"))
-    shown = team.analyst.get(team.path)
-    expect shown.text_at("sites.pl") == "ann's pl"
-    expect shown.json_at("people.ann_fr") == `{"role":"partner","site":"fr"}`
-    expect team.french.get("/surveys").text_at("surveys.0.title") == "ann's farms"
-    expect eve.get(team.path).status() == 404 and eve.get("/surveys").int_at("surveys.size") == 0
-  })
-}
-
-test "anyone but the last coordinator may leave, and only a coordinator removes others"
-    with scenarios {
-  with_server(() => {
-    Team { path, coordinator, french, analyst, .. } = new_team("ann")
-    expect french.delete("{path}/people/ann_analyst").status() == 403
-    expect french.put("{path}/people/ann_fr", `{"role":"coordinator"}`).status() == 403
-    expect french.delete("{path}/people/ann_fr").status() == 204
-    expect french.get(path).status() == 404
-
-    expect coordinator.delete("{path}/people/ann").status() == 409
-    expect coordinator.put("{path}/people/ann", `{"role":"analyst"}`).status() == 409
-    expect coordinator.put("{path}/people/ann_analyst", `{"role":"coordinator"}`).status() == 204
-    expect analyst.delete("{path}/people/ann").status() == 204
-  })
-}
-
-// These mean something in an address, a URL or an id, or have another case.
-const name_marks = "@.-_+ /\\%?#;:&=~'Éß"
-type MarkAt = Int where 0 <= it < name_marks.char_count()
-type Marks = List<MarkAt> where it.size <= 3
-
-test "whoever can sign up can be given a role by that name, and lose it" (marks: Marks)
-    with scenarios {
-  name = "m{marks.map(at => "{name_marks.char_list()[at]}").join("x")}org"
-  with_server(() => {
-    login = json.object().put("name", name).put("password", "a long password").finish()
-    joined = anonymous().post("/join", login)
-    if joined.status() != 200 {
-      expect joined.status() == 400 and joined.text_at("error") == "bad_name"
-      expect marks.any(at => name_marks.char_list()[at] is '@' | '/')
-      return
-    }
-
-    (person, ann) = (as_user("person").with_login(joined), sign_up("ann"))
-    path = new_survey(ann)
-    place = "{path}/people/{name.percent_encode()}"
-    for remover in [ann, person] {
-      expect ann.put(place, `{"role":"analyst"}`).status() == 204
-      expect person.get(path).status() == 200
-      expect remover.delete(place).status() == 204
-      expect person.get(path).status() == 404
-    }
-  })
-}
-
-test "a sign-up with an email address is refused, since nobody checks whose it is" with scenarios {
-  with_server(() => {
-    form = "name=marie@example.org&password=marie+password"
-    refused = anonymous().post("/join", form, :form)
-    expect refused.status() == 400 and refused.text_at("error") == "bad_name"
-    expect anonymous().post("/login", form, :form).status() == 401
-  })
-}
-
-// Saves an account such as sign-up made when it took email addresses.
-fn add_older_account() {
-  with saved_state.Store = database.open() {
-    password = members.hash_password("marie password", database)
-    database.change(rules.no_caller(), (_, tx) => {
-      _ = members.add_account(edit tx, "marie@example.org", password, database)
-    })
-  }
-}
-
-fn main_with_older_account() -> u8 {
-  add_older_account() catch _ { return 1 }
-  main()
-}
-
-test "an older account with an email address can lose its access, and can't be given any"
-    with scenarios {
-  scenarios.run(main_with_older_account, () => {
-    login = anonymous().post("/login", "name=marie@example.org&password=marie+password", :form)
-    (marie, ann) = (as_user("marie").with_login(login), sign_up("ann"))
-    path = new_survey(marie)
-    expect marie.put("{path}/people/ann", `{"role":"coordinator"}`).status() == 204
-
-    place = "{path}/people/marie@example.org"
-    expect ann.put(place, `{"role":"analyst"}`).status() == 204
-    expect marie.put("{path}/sites/fr", `{"label":"France"}`).status() == 403
-    expect (if each(true, false) { ann } else { marie }).delete(place).status() == 204
-    expect marie.get(path).status() == 404
-
-    expect ann.put(place, `{"role":"analyst"}`).status() == 404
-    expect marie.get(path).status() == 404
-  })
-}
-
-test "a partner always belongs to a site that exists" with scenarios {
-  with_server(() => {
-    Team { path, coordinator, .. } = new_team("ann")
-    expect coordinator.put("{path}/people/ann_fr", `{"role":"partner","site":"xx"}`).status() == 409
-    expect coordinator.delete("{path}/sites/fr").status() == 409
-    expect coordinator.delete("{path}/people/ann_fr").status() == 204
-    expect coordinator.delete("{path}/sites/fr").status() == 204
-    expect coordinator.delete("{path}/sites/fr").status() == 404
-  })
-}
-
-const crop = categorical("Main crop", [
-  ("wheat", "Wheat"),
-  ("barley", "Barley"),
-  ("oats", "Oats"),
-  ("vines", "Vines"),
-])
-
-const size = bodies.size_variable
-
-fn Team.define_variables(self) {
-  @define("crop", crop)
-  @define("size", size)
-}
-
-test "a coordinator defines variables, and the others can read them" with scenarios {
-  with_server(() => {
-    team = new_team("ann")
-    Team { path, coordinator, french, .. } = team
-    team.define_variables()
-    expect french.get("{path}/variables").json_at("variables")
-      == `{"crop":"Main crop","size":"Farm size"}`
-    expect french.get("{path}/variables/crop").body == crop
-    expect french.put("{path}/variables/land", crop).status() == 403
-
-    for categories in ["\{}", `{"a":"A","a":"B"}`, `{"a b":"A"}`] {
-      body = "\{\"kind\":\"categorical\",\"label\":\"Land\",\"categories\":{categories}}"
-      expect coordinator.put("{path}/variables/land", body).status() == 400
-    }
-
-    expect coordinator.delete("{path}/variables/size").status() == 204
-    expect french.get("{path}/variables/size").status() == 404
-  })
-}
-
-const french_crops = codebook([
-  covering("blé", ["wheat"], label: "Blé"),
-  covering("orge", ["barley"]),
-  covering("avoine", ["oats"]),
-  missing("-9", "refused"),
-])
-
-const polish_crops = codebook([covering("1", ["wheat"]), covering("2", ["barley", "oats"])])
-
-const french_sizes =
-  codebook([band("S", below: 2.5), band("M", from: 2.5, below: 20.0), band("L", from: 20.0)])
-
-// Poland doesn't collect farm size.
-fn Team.define_codes(self) {
-  @define_variables()
-  @describe("fr", "crop", french_crops)
-  @describe("fr", "size", french_sizes)
-  @describe("pl", "crop", polish_crops)
-}
-
-test "a site describes its own codes, and the others can only read them" with scenarios {
-  with_server(() => {
-    team = new_team("ann")
-    team.define_codes()
-    codes = "{team.path}/sites/fr/codes/crop"
-    expect team.analyst.get(codes).body == french_crops
-    for other in [team.polish, team.analyst] {
-      expect other.put(codes, polish_crops).status() == 403 and other.delete(codes).status() == 403
-    }
-
-    expect team.french.delete(codes).status() == 204 and team.analyst.get(codes).status() == 404
-  })
-}
-
-test "a code that doesn't fit its variable is refused" with scenarios {
-  with_server(() => {
-    team = new_team("ann")
-    team.define_variables()
-    for (variable, means) in [
-      ("crop", `{"categories":["wheat","rice"]}`),
-      ("crop", `{"categories":[]}`),
-      ("crop", `{"band":{"from":1}}`),
-      ("crop", `{"missing":"not_collected"}`),
-      ("size", `{"categories":["wheat"]}`),
-      ("size", `{"band":{"from":5,"below":5}}`),
-      ("size", `{"band":{"from":0.0000001}}`),
-      ("size", `{"band":{"below":1000000000001}}`),
-    ] {
-      body = codebook([code("x", means)])
-      reply = team.french.put("{team.path}/sites/fr/codes/{variable}", body)
-      expect reply.status() == 400 and reply.text_at("field").starts_with("codes.x.means")
-    }
-  })
-}
-
-test "a coordinator can't take away what a site's codes rest on" with scenarios {
-  with_server(() => {
-    team = new_team("ann")
-    Team { path, coordinator, .. } = team
-    team.define_codes()
-    refused = coordinator.put("{path}/variables/crop", crop.replace(`"oats"`, `"rye"`))
-    expect refused.status() == 409 and refused.text_at("field") == "sites.fr.codes.avoine"
-    expect coordinator.put("{path}/variables/size", size.replace(`"ha"`, `"acres"`)).status() == 409
-    expect coordinator.put("{path}/variables/size", crop).status() == 409
-    expect coordinator.delete("{path}/variables/size").status() == 409
-    expect coordinator.delete("{path}/people/ann_pl").status() == 204
-    expect coordinator.delete("{path}/sites/pl").status() == 409
-
-    // No code covers vines, and labels carry no meaning.
-    edited = crop.replace(`"vines"`, `"olives"`).replace("Wheat", "Common wheat")
-    expect coordinator.put("{path}/variables/crop", edited).status() == 204
-  })
-}
-
-const french_records: List<Text> = [
-  record("f1", crop: "blé", size: "S"),
-  record("f2", crop: "orge", size: "L"),
-  record("f3", crop: "avoine", size: "L"),
-  record("f4", crop: "-9"),
-]
-
-const polish_records: List<Text> = [record("f1", crop: "1"), record("f2", crop: "2")]
-
-fn full_team(name: Str) -> Team {
-  team = new_team(name)
-  team.define_codes()
-  team.submit("fr", french_records)
-  team.submit("pl", polish_records)
-  team
-}
 
 test "a site submits, corrects and deletes its records, and others can't even read them"
     with scenarios {
@@ -347,33 +107,6 @@ test "a batch with an unknown code or a repeated id saves nothing" with scenario
   })
 }
 
-test "a code can't be removed while a record uses it" with scenarios {
-  with_server(() => {
-    Team { path, polish, .. } = full_team("ann")
-    (codes, renamed) = ("{path}/sites/pl/codes/crop", polish_crops.replace(`"2"`, `"3"`))
-    expect polish.put(codes, renamed).status() == 409 and polish.delete(codes).status() == 409
-    expect polish.delete("{path}/sites/pl/records/f2").status() == 204
-    expect polish.put(codes, renamed).status() == 204
-  })
-}
-
-// `simulate` runs this many times, with the server's tasks in different orders.
-test "when a code is removed just as a record uses it, only one of them succeeds" with scenarios {
-  with_server(() => {
-    team = new_team("ann")
-    team.define_codes()
-    statuses = simulate(only: [], () => tasks.map_index(2, i => {
-      if i == 0 {
-        return team.coordinator.delete("{team.path}/sites/pl/codes/crop").status()
-      }
-
-      team.polish.post("{team.path}/sites/pl/records", batch(polish_records)).status()
-    }))
-
-    expect statuses == [204, 400] or statuses == [409, 200]
-  })
-}
-
 fn Team.submit_pair(self, i: Int) -> Reply {
   @polish.post("{@path}/sites/pl/records", batch(polish_records).replace(`"f`, "\"batch{i}-"))
 }
@@ -384,7 +117,7 @@ test "whatever fails, a batch is saved whole or not at all, and a retry counts n
   set_time_limit(5m)
   with_server(() => {
     team = new_team("ann")
-    team.define_codes()
+    define_codes(team)
     replies = simulate(() => tasks.map_index(3, i => team.submit_pair(i)))
 
     saved = team.polish.get("{team.path}/sites/pl/records")
@@ -603,7 +336,7 @@ test "the server agrees with a plain model" (books: [Book; 2], actions: Actions)
   set_time_limit(5m)
   with_server(() => {
     team = new_team("ann")
-    team.define_variables()
+    define_variables(team)
     var model = List.filled(2, SiteModel { book: none })
     for site in Site.all { team.act(:describe(site, books[Int(site)]), edit model) }
     for action in actions {
