@@ -53,16 +53,12 @@ fn expect_counts(reply: Reply, counts: Str, counts_at_most: Str, set_aside: Str)
   expect shown(reply, "set_aside") == set_aside
 }
 
-fn expect_table(reply: Reply, counts: Str, counts_at_most: Str, set_aside: Str) {
-  expect_counts(reply, counts, counts_at_most, set_aside)
-  expect shown(reply, "missing.refused") == "1"
-}
-
 test "rare=0 sets nothing aside, not even a code that no record uses" {
   with_farms(team => {
     reply = team.pool("variable=crop")
     expect labels(reply) == ["wheat + barley + oats + potato"]
-    expect_table(reply, "[199]", "[199]", `{}`)
+    expect_counts(reply, "[199]", "[199]", `{}`)
+    expect shown(reply, "missing.refused") == "1"
     expect team.pool("variable=crop&rare=0").body == reply.body
   })
 }
@@ -71,7 +67,8 @@ test "a code that no record uses is rare, and one at just the percentage isn't" 
   with_farms(team => {
     reply = team.pool("variable=crop&rare={each("0.01", "0.5")}")
     expect labels(reply) == ["wheat", "barley + oats + potato"]
-    expect_table(reply, "[124,75]", "[124,75]", `{"fr":{"X":0}}`)
+    expect_counts(reply, "[124,75]", "[124,75]", `{"fr":{"X":0}}`)
+    expect shown(reply, "missing.refused") == "1"
   })
 }
 
@@ -79,7 +76,8 @@ test "a rare code is set aside as if it were named" {
   with_farms(team => {
     reply = team.pool("variable=crop&rare={each("3", "5")}")
     expect labels(reply) == ["wheat", "barley", "oats + potato"]
-    expect_table(reply, "[124,45,29]", "[124,46,30]", `{"fr":{"X":0},"uk":{"z":1}}`)
+    expect_counts(reply, "[124,45,29]", "[124,46,30]", `{"fr":{"X":0},"uk":{"z":1}}`)
+    expect shown(reply, "missing.refused") == "1"
     expect shown(reply, "code_costs")
       == `[{"site":"pl","code":"9","category":2,"records":10,"gained_without":1,"merged_alone":1}]`
     expect reply.body == team.pool("variable=crop&aside=fr:crop:X&aside=uk:crop:z").body
@@ -91,12 +89,13 @@ test "rare and aside work together, in that reply alone" {
     before = team.pool("variable=crop")
     reply = team.pool("variable=crop&{each("rare=20", "rare=3&aside=pl:crop:9&aside=uk:crop:z")}")
     expect labels(reply) == ["wheat", "barley", "oats", "potato"]
-    expect_table(
+    expect_counts(
       reply,
       "[124,45,18,1]",
       "[124,46,29,12]",
       `{"fr":{"X":0},"pl":{"9":10},"uk":{"z":1}}`,
     )
+    expect shown(reply, "missing.refused") == "1"
     expect shown(reply, "missing.set_aside") == "11"
     expect team.pool("variable=crop").body == before.body
   })
@@ -106,7 +105,8 @@ test "only the selected sites' codes are rare" {
   with_farms(team => {
     reply = team.pool("variable=crop&rare=3", "site=fr&site=pl")
     expect reply.int_at("records") == 160 and labels(reply) == ["wheat", "barley", "oats + potato"]
-    expect_table(reply, "[85,45,29]", "[85,45,29]", `{"fr":{"X":0}}`)
+    expect_counts(reply, "[85,45,29]", "[85,45,29]", `{"fr":{"X":0}}`)
+    expect shown(reply, "missing.refused") == "1"
   })
 }
 

@@ -6,17 +6,21 @@ type Users = Int where 0 <= it <= 9
 type Percent = Int where 0 <= it <= 30
 data Counted { code: CropCode, users: Users }
 
-// A site with no codes doesn't collect the variable, and has only records that don't answer it.
-data Site { codes: [Counted; 3], unanswered: Users, collects: Bool }
+// `padding` sets the number of the site's records that leave the variable out.
+data Site { codes: [Counted; 3], padding: Users, always_collects: Bool }
 data Survey { sites: [Site; 4], named: [Pick; 2] }
 
+// A site with no codes doesn't collect the variable. Going by the Bool alone, half of all generated
+// sites would have none, and leave little to merge. So only one with little padding may have none.
 fn Site.own(self) -> List<Counted> {
-  if @collects or @unanswered > 2 { copy @codes[..] } else { [] }
+  if @always_collects or @padding > 2 { copy @codes[..] } else { [] }
 }
 
+// Squaring gives from 0 to 81 records with no answer. So a code with a few users can be anything
+// from about 1% of its site to all of it, and falls on both sides of the tests' percentages.
 fn Site.rows(self) -> List<Row> {
   var rows = List<Row>()
-  rows.grow_by(@unanswered * @unanswered, [none])
+  rows.grow_by(@padding * @padding, [none])
   for at, each in @own() { rows.grow_by(each.users, [code_name(at)]) }
   rows
 }
@@ -50,7 +54,7 @@ fn lies_in_one(keys: [Key], report: Report) -> Bool {
 
 const everyone: List<Int> = [0, 1, 2, 3]
 
-// ### A slow model, from the words in NOTES.md
+// ### A slow model, from the words in README.md
 
 fn Site.is_rare(self, code: Int, rare: Int) -> Bool {
   each = @codes[code]
@@ -166,13 +170,13 @@ test "each site's code goes at its own share" {
   (large, small) = (
     Site {
       codes: [Counted { code: pair, users: 4 }, unused, unused],
-      unanswered: 9,
-      collects: true,
+      padding: 9,
+      always_collects: true,
     },
     Site {
       codes: [Counted { code: pair, users: 1 }, unused, unused],
-      unanswered: 2,
-      collects: true,
+      padding: 2,
+      always_collects: true,
     },
   )
 
