@@ -6,6 +6,7 @@ import server/scenarios {
   count_writes_containing, run_command, send_sigterm, start, start_command,
 }
 import ./main
+import ./rotation_survey { with_rotation }
 import ./teams { new_survey }
 
 with scenarios
@@ -197,5 +198,14 @@ test "a key of 16 or 200 bytes lets someone join" {
   key = each("k".repeat(16), "k".repeat(200), "é".repeat(8))
   with_key(key, () => {
     expect refusal(join_as("ann")) == "403 bad_join_key" and join_as("ann", key).status() == 200
+  })
+}
+
+test "logging out ends only that token, and the health check needs none" {
+  with_rotation(team => {
+    (first, second) = (team.coordinator, as_user("ann").with_login(teams.log_in("ann")))
+    expect first.post("/logout", "").status() == 204
+    expect first.get(team.path).status() == 401 and second.get(team.path).status() == 200
+    expect anonymous().get("/healthz").status() == 200
   })
 }

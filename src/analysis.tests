@@ -1,6 +1,7 @@
 // Tests of the pool's route. asides.tests and rare_requests.tests try setting codes aside.
 import server/scenarios { kill, start }
 import ./farm_survey { crop, full_team, polish_crops }
+import ./rotation_survey { with_rotation }
 import ./teams { Team, with_server }
 
 with scenarios
@@ -94,6 +95,30 @@ test "a parameter that the pool doesn't have is refused by name" {
     }
 
     expect analyst.get("{path}/pool?%73ite=fr&&variable=crop&").int_at("records") == 4
+  })
+}
+
+test "an unknown parameter is refused first, then a bad rare, and then a malformed aside" {
+  with_rotation(team => {
+    query = "variable=crop&aside=pl:crop:8&aside=pl"
+    for (more, field) in [("&rare=x&all=1", "all"), ("&rare=x", "rare"), ("", "aside")] {
+      refused = team.pool("{query}{more}", "site=xx")
+      expect refused.status() == 400 and refused.text_at("field") == field
+    }
+
+    expect team.pool(query, "site=xx").text_at("message").ends_with("(aside=pl)")
+  })
+}
+
+test "an unknown site is refused before any aside, and then the first aside that names nothing" {
+  with_rotation(team => {
+    unknown_site = team.pool("variable=crop&aside=pl:crop:8", "site=xx")
+    expect unknown_site.status() == 404 and not unknown_site.body.contains("field")
+
+    for (first, second) in [("pl:crop:8", "de:crop"), ("de:crop", "pl:crop:8")] {
+      refused = team.pool("variable=crop&aside={first}&aside={second}", "site=fr")
+      expect refused.status() == 404 and refused.text_at("message").ends_with("(aside={first})")
+    }
   })
 }
 

@@ -1,6 +1,7 @@
 // These tests run the real server, on a survey of three sites whose codes clash.
 import server/scenarios { Reply, kill, start }
 import ./bodies { band, codebook, covering, crop_variable, missing, record, size_variable }
+import ./rotation_survey { with_rotation }
 import ./teams { Team, labels, shown, sign_up, with_team }
 
 with scenarios
@@ -136,6 +137,20 @@ test "setting a band aside gives finer bands" {
     expect labels(reply) == ["under 20 ha", "20 ha or more"]
     expect shown(reply, "counts") == "[2,3]" and shown(reply, "counts_at_most") == "[3,4]"
     expect code_costs(reply) == ["uk, 2, 1, 1, 1, 1", "fr, M, 1, 1, 0, 1"]
+  })
+}
+
+test "a band narrows when a site is dropped, or its band is set aside" {
+  with_rotation(team => {
+    both = team.pool("variable=size", "site=fr&site=pl")
+    expect labels(both) == ["0 to under 20 ha"] and shown(both, "counts") == "[5]"
+
+    alone = team.pool("variable=size", "site=fr")
+    expect labels(alone) == ["0 to under 10 ha"] and shown(alone, "counts") == "[1]"
+
+    reply = team.pool("variable=size&aside=pl:size:m", "site=fr&site=pl")
+    expect labels(reply) == ["0 to under 10 ha"]
+    expect shown(reply, "counts") == "[1]" and shown(reply, "counts_at_most") == "[5]"
   })
 }
 

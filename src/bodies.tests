@@ -57,8 +57,8 @@ expect codebook([covering("W", ["a", "b"], label: "Blé"), band("S", from: 2.5, 
 // Each of `records` is made by `record`.
 pub fn batch(records: [Text]) -> Text { object([member("records", object(records))]) }
 
-pub fn record(id: Str, crop: Str? = none, size: Str? = none) -> Text {
-  answers = [("crop", crop), ("size", size)]
+pub fn record(id: Str, crop: Str? = none, size: Str? = none, next: Str? = none) -> Text {
+  answers = [("crop", crop), ("size", size), ("next", next)]
   member(id, object(answers.filter_map(((key, answer)) => member(key, json.quote(try answer)))))
 }
 

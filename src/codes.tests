@@ -1,10 +1,11 @@
 // Tests of describing and removing a site's codes.
 import tasks
 import server/scenarios
-import ./bodies { batch, code, codebook }
+import ./bodies { batch, code, codebook, covering }
 import ./farm_survey {
   define_codes, define_variables, french_crops, full_team, polish_crops, polish_records,
 }
+import ./rotation_survey { polish_codes, with_rotation }
 import ./teams { Team, new_team, with_server }
 
 with scenarios
@@ -40,6 +41,15 @@ test "a code that doesn't fit its variable is refused" {
       body = codebook([code("x", means)])
       reply = team.french.put("{team.path}/sites/fr/codes/{variable}", body)
       expect reply.status() == 400 and reply.text_at("field").starts_with("codes.x.means")
+    }
+  })
+}
+
+test "a code has at most 64 bytes" {
+  with_rotation(team => {
+    for (letters, status) in [(32, 204), (33, 400)] {
+      body = codebook(polish_codes + [covering("é".repeat(letters), ["wheat"])])
+      expect team.polish.put("{team.path}/sites/pl/codes/crop", body).status() == status
     }
   })
 }

@@ -7,7 +7,10 @@ import server/scenarios {
 }
 import ./bodies { batch, codebook, missing, record, size_variable }
 import ./main
-import ./teams { Team, as_analyst, as_coordinator, as_partner, log_in, new_team, sign_up }
+import ./rotation_survey { add_rotation }
+import ./teams {
+  Team, as_analyst, as_coordinator, as_partner, log_in, login_form, new_team, sign_up,
+}
 
 with scenarios
 
@@ -171,6 +174,37 @@ test "a partner who deletes all the records that he can on a full disk can still
     coordinator = as_user("ann").with_login(log_in("ann"))
     expect coordinator.delete(team.person("ann_fr")).status() == 204
     expect team.french.delete(team.record(9_000)).status() == 404
+  })
+}
+
+test "on a full disk, a request that's wrong is told so, and only a good one gets 507" {
+  set_time_limit(5m)
+  with_small_disk(team => {
+    Team { path, coordinator, french, .. } = team
+    key = "barley-and-oats-2027"
+    add_rotation(team)
+    start(["JOIN_KEY={key}"])
+    accepted = team.fill_disk()
+    deleted = times_until_full(n => french.delete(team.record(n)))
+
+    for place in ["sites/fr/records/none", "variables/none", "sites/fr/codes/none"] {
+      expect coordinator.delete("{path}/{place}").status() == 404
+    }
+
+    expect coordinator.delete("{team.records()}/f1").status() == 507
+    expect coordinator.get(team.records()).int_at("total") == 1 + accepted - deleted
+
+    // The reserve is checked before `State.rules`, which would answer these with 409.
+    for place in ["variables/crop", "sites/fr/codes/crop"] {
+      expect coordinator.delete("{path}/{place}").status() == 507
+    }
+
+    for (offered, status) in [("wheat-and-rye-2028", 403), (key, 507)] {
+      form = "{login_form("eve")}&join_key={offered}"
+      expect anonymous().post("/join", form, :form).status() == status
+    }
+
+    expect coordinator.delete(team.person("ann_fr")).status() == 204
   })
 }
 

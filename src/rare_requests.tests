@@ -1,6 +1,7 @@
 // These tests run the real server, on a survey whose coarse codes are used by few records.
 import server/scenarios { Reply }
 import ./bodies { band, codebook, covering, crop_variable, missing, record, size_variable }
+import ./rotation_survey { with_rotation }
 import ./teams { Team, labels, shown, sign_up, with_team }
 
 with scenarios
@@ -180,6 +181,19 @@ test "any other value is refused, and so is a second rare, but an outsider gets 
     for value in ["3", "-1"] {
       expect eve.get("{team.path}/pool?site=fr&variable=crop&rare={value}").status() == 404
     }
+  })
+}
+
+test "each variable goes by its own answers" {
+  with_rotation(team => {
+    reply = team.pool("variable=crop&variable=next&rare=30", "site=fr&site=pl")
+    expect labels(reply) == ["wheat", "barley", "oats"]
+    expect_counts(reply, "[3,1,0]", "[3,2,1]", `{"pl":{"2":1}}`)
+
+    expect reply.text_at("variables.1.categories.0.label") == "wheat"
+    expect reply.text_at("variables.1.categories.1.label") == "barley + oats"
+    expect reply.json_at("variables.1.counts") == "[1,4]"
+    expect reply.json_at("variables.1.set_aside") == `{}`
   })
 }
 

@@ -3,6 +3,7 @@ import tasks
 import server/scenarios { Reply, kill, start }
 import ./bodies { batch, blanks, record }
 import ./farm_survey { define_codes, french_records, full_team, polish_records }
+import ./rotation_survey { with_rotation }
 import ./teams { Team, new_team, with_server }
 
 with scenarios
@@ -84,6 +85,18 @@ test "a site can't be removed while it has a record, even one with no answers" {
     expect coordinator.put("{path}/sites/de", `{"label":"Germany"}`).status() == 204
     expect coordinator.post("{path}/sites/de/records", `{"records":{"a":{}}}`).status() == 200
     expect coordinator.delete("{path}/sites/de").status() == 409
+  })
+}
+
+test "a batch has 1 to 1,000 records" {
+  with_rotation(team => {
+    records = "{team.path}/sites/fr/records"
+    for count in [Size(1_001), 0] {
+      expect team.french.post(records, blanks(count)).status() == 400
+    }
+
+    expect team.french.get(records).int_at("total") == 1
+    expect team.french.post(records, blanks(1_000)).body == `{"added":1000,"replaced":0}`
   })
 }
 
