@@ -102,27 +102,3 @@ pub fn Ends.reaching(self, low: Int, high: Int) -> Int {
   prove @spans.count(span => span.high <= low) == ended
   begun - ended
 }
-
-// Dropping a site drops its codes, and then each band lies within one of those from before.
-pub proof fn dropping_codes_never_coarsens(all: [Span], kept: [Span]) {
-  require every code in kept { all.has(code) }
-
-  claim fit_in(merge(kept), merge(all)) by {
-    prove every span in merge(kept) {
-      any outer in merge(all) { holds(outer, span) }
-    } by {
-      forced_span_fits(span, kept, merge(all))
-    }
-  }
-}
-
-// Any bands that keep every code whole also keep whole a span that those codes force.
-proof fn forced_span_fits(span: Span, codes: [Span], others: [Span]) {
-  require is_forced(span, codes), are_apart_and_in_order(others), fit_in(codes, others)
-
-  claim any outer in others { holds(outer, span) }
-
-  // No band ends inside the span, since that would divide a code. So the one that holds the span's
-  // start holds all of it.
-  prove every outer in others { not straddles(span, outer.high) }
-}

@@ -154,52 +154,6 @@ pub fn Grouping.place(self, site: Key, answer: CodeName?) -> Place {
 
 pub fn unknown_answer() -> never { panic("a saved answer is one of its site's codes") }
 
-// Dropping sites from a selection never makes the grouping coarser: each category of the smaller
-// selection lies within one of the larger's.
-pub fn dropping_sites_never_coarsens(
-  variable: Variable,
-  all: SiteCodes,
-  dropped: Set<Key>,
-) -> ProofOnly<Bool> {
-  claim result
-
-  kept = all.filter((site, _) => not dropped.has(site))
-  (larger, smaller) = (Grouping(variable, all), Grouping(variable, kept))
-  proof promises.fewer_codes_are_finer(
-    variable,
-    all,
-    kept,
-    extents(larger.categories),
-    extents(smaller.categories),
-  )
-  proof_only(fit_in(extents(smaller.categories), extents(larger.categories)))
-}
-
-// Nor does setting one more code aside.
-pub fn setting_aside_never_coarsens(
-  variable: Variable,
-  all: SiteCodes,
-  site: Key,
-  name: CodeName,
-) -> ProofOnly<Bool> {
-  claim result
-
-  var kept = copy all
-  if edit kept.get(site) is some(own) and edit own.get(name) is some(code) {
-    code.is_set_aside = true
-  }
-
-  (larger, smaller) = (Grouping(variable, all), Grouping(variable, kept))
-  proof promises.fewer_codes_are_finer(
-    variable,
-    all,
-    kept,
-    extents(larger.categories),
-    extents(smaller.categories),
-  )
-  proof_only(fit_in(extents(smaller.categories), extents(larger.categories)))
-}
-
 // Returns the site and name of each code that isn't a missing answer, and what it means.
 fn answer_codes(codes: SiteCodes) -> (List<(Key, CodeName)>, List<Meaning>) {
   claim are_answer_codes(result.0, result.1, codes)

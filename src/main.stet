@@ -1,8 +1,9 @@
 // A service that pools survey records from sites that each code their answers differently.
 //
 // What must never happen, and what stops it:
-// - A code is divided, categories are merged for no reason, or dropping a site or setting a code
-//   aside merges some. The claims in grouping.stet rule those out, in the terms of promises.stet.
+// - A code is divided, or categories are merged for no reason. The claims in grouping.stet rule
+//   those out, in the terms of promises.stet.
+// - Dropping a site or setting a code aside makes the grouping coarser. See never_coarser.stet.
 // - A record is left out of the table, counted twice or put on the wrong line, or the wrong site is
 //   blamed for lost detail. See the claims in analysis.stet and pool.stet.
 // - An answer is set aside whose code is neither named nor rare, or the real answers could take a

@@ -3,7 +3,7 @@
 import ./bands { Span }
 import ./codebook { Band, Meaning, Number, Reference, Variable }
 import ./names { Key }
-import ./promises { are_apart, covers, fit_in, fits, has_key, holds }
+import ./promises { are_apart, covers, fit_in, fits, has_key, holds, max_list_size }
 import ./sets
 
 // What each code covers.
@@ -137,7 +137,7 @@ fn gather(keys: [Key], labels: [Size]) -> (List<Meaning>, List<Size>) {
 
 // Labels each key with the position of the category that has it.
 spec fn labels_in(other: [Meaning], keys: [Key]) -> [Size] {
-  require other.size <= 1 << 48
+  require other.size <= max_list_size
   claim result.size == keys.size
   claim every at, key in keys {
     if any category in other { has_key(category, key) } {
@@ -154,14 +154,19 @@ proof fn labels_divide_no_code(
   codes: [Meaning],
   numbered: [List<Size>],
 ) {
-  require other.size <= 1 << 48, are_apart(other), fit_in(codes, other), numbered.size == codes.size
+  require other.size <= max_list_size,
+    are_apart(other),
+    fit_in(codes, other),
+    numbered.size == codes.size
   require every at, code in codes { is_numbered(code, keys, numbered[at]) }
 
   claim sets.divides_no_code(labels_in(other, keys), numbered)
 }
 
 proof fn groups_fit(groups: [Meaning], keys: [Key], homes: [Size], other: [Meaning]) {
-  require other.size <= 1 << 48, homes.size == keys.size, has_only_its_keys(groups, keys, homes)
+  require other.size <= max_list_size,
+    homes.size == keys.size,
+    has_only_its_keys(groups, keys, homes)
   require every key in keys {
     any category in other { has_key(category, key) }
   }

@@ -4,6 +4,10 @@ import ./codebook { Band, CodeName, Meaning, Variable }
 import ./grouping { Category, Place, SiteCodes }
 import ./names { Key }
 
+// The most items that Stet lets a list have when the program runs. A list in a proof may be longer,
+// so a lemma requires this of one that has to be like the program's. It rules out no real input.
+pub const max_list_size = 1 << 48
+
 pub spec fn has_key(meaning: Meaning, key: Key) -> Bool {
   meaning is :categories(keys) and keys.has(key)
 }
@@ -170,32 +174,4 @@ pub proof fn only_one_holds(pooled: [Meaning], at: Int, means: Meaning) {
 
 pub proof fn holders_overlap(a: Meaning, b: Meaning, inner: Meaning) {
   claim if holds(a, inner) and holds(b, inner) { overlap(a, b) }
-}
-
-// Each code that remains in `kept` also remains in `all`, with the same meaning.
-pub spec fn are_among(kept: SiteCodes, all: SiteCodes) -> Bool {
-  every site: Key {
-    every name: CodeName {
-      if remaining(kept, site, name) is some(means) { remaining(all, site, name) == means }
-    }
-  }
-}
-
-// Whatever divides none of the remaining codes also divides none of fewer.
-pub proof fn fewer_codes_are_finer(
-  variable: Variable,
-  all: SiteCodes,
-  kept: SiteCodes,
-  larger: [Meaning],
-  smaller: [Meaning],
-) {
-  require are_among(kept, all)
-  require larger.size <= 1 << 48,
-    divides_no_code(larger, variable, all),
-    is_finest(smaller, variable, kept)
-
-  claim fit_in(smaller, larger)
-
-  // So `larger` is one of the groupings that `smaller` is the finest of.
-  prove divides_no_code(larger, variable, kept)
 }

@@ -7,10 +7,10 @@ part rarity_promises
 import error
 import ./codebook { CodeName, Meaning }
 import ./counting { Row, SiteRows }
-import ./grouping { Grouping, SelectedCodes, SiteCodes }
+import ./grouping { SelectedCodes, SiteCodes }
 import ./names { Key }
 import ./pool { Selected }
-import ./promises { extents, fit_in, set_aside, meaning_of, remaining }
+import ./promises { set_aside, meaning_of, remaining }
 import ./usage { Usage, users_of }
 
 // A share of some records, in hundredths of a percent.
@@ -70,7 +70,13 @@ pub fn set_rare_aside(edit selected: List<Selected>, site_rows: SiteRows, rare: 
   for at in 0..selected.size { set_rare_aside_in(edit selected[at], site_rows, at, rare) }
 }
 
-fn set_rare_aside_in(edit selected: Selected, site_rows: SiteRows, at: Size, rare: BasisPoints) {
+// The same for the one variable at `at` in the rows.
+pub fn set_rare_aside_in(
+  edit selected: Selected,
+  site_rows: SiteRows,
+  at: Size,
+  rare: BasisPoints,
+) {
   claim has_rare_set_aside(selected, old selected, site_rows, at, rare)
 
   if rare == 0 or selected.variable is not :categorical(_) { return }

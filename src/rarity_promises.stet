@@ -47,7 +47,7 @@ spec fn are_alike(a: Selected, b: Selected) -> Bool {
 }
 
 // Just the named codes and the rare ones are set aside.
-spec fn has_rare_set_aside(
+pub spec fn has_rare_set_aside(
   after: Selected,
   before: Selected,
   site_rows: SiteRows,
@@ -74,6 +74,8 @@ pub spec fn have_rare_set_aside(
 }
 
 // ### What must always hold
+
+// never_coarser.stet has one more rule, and says why such a function returns `ProofOnly<Bool>`.
 
 // A band, or a code for a single reference category, is set aside only where it was named.
 pub proof fn only_wide_codes_go(
@@ -141,37 +143,6 @@ pub fn rarity_ignores_the_rest(
   set_rare_aside_in(edit one, first_rows, at, rare)
   set_rare_aside_in(edit other, second_rows, at, rare)
   proof_only(remaining(one.codes, site, name) == remaining(other.codes, site, name))
-}
-
-// With the same `rare`, after sites are dropped or more codes are named, each category lies within
-// one from before. `kept_codes` are those of the second request.
-pub fn giving_up_more_never_coarsens(
-  selected: Selected,
-  site_rows: SiteRows,
-  at: Size,
-  rare: BasisPoints,
-  dropped: Set<Key>,
-  kept_codes: SiteCodes,
-) -> ProofOnly<Bool> {
-  proved require promises.are_among(kept_codes, selected.codes)
-  proved require every site in dropped { not kept_codes.has(site) }
-
-  claim result
-
-  kept = Selected { ..selected, codes: kept_codes }
-  kept_rows = site_rows.filter((site, _) => not dropped.has(site))
-  var all = copy selected, fewer = copy kept
-  set_rare_aside_in(edit all, site_rows, at, rare)
-  set_rare_aside_in(edit fewer, kept_rows, at, rare)
-  (larger, smaller) = (Grouping(all.variable, all.codes), Grouping(fewer.variable, fewer.codes))
-  proof promises.fewer_codes_are_finer(
-    all.variable,
-    all.codes,
-    fewer.codes,
-    extents(larger.categories),
-    extents(smaller.categories),
-  )
-  proof_only(fit_in(extents(smaller.categories), extents(larger.categories)))
 }
 
 // ### A lemma for the code

@@ -70,10 +70,3 @@ pub fn group(size: u16, codes: [List<Size>]) -> List<Size> {
 
   groups.labels(size)
 }
-
-// Dropping a site drops its codes, and that never merges two categories that were apart.
-pub proof fn dropping_codes_never_coarsens(size: u16, all: [List<Size>], kept: [List<Size>]) {
-  require is_in_range(all, size), every code in kept { all.has(code) }
-
-  claim is_as_fine_as(group(size, kept), group(size, all))
-}
