@@ -1,7 +1,7 @@
-// Tests of the pool's route. asides.tests and rare_requests.tests try setting codes aside.
+// Tests of the pool's route. asides.tests and rare_requests.tests try setting codes aside,
+// and pool_query.tests has the refusals.
 import server/scenarios { kill, start }
 import ./farm_survey { crop, full_team, polish_crops }
-import ./rotation_survey { with_rotation }
 import ./teams { Team, with_server }
 
 with scenarios
@@ -56,69 +56,6 @@ test "a corrected code or a new order of categories applies to the saved records
     pooled = analyst.get("{path}/pool?site=fr&site=pl&variable=crop")
     expect pooled.text_at("variables.0.categories.0.label") == "Barley"
     expect pooled.json_at("variables.0.counts") == "[2,2,1,0]"
-  })
-}
-
-test "a selection that's empty, repeated or unknown is refused" {
-  with_server(() => {
-    Team { path, analyst, .. } = full_team("ann")
-    eleven = List.filled_by(11, at => "&variable=v{at}").join("")
-    for query in [
-      "site=fr",
-      "variable=crop",
-      "site=fr&site=fr&variable=crop",
-      "site=fr&variable=crop&variable=crop",
-      "site=fr{eleven}",
-    ] {
-      expect analyst.get("{path}/pool?{query}").status() == 400
-    }
-
-    for query in ["site=xx&variable=crop", "site=fr&variable=xx"] {
-      expect analyst.get("{path}/pool?{query}").status() == 404
-    }
-  })
-}
-
-test "a parameter that the pool doesn't have is refused by name" {
-  with_server(() => {
-    Team { path, analyst, .. } = full_team("ann")
-    for (query, name) in [
-      ("site=fr&variable=crop&asdie=pl:crop:9", "asdie"),
-      ("sites=fr&variable=crop", "sites"),
-      ("site=fr&Site=pl&variable=crop", "Site"),
-      ("site=fr&variable=crop&all", "all"),
-      ("site=fr&variable=crop&a+b%3F=", "a b?"),
-    ] {
-      refused = analyst.get("{path}/pool?{query}")
-      expect refused.status() == 400 and refused.text_at("field") == name
-      expect refused.text_at("message").contains(name)
-    }
-
-    expect analyst.get("{path}/pool?%73ite=fr&&variable=crop&").int_at("records") == 4
-  })
-}
-
-test "an unknown parameter is refused first, then a bad rare, and then a malformed aside" {
-  with_rotation(team => {
-    query = "variable=crop&aside=pl:crop:8&aside=pl"
-    for (more, field) in [("&rare=x&all=1", "all"), ("&rare=x", "rare"), ("", "aside")] {
-      refused = team.pool("{query}{more}", "site=xx")
-      expect refused.status() == 400 and refused.text_at("field") == field
-    }
-
-    expect team.pool(query, "site=xx").text_at("message").ends_with("(aside=pl)")
-  })
-}
-
-test "an unknown site is refused before any aside, and then the first aside that names nothing" {
-  with_rotation(team => {
-    unknown_site = team.pool("variable=crop&aside=pl:crop:8", "site=xx")
-    expect unknown_site.status() == 404 and not unknown_site.body.contains("field")
-
-    for (first, second) in [("pl:crop:8", "de:crop"), ("de:crop", "pl:crop:8")] {
-      refused = team.pool("variable=crop&aside={first}&aside={second}", "site=fr")
-      expect refused.status() == 404 and refused.text_at("message").ends_with("(aside={first})")
-    }
   })
 }
 
