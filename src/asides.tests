@@ -1,4 +1,5 @@
 // These tests run the real server, on a survey of three sites whose codes clash.
+import json
 import server/scenarios { Reply, kill, start }
 import ./bodies { band, codebook, covering, crop_variable, missing, record, size_variable }
 import ./rotation_survey { with_rotation }

@@ -4,7 +4,6 @@
 // when a site is dropped or another code is named.
 part rarity_promises
 
-import error
 import ./codebook { CodeName, Meaning }
 import ./counting { Row, SiteRows }
 import ./grouping { SelectedCodes, SiteCodes }
@@ -17,51 +16,6 @@ import ./usage { Usage, users_of }
 pub type BasisPoints = Int where 0 <= it <= whole
 
 const whole = 10_000
-
-// ### Reading the parameter
-
-// Leaving `rare` out is the same as 0, which sets nothing aside.
-pub fn parse_all(values: [List<u8>]) -> BasisPoints {
-  match values {
-    [] => 0
-    [value] => parse(value) else fail refusal("must be 0 to 100, with at most 2 decimal places")
-    else => fail refusal("must be given at most once")
-  }
-}
-
-fn refusal(why: error.Sentence) -> error.Error { error.with_field(error.bad_request(why), "rare") }
-
-fn parse(value: [u8]) -> BasisPoints? {
-  (percent, places) = value.cut('.')
-  hundredths = match places {
-    none => 0
-    some(digits) if digits.size == 1 => 10 * try digits.parse_digits(10)
-    some(digits) if digits.size == 2 => try digits.parse_digits(10)
-    else => return none
-  }
-
-  BasisPoints.of(100 * (try percent.parse_digits_max(10, 100)) + hundredths)
-}
-
-expect ["0", "0.01", "0.5", "3", "007.10", "100.00"].map(text => parse(text))
-  == [0, 1, 50, 300, 710, whole]
-
-expect [
-  "",
-  "3.",
-  ".5",
-  "+3",
-  "-0",
-  " 3",
-  "1.-1",
-  "1.2.",
-  "1,5",
-  "0.100",
-  "101",
-  "9".repeat(30),
-].all(text => parse(text) is none)
-
-// ### Choosing the codes
 
 // Sets each variable's rare codes aside, along with those that the analyst named.
 pub fn set_rare_aside(edit selected: List<Selected>, site_rows: SiteRows, rare: BasisPoints) {
