@@ -199,7 +199,7 @@ All data is kept in memory, and 200,000 records of 100 answers each need up to a
 The proofs trust sign-in and the store. They say that an answer is right if you get one, and not that you'll get one.
 
 ### Proved, for every input
-**The pooled table** (src/analysis.stet, src/pool.stet, src/grouping.stet, src/rarity_promises.stet)
+**The pooled table** (src/selection.stet, src/pool.stet, src/grouping.stet, src/rarity_promises.stet, src/never_coarser.stet)
 - It's made from the saved variables, and from the codes and records of just the selected sites, with each record read once.
 - A code is set aside just if you name it or it's rare, unless it already means a missing answer. So a band, or a code for a single category, is set aside only where you name it.
 - Whether a code is rare doesn't depend on which other sites you select, or which other codes you name.

@@ -5,7 +5,7 @@
 //   those out, in the terms of promises.stet.
 // - Dropping a site or setting a code aside makes the grouping coarser. See never_coarser.stet.
 // - A record is left out of the table, counted twice or put on the wrong line, or the wrong site is
-//   blamed for lost detail. See the claims in analysis.stet and pool.stet.
+//   blamed for lost detail. See the claims in selection.stet and pool.stet.
 // - An answer is set aside whose code is neither named nor rare, or the real answers could take a
 //   count past its `counts_at_most`. Those files rule that out too, with bounds.stet.
 // - With `rare`, a code comes back when it's raised, a site is dropped or another code is named.
