@@ -23,7 +23,7 @@ pub fn add_routes(edit router: http.Router<Text>) {
 fn join(_: Anyone<NoLimit>, request: Request) -> Response {
   // This comes first, or a 409 would tell a stranger which names are taken.
   settings.Given<Admission>.get().must_admit(join_key_in(request))
-  reserve.measure().must_be_ample()
+  reserve.must_allow_sign_up()
 
   members.sign_up_and_log_in(request, members.login_in(request, "name"), database, (_, member) => {
     // A coordinator would trust an address, and this server can't check whose it is.
@@ -41,7 +41,7 @@ fn join_key_in(request: Request) -> Text? {
 }
 
 fn log_in(_: Anyone<NoLimit>, request: Request) -> Response {
-  reserve.measure().must_allow_login()
+  reserve.must_allow_login()
   members.log_in_by_name(request, database)
 }
 

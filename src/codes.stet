@@ -69,13 +69,10 @@ fn delete(
   site: Key,
   variable: Key,
 ) -> Response {
-  room = reserve.measure()
-  database.write(request, caller, (state, tx) => {
+  reserve.write_deletion(request, caller, (state, tx) => {
     viewer = access.writer_for(state, tx, survey)
     access.must_work_at(state, viewer, site)
     _ = error.found(access.codes(state, viewer, site, variable))
-    room.must_be_ample()
     state.codes.remove((survey, site, variable))
-    http.empty(204)
   })
 }

@@ -76,15 +76,11 @@ fn delete(
   site: Key,
   record: Key,
 ) -> Response {
-  room = reserve.measure()
-  database.write(request, caller, (state, tx) => {
+  reserve.write_deletion(request, caller, (state, tx) => {
     viewer = access.writer_for(state, tx, survey)
     access.must_work_at(state, viewer, site)
     if not state.remove_record(viewer, site, record) {
       fail error.not_found("there's no such record")
     }
-
-    room.must_be_ample()
-    http.empty(204)
   })
 }

@@ -74,13 +74,10 @@ fn refuse_if_codes_would_change(state: State, viewer: Viewer, key: Str, new: Var
 
 // `State.rules` refuses this while any site has codes for the variable.
 fn delete(caller: SignedIn<Text>, request: Request, survey: Str, variable: Key) -> Response {
-  room = reserve.measure()
-  database.write(request, caller, (state, tx) => {
+  reserve.write_deletion(request, caller, (state, tx) => {
     viewer = access.writer_for(state, tx, survey)
     viewer.must_coordinate()
     _ = access.variable(state, viewer, variable)
-    room.must_be_ample()
     state.variables.remove((survey, variable))
-    http.empty(204)
   })
 }
