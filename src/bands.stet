@@ -102,3 +102,19 @@ pub fn Ends.reaching(self, low: Int, high: Int) -> Int {
   prove @spans.count(span => span.high <= low) == ended
   begun - ended
 }
+
+// Counts the edges that would divide the span.
+pub fn count_within(span: Span, edges: [Int]) -> Int {
+  proved require edges.is_sorted()
+
+  claim result == edges.count(edge => straddles(span, edge))
+
+  start = edges.partition_point(edge => edge <= span.low)
+  end = edges.partition_point(edge => edge < span.high)
+
+  // The edges inside the span are one run, with none before it or after it.
+  prove edges[..start].count(edge => straddles(span, edge)) == 0
+  prove edges[start..end].count(edge => straddles(span, edge)) == end - start
+  prove edges[end..].count(edge => straddles(span, edge)) == 0
+  end - start
+}

@@ -7,7 +7,7 @@ import ./counting { Row, SiteRows }
 import ./grouping { Grouping, SelectedCodes, SiteCodes }
 import ./merging { is_span_of }
 import ./names { Key }
-import ./promises { are_apart, set_aside, has_key, holds, overlap }
+import ./promises { are_apart, has_key, holds, overlap, set_aside }
 import ./usage { Usage }
 
 // ### Terms for the claims

@@ -1,5 +1,5 @@
 import ./codebook { Variable }
-import ./counting { Row, SiteRows }
+import ./counting { SiteRows }
 import ./pool { Selected, Summary }
 import ./samples {
   Crop, CropCode, Pick, SizeCode, code_name, crop_codes, crop_variable, naming, site_key,

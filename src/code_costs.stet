@@ -1,11 +1,12 @@
 // Measures how much detail each code costs a selection, so that an analyst can set the worst aside.
 import json { Json }
+import ./bands { count_within }
 import ./codebook { CodeName }
 import ./gains
 import ./grouping { Grouping }
 import ./merging { Shapes }
 import ./names { Key }
-import ./regrouping { count_within, edges_of }
+import ./regrouping { edges_of }
 import ./usage { Usage }
 
 // The two costs are those of `costs.Cost`, for one code.

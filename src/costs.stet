@@ -93,7 +93,7 @@ fn cost_of(grouping: Grouping, edges: [Int], site: Key) -> Cost {
 
   claim result.site == site and is_exact(result, grouping, edges)
 
-  (own, others) = (positions(grouping, site, true), positions(grouping, site, false))
+  (own, others) = (own_positions(grouping, site), other_positions(grouping, site))
   splits = splits_of(grouping, site, count_pieces(grouping, others))
   Cost {
     site,
@@ -103,15 +103,25 @@ fn cost_of(grouping: Grouping, edges: [Int], site: Key) -> Cost {
   }
 }
 
-// Returns the positions of the site's own codes, or else of all the others.
-fn positions(grouping: Grouping, site: Key, are_own: Bool) -> List<Size> {
+// These return positions in `grouping.placed`.
+fn own_positions(grouping: Grouping, site: Key) -> List<Size> {
   claim every at: Size {
-    result.has(at) == (grouping.placed.get(at) is some(code) and (code.site == site) == are_own)
+    result.has(at) == (grouping.placed.get(at) is some(code) and code.site == site)
   }
 
-  List
-    .filled_by(grouping.placed.size, at => Size(at))
-    .filter(at => (grouping.placed[at].site == site) == are_own)
+  all_positions(grouping).filter(at => grouping.placed[at].site == site)
+}
+
+fn other_positions(grouping: Grouping, site: Key) -> List<Size> {
+  claim every at: Size {
+    result.has(at) == (grouping.placed.get(at) is some(code) and code.site != site)
+  }
+
+  all_positions(grouping).filter(at => grouping.placed[at].site != site)
+}
+
+fn all_positions(grouping: Grouping) -> List<Size> {
+  List.filled_by(grouping.placed.size, at => Size(at))
 }
 
 // Dropping a site never merges anything, so each new category is a piece of one old one.
@@ -185,8 +195,8 @@ spec fn has_codes(split: Split, grouping: Grouping, site: Key) -> Bool {
 
 // The splits are the categories that come apart without the site, each once.
 spec fn is_exact(cost: Cost, grouping: Grouping, edges: [Int]) -> Bool {
-  others = positions(grouping, cost.site, false)
-  cost.merged_alone == erased_by(grouping.shapes, edges, positions(grouping, cost.site, true))
+  others = other_positions(grouping, cost.site)
+  cost.merged_alone == erased_by(grouping.shapes, edges, own_positions(grouping, cost.site))
     and cost.gained_without == cost.splits.sum(split => split.into - 1)
     and cost.splits.all_distinct(split => split.category)
     and (every split in cost.splits {

@@ -1,6 +1,6 @@
 import ./code_costs { CodeCost }
 import ./codebook { Variable }
-import ./counting { Row, SiteRows }
+import ./counting { SiteRows }
 import ./grouping { SiteCodes }
 import ./samples {
   Crop, CropCode, Pick, code_name, naming, site_key, SizeCode, crop_codes, crop_variable,

@@ -4,6 +4,7 @@ import ./grouping { Grouping, Place, SiteCodes }
 import ./names { Key }
 import ./pool { Selected }
 import ./promises { extents, place_of }
+import ./tallies { tally }
 
 // A record's code for each selected variable, in their order.
 pub type Row = List<CodeName?>
@@ -250,18 +251,4 @@ fn cell_of(
   claim if has_known_answers(selected, site, row) { grouping.unknown_answer never called }
 
   List.filled_by(groupings.size, at => groupings[at].place(site, row[at]))
-}
-
-// Counts how often each value occurs.
-pub fn tally<T: Key + Copy>(values: [T]) -> Map<T, Int> {
-  claim every value: T {
-    (result.get(value) else 0) == values.count(each => each == value)
-  }
-
-  claim result.values().sum() == values.size
-  claim every _, count in result { count > 0 }
-
-  var counts = Map<T, Int>()
-  for value in values { counts.increment(value) }
-  counts
 }

@@ -1,10 +1,9 @@
 // Finds how many more categories the other codes would fall into without each one. Grouping again
 // for each of 50,000 codes would take too long, so these find all the answers together.
 import graph { UnionFind }
-import ./bands { Ends, Span }
-import ./counting { tally }
+import ./bands { Ends, Span, count_within }
 import ./merging { Sets, Shapes }
-import ./regrouping { count_within }
+import ./tallies { tally }
 
 // Returns the gain for each code in `shapes`.
 pub fn of_codes(shapes: Shapes) -> List<Int> {

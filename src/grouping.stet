@@ -58,10 +58,15 @@ pub type SiteCodes = Map<Key, SelectedCodes>
 // A code that gives an answer, and the position of its category.
 pub data Placed { site: Key, name: CodeName, category: Size }
 
-// `placed` and `shapes` have the same codes, in the same order.
+// Two things are held twice here, and the claims below and on `Grouping.new` keep them in step.
+// - `categories` is the reply's form, which the claims read. `pooled` is what each of them covers,
+//   as a Meaning. bounds.stet needs that form, and making it again would copy every key.
+// - `placed` lists the remaining codes in the same order as `shapes`, since the costs and their
+//   proofs go by position. `places` finds a code by name, for each of up to 200,000 records, and
+//   also has the codes that count as missing.
 pub type Grouping {
   pub readonly categories: List<Category>,
-  pub readonly pooled: List<Meaning>,  // What each of the categories covers.
+  pub readonly pooled: List<Meaning>,
   pub readonly placed: List<Placed>,
   pub readonly shapes: Shapes,
   pub readonly codes: ProofOnly<SiteCodes>,

@@ -4,14 +4,15 @@ import ./bounds
 import ./code_costs { CodeCost }
 import ./codebook { Meaning, Variable }
 import ./counting {
-  Cell, Row, SiteCounts, SiteRows, belongs_on, count_on_line, place_records, site_count, tally,
-  total_at, total_on_line,
+  Cell, Row, SiteCounts, SiteRows, belongs_on, count_on_line, place_records, site_count, total_at,
+  total_on_line,
 }
 import ./costs { Cost, Total }
 import ./grouping { Category, Grouping, Missing, Place, SiteCodes }
 import ./merging
 import ./names { Key }
 import ./promises { divides_no_code, extents, is_finest, list_their_codes }
+import ./tallies { tally }
 import ./usage { ByCode, Usage }
 
 pub data Selected { key: Key, variable: Variable, codes: SiteCodes }

@@ -9,7 +9,7 @@ import ./counting { Row, SiteRows }
 import ./grouping { SelectedCodes, SiteCodes }
 import ./names { Key }
 import ./pool { Selected }
-import ./promises { set_aside, meaning_of, remaining }
+import ./promises { meaning_of, remaining, set_aside }
 import ./usage { Usage, users_of }
 
 // A share of some records, in hundredths of a percent.

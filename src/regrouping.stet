@@ -1,6 +1,6 @@
 // What some of a grouping's codes would merge without the rest. Codes are given by their positions
 // in `Shapes`.
-import ./bands { Span, straddles }
+import ./bands { Span, count_within, straddles }
 import ./merging { Sets, Shapes }
 import ./sets
 
@@ -93,7 +93,7 @@ fn regroup_bands(all: List<Span>, kept: [Size]) -> List<Size> {
     }
   }
 
-  merged = merge_bands(all, kept)
+  merged = merge_kept_spans(all, kept)
   positions = kept.map(at => bands.position(merged, all[at]))
 
   // Codes in different bands can be parted at the end of the lower band.
@@ -102,7 +102,7 @@ fn regroup_bands(all: List<Span>, kept: [Size]) -> List<Size> {
   positions
 }
 
-fn merge_bands(all: [Span], kept: [Size]) -> List<Span> {
+fn merge_kept_spans(all: [Span], kept: [Size]) -> List<Span> {
   claim bands.are_apart_and_in_order(result)
   claim every at in kept {
     at < all.size and any span in result { bands.holds(span, all[at]) }
@@ -127,7 +127,7 @@ pub fn merged_by(shapes: Shapes, edges: [Int], kept: [Size]) -> Int {
       prove every a in 0..all.size { is_repeat(labels, a) == is_erased(all, kept, a) }
       repeats(labels)
     }
-    :spans(all) => count_inside(merge_bands(all, kept), edges)
+    :spans(all) => count_inside(merge_kept_spans(all, kept), edges)
   }
 }
 
@@ -159,21 +159,6 @@ fn count_inside(spans: [Span], edges: [Int]) -> Int {
   for span in spans { count += count_within(span, edges) }
 
   count
-}
-
-pub fn count_within(span: Span, edges: [Int]) -> Int {
-  proved require edges.is_sorted()
-
-  claim result == edges.count(edge => straddles(span, edge))
-
-  start = edges.partition_point(edge => edge <= span.low)
-  end = edges.partition_point(edge => edge < span.high)
-
-  // The edges inside the span are one run, with none before it or after it.
-  prove edges[..start].count(edge => straddles(span, edge)) == 0
-  prove edges[start..end].count(edge => straddles(span, edge)) == end - start
-  prove edges[end..].count(edge => straddles(span, edge)) == 0
-  end - start
 }
 
 pub fn edges_of(shapes: Shapes) -> List<Int> {

@@ -1,9 +1,10 @@
 // Counts how many records use each code of one variable.
 import ./codebook { CodeName }
-import ./counting { Row, SiteRows, tally }
+import ./counting { Row, SiteRows }
 import ./grouping { SelectedCodes, SiteCodes }
 import ./names { Key }
 import ./promises { set_aside }
+import ./tallies { tally }
 
 // A number of records, by site and code.
 pub type ByCode = Map<Key, Map<CodeName, Int>>
