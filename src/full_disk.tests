@@ -177,7 +177,7 @@ test "a partner who deletes all the records that he can on a full disk can still
   })
 }
 
-test "on a full disk, a request that's wrong is told so, and only a good one gets 507" {
+test "on a full disk, a missing row or a wrong join key is reported ahead of the 507" {
   set_time_limit(5m)
   with_small_disk(team => {
     Team { path, coordinator, french, .. } = team

@@ -30,8 +30,8 @@ expect least_for_login - least_for_access == 340_000
 
 // ### Checking them
 
-// Makes a change that only deletes rows, as `database.write` does. The check comes last, so that a
-// request that's wrong is told so and doesn't get 507. If it fails, the deletion is discarded.
+// Makes a change that only deletes rows, as `database.write` does. The check comes after `delete`,
+// whose 403 or 404 wins over its 507, and before `State.rules`. If it fails, nothing is deleted.
 pub fn write_deletion(request: Request, caller: SignedIn<Text>, delete: Edit<State>) -> Response {
   room = measure()
   database.write(request, caller, (state, tx) => {
